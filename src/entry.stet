@@ -1,0 +1,110 @@
+// One line of a venue file, such as `spot Pulpit: at -9 4, face 6`. It has a kind, a name and
+// fields, and each field is a key and its values.
+import unicode
+import ./space { Length, Point, max_units, steps_per_unit }
+
+// Something that the leader has to mend. It has no line if something is missing from the file.
+pub data Mistake { line: Int?, message: Text }
+
+Mistake is Shown {
+  fn text(self) -> Text {
+    if @line is some(line) { "line {line}: {@message}" } else { @message }
+  }
+}
+
+pub data Entry { line: Int, kind: Text, name: Text, body: Text }
+
+// Returns an entry for each line that isn't blank or a comment.
+pub fn read_entries(text: Str) -> List<Entry> {
+  var entries = List<Entry>()
+  for index, whole_line in text.trim_prefix("\u{feff}").lines() {
+    line = index + 1
+    content = unicode.words(whole_line).join(" ")
+    if content.is_empty() or content.starts_with("#") { continue }
+    if content.chars.any(c => c.is_unsafe_to_print()) {
+      fail Mistake { line, message: "this line has a control character" }
+    }
+
+    (head, some(body)) = content.cut(':')
+      else fail Mistake { line, message: "expected a colon, as in `spot Pulpit: at -9 4`" }
+
+    (kind, name) = head.cut(' ')
+    entries.push(Entry { line, kind, name: (name else "").trim(), body: body.trim() })
+  }
+
+  entries
+}
+
+pub fn Entry.mistake(self, message: Str) -> Mistake { Mistake { line: @line, message } }
+
+fn Entry.fields(self) -> List<(Str, Str)> {
+  var fields = List<(Str, Str)>()
+  for field in @body.split(',') {
+    (key, value) = field.trim().cut(' ')
+    if not key.is_empty() { fields.push((key, value else "")) }
+  }
+
+  fields
+}
+
+// Refuses any other key, so that a misspelled one can't leave a default in its place.
+pub fn Entry.allow_keys(self, keys: [Str]) {
+  for (key, _) in @fields() {
+    if not keys.has(key) {
+      fail @mistake("a {@kind} has no `{key}`, only {keys.join(", ")}")
+    }
+  }
+}
+
+// Returns the value of each field that has this key.
+pub fn Entry.values(self, key: Str) -> List<Text> {
+  var values = List<Text>()
+  for field in @fields() {
+    if field.0 == key { values.push(field.1) }
+  }
+
+  values
+}
+
+pub fn Entry.has(self, key: Str) -> Bool { not @values(key).is_empty() }
+
+fn Entry.value(self, key: Str) -> Text {
+  match @values(key) {
+    [] => fail @mistake("this {@kind} needs `{key}`")
+    [value] => value
+    else => fail @mistake("`{key}` is given twice")
+  }
+}
+
+pub fn Entry.whole_number(self, key: Str, low: Int, high: Int) -> Int {
+  if @value(key).to_int() is some(number) and low <= number <= high { return number }
+  fail @mistake("`{key}` has to be a whole number from {low} to {high}")
+}
+
+pub fn Entry.number(self, key: Str, low: F64, high: F64) -> F64 {
+  if @value(key).to_float() is some(number) and low <= number <= high { return number }
+  fail @mistake("`{key}` has to be a number from {low} to {high}")
+}
+
+fn parse_length(word: Str) -> Length? {
+  units = try word.to_float()
+  Length.of(try (units * F64(steps_per_unit)).round().to_int())
+}
+
+// Reads a length that may be 0, such as the height of a screen's bottom edge.
+pub fn Entry.height(self, key: Str) -> Length {
+  if parse_length(@value(key)) is some(length) and length >= 0 { return length }
+  fail @mistake("`{key}` has to be a number from 0 to {max_units}")
+}
+
+pub fn Entry.extent(self, key: Str) -> Length {
+  if parse_length(@value(key)) is some(length) and length > 0 { return length }
+  fail @mistake("`{key}` has to be a number above 0, up to {max_units}")
+}
+
+// Reads a place on the floor plan, and returns the point at height `z` above it.
+pub fn Entry.place(self, key: Str, z: Length) -> Point {
+  value = @value(key)
+  if value.words().map(parse_length) is [some(x), some(y)] { return Point { x, y, z } }
+  fail @mistake("`{key}` has to be two numbers from -{max_units} to {max_units}")
+}

@@ -1,0 +1,41 @@
+// Places in the room. As the congregation sees it, x runs right from the center line, y runs back
+// from the stage's front edge, and z runs up from the stage's floor.
+//
+// Lengths are whole thousandths of the venue's unit, so that rules about them can be exact.
+import vectors { Vec3, vec3 }
+
+pub const steps_per_unit = 1000
+pub const max_units = 1000
+
+pub type Length = Int where -max_units * steps_per_unit <= it <= max_units * steps_per_unit
+pub data Point { x: Length, y: Length, z: Length }
+
+pub table Unit | symbol: Str | millimeters: F64 | usual_face_height: Length | usual_width: Length {
+  feet         | "ft"        | 304.8            | 5500                      | 3000
+  meters       | "m"         | 1000.0           | 1650                      | 900
+}
+
+pub fn in_units(length: Int) -> F64 { F64(length) / F64(steps_per_unit) }
+
+pub fn Point.in_units(self) -> Vec3<F64> { vec3(in_units(@x), in_units(@y), in_units(@z)) }
+
+// Returns `count` evenly spaced points from `first` to `last`. A single point goes in the middle.
+pub fn spread(first: Point, last: Point, count: Size) -> List<Point> {
+  gaps = if count == 1 { 2 } else { count - 1 }
+  List.filled_by(count, index => {
+    step = if count == 1 { 1 } else { index }
+    Point {
+      x: first.x + (last.x - first.x) * step / gaps,
+      y: first.y + (last.y - first.y) * step / gaps,
+      z: first.z + (last.z - first.z) * step / gaps,
+    }
+  })
+}
+
+test "points are spread evenly, and a single one is in the middle" {
+  first = Point { x: -3000, y: 0, z: 9 }
+  last = Point { x: 3000, y: 900, z: 9 }
+  expect spread(first, last, 1) == [Point { x: 0, y: 450, z: 9 }]
+  expect spread(first, last, 4)
+    == [first, Point { x: -1000, y: 300, z: 9 }, Point { x: 1000, y: 600, z: 9 }, last]
+}
