@@ -2,7 +2,7 @@
 import cli
 import io
 import system
-import ./entry
+import ./venue_file { read_venue }
 
 // Works out where to hang and aim a church's stage lights.
 data Options { venue: cli.File }
@@ -16,7 +16,7 @@ fn report_error(exit_code: u8, message: Str) -> u8 {
 fn main() -> u8 {
   options = cli.read<Options>("lightplot") catch e { return cli.report(e) }
   text = io.read_text(options.venue.path()) catch e { return report_error(2, "{e}") }
-  entries = entry.read_entries(text) catch e { return report_error(1, "{e}") }
-  Console.print("Read {entries.size.with_noun("line", "lines")}.")
+  venue = read_venue(text) catch e { return report_error(1, "{e}") }
+  Console.print("Read {venue.spots.size.with_noun("spot", "spots")}.")
   0
 }
