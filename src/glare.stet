@@ -1,0 +1,103 @@
+// Decides whether a beam stays off a screen.
+//
+// A cone misses a rectangle if some plane through the lamp has the cone on one side and the four
+// corners on the other. Floating-point code proposes that plane, and whole numbers check it, so
+// rounding can reject a beam that only just misses, but can't accept one that hits.
+import vectors { Vec3 }
+import ./beam { Aim, Beam }
+import ./space { Point }
+import ./venue { Screen }
+
+const billion = 1_000_000_000
+const normal_length = 1_000_000
+
+// How far the plane is turned back from the screen, in radians, so that it's still clear of the
+// corners after it's rounded. This is about 0.006°.
+const slack = 0.0001
+
+type Component = Int where -2_000_000 <= it <= 2_000_000
+data Vector { x: Component, y: Component, z: Component }
+
+type Billionths = Int where 0 <= it <= billion
+
+// The squared sine of the beam's half angle, rounded up.
+pub fn opening(beam: Beam) -> Billionths {
+  (beam.half_angle().sin().powi(2) * F64(billion)).ceil().to_int(0, billion)
+    else panic("a squared sine is from 0 to 1")
+}
+
+pub fn misses(beam: Beam, screen: Screen) -> Bool {
+  normal = propose_plane(beam.aim, screen) else return false
+  separates(normal, beam.aim, opening(beam), screen)
+}
+
+// The angle between the beam's edge and the screen, in degrees. It's negative if they overlap.
+pub fn clearance(beam: Beam, screen: Screen) -> F64 {
+  (
+    angle_between(beam.aim.offset(), nearest_direction(beam.aim, screen)) - beam.half_angle()
+  ).to_degrees()
+}
+
+fn separates(normal: Vector, aim: Aim, sine_squared: Billionths, screen: Screen) -> Bool {
+  axis = between(aim.from, aim.to)
+  along = dot(normal, axis)
+  screen.corners().all(corner => dot(normal, between(aim.from, corner)) < 0)
+    and along > 0
+    and along * along * billion > dot(normal, normal) * dot(axis, axis) * sine_squared
+}
+
+fn between(from: Point, to: Point) -> Vector {
+  Vector { x: to.x - from.x, y: to.y - from.y, z: to.z - from.z }
+}
+
+fn dot(a: Vector, b: Vector) -> i128 { i128(a.x * b.x + a.y * b.y + a.z * b.z) }
+
+// Returns the normal, on the beam's side, of a plane that just clears the screen. There's none if
+// the lamp points straight at the screen.
+fn propose_plane(aim: Aim, screen: Screen) -> Vector? {
+  axis = try aim.offset().normalize()
+  nearest = nearest_direction(aim, screen)
+  if nearest.dot(axis) < -slack * nearest.length() { return round_normal(axis) }
+
+  outward = try (nearest - axis.scale(nearest.dot(axis))).normalize()
+  angle = angle_between(axis, nearest) - slack
+  round_normal(axis.scale(angle.sin()) - outward.scale(angle.cos()))
+}
+
+fn round_normal(unit: Vec3<F64>) -> Vector? {
+  scaled = unit.map(part => (part * F64(normal_length)).round())
+  Vector {
+    x: try Component.of(try scaled.x.to_int()),
+    y: try Component.of(try scaled.y.to_int()),
+    z: try Component.of(try scaled.z.to_int()),
+  }
+}
+
+fn angle_between(a: Vec3<F64>, b: Vec3<F64>) -> F64 { a.cross(b).length().atan2(a.dot(b)) }
+
+// Of the directions from the lamp to the screen, returns the one that's closest to the aim.
+fn nearest_direction(aim: Aim, screen: Screen) -> Vec3<F64> {
+  axis = aim.offset()
+  corners = screen.corners().map(corner => corner.in_units() - aim.from.in_units())
+
+  // The axis goes through the screen if it's on the inner side of all four edges.
+  winding = corners[0].cross(corners[1]).dot(corners[2])
+  var nearest = corners[0], is_inside = true
+  for index, start in corners {
+    end = corners[(index + 1) % 4]
+    is_inside = is_inside and start.cross(end).dot(axis) * winding > 0.0
+    for candidate in [start, turning_point(axis, start, end)] {
+      if angle_between(axis, candidate) < angle_between(axis, nearest) { nearest = candidate }
+    }
+  }
+
+  if is_inside { axis } else { nearest }
+}
+
+// Returns the point of an edge where its angle from the axis stops changing, or else its start.
+fn turning_point(axis: Vec3<F64>, start: Vec3<F64>, end: Vec3<F64>) -> Vec3<F64> {
+  edge = end - start
+  fraction = (axis.dot(edge) * start.dot(start) - axis.dot(start) * start.dot(edge))
+    / (axis.dot(start) * edge.dot(edge) - axis.dot(edge) * start.dot(edge))
+  if 0.0 < fraction < 1.0 { start.mix(end, fraction) } else { start }
+}

@@ -1,0 +1,78 @@
+import random
+
+fn point(x: Int, y: Int, z: Int) -> Point { Point { x: x * 1000, y: y * 1000, z: z * 1000 } }
+
+fn screen_between(low: Point, high: Point) -> Screen { Screen { name: "Words", low, high } }
+
+// It points level, at the back wall.
+fn level_beam(degrees: F64) -> Beam {
+  Beam { aim: Aim { from: point(0, 0, 10), to: point(0, 5, 10) }, degrees }
+}
+
+test "a beam that fits inside a screen hits it, from the front or the back" {
+  x = each(-9, 9)
+  expect not misses(level_beam(2.0), screen_between(point(x, 20, 0), point(-x, 20, 30)))
+}
+
+test "a beam can hit an edge between two corners that it misses" {
+  screen = screen_between(point(-50, 10, 20), point(50, 10, 30))  // Its edge is 45° up.
+  expect misses(level_beam(89.9), screen) and not misses(level_beam(90.0), screen)
+  expect clearance(level_beam(60.0), screen).to_fixed(3) == "15.000"
+}
+
+test "a screen that's seen edge on can be hit" {
+  expect not misses(level_beam(5.0), screen_between(point(0, 8, 0), point(0, 20, 30)))
+  expect misses(level_beam(5.0), screen_between(point(0, 8, 20), point(0, 20, 30)))
+}
+
+test "a screen behind the lamp is missed, and one that the lamp touches is hit" {
+  expect misses(level_beam(179.0), screen_between(point(-9, -1, 0), point(9, -1, 30)))
+  expect not misses(level_beam(1.0), screen_between(point(-9, 0, 0), point(9, 0, 30)))
+  expect not misses(level_beam(1.0), screen_between(point(0, 0, 10), point(9, -9, 30)))
+}
+
+test "the largest room doesn't overflow" {
+  aim = Aim { from: point(-1000, -1000, 1000), to: point(1000, 1000, -1000) }
+  screen = screen_between(point(-1000, 1000, 999), point(-999, 1000, 1000))
+  expect misses(Beam { aim, degrees: 100.0 }, screen)
+  expect not misses(Beam { aim, degrees: 179.0 }, screen)
+}
+
+// The smallest angle from the aim to a grid of points on the screen, in degrees.
+fn sampled_angle(aim: Aim, screen: Screen) -> F64 {
+  axis = aim.offset().normalize_or_zero()
+  low = screen.low.in_units()
+  high = screen.high.in_units()
+  var cosine = -1.0
+  for across in 0..=100 {
+    for up in 0..=100 {
+      on_screen = Vec3.of(
+        low.xy().mix(high.xy(), F64(across) / 100.0),
+        low.z + (high.z - low.z) * F64(up) / 100.0,
+      )
+      cosine = max(cosine, (on_screen - aim.from.in_units()).normalize_or_zero().dot(axis))
+    }
+  }
+
+  min(cosine, 1.0).acos().to_degrees()
+}
+
+// The screen is at least 10 from the lamp, so the grid's points are less than 1.5° apart.
+test "agrees with a grid of points on the screen" (seed: u64) {
+  var rng = random.new(seed)
+  aim = Aim {
+    from: point(rng.below(41) - 20, -rng.below(10), 10 + rng.below(15)),
+    to: point(rng.below(21) - 10, rng.below(21) - 5, rng.below(10)),
+  }
+
+  screen = screen_between(
+    point(-1 - rng.below(8), 10 + rng.below(8), rng.below(8)),
+    point(rng.below(8), 10 + rng.below(8), 8 + rng.below(8)),
+  )
+
+  beam = Beam { aim, degrees: F64(1 + rng.below(179)) }
+  gap = sampled_angle(aim, screen) - beam.degrees / 2.0
+  expect -0.001 < gap - clearance(beam, screen) < 1.0
+  if gap <= 0.0 { expect not misses(beam, screen) }
+  if gap >= 1.0 { expect misses(beam, screen) }
+}
