@@ -8,6 +8,8 @@ import ./beam { Aim, Beam }
 import ./space { Point }
 import ./venue { Screen }
 
+part proofs/glare
+
 const billion = 1_000_000_000
 const normal_length = 1_000_000
 
@@ -26,7 +28,47 @@ pub fn opening(beam: Beam) -> Billionths {
     else panic("a squared sine is from 0 to 1")
 }
 
+pub spec data Ray { x: Int, y: Int, z: Int }
+
+pub spec fn inner(a: Ray, b: Ray) -> Int { a.x * b.x + a.y * b.y + a.z * b.z }
+
+pub spec fn ray(from: Point, to: Point) -> Ray {
+  Ray { x: to.x - from.x, y: to.y - from.y, z: to.z - from.z }
+}
+
+// The direction from `lamp` to the point that's `across / parts` of the way across the screen, and
+// `up / parts` of the way up it.
+pub spec fn ray_to_screen(lamp: Point, screen: Screen, across: Int, up: Int, parts: Int) -> Ray {
+  Ray {
+    x: (screen.low.x - lamp.x) * parts + (screen.high.x - screen.low.x) * across,
+    y: (screen.low.y - lamp.y) * parts + (screen.high.y - screen.low.y) * across,
+    z: (screen.low.z - lamp.z) * parts + (screen.high.z - screen.low.z) * up,
+  }
+}
+
+// Whether a direction is within the cone's half angle of its axis, by comparing their cosines.
+pub spec fn is_in_cone(direction: Ray, axis: Ray, sine_squared: Int) -> Bool {
+  inner(direction, axis) >= 0
+    and inner(direction, axis) * inner(direction, axis) * billion
+      >= inner(direction, direction) * inner(axis, axis) * (billion - sine_squared)
+}
+
+// No point of the screen is in the cone, however finely the screen is divided.
+pub spec fn stays_dark(screen: Screen, aim: Aim, sine_squared: Int) -> Bool {
+  every parts: Int, across: Int, up: Int {
+    if parts > 0 and 0 <= across <= parts and 0 <= up <= parts {
+      not is_in_cone(
+        ray_to_screen(aim.from, screen, across, up, parts),
+        ray(aim.from, aim.to),
+        sine_squared,
+      )
+    }
+  }
+}
+
 pub fn misses(beam: Beam, screen: Screen) -> Bool {
+  claim if result { stays_dark(screen, beam.aim, opening(beam)) }
+
   normal = propose_plane(beam.aim, screen) else return false
   separates(normal, beam.aim, opening(beam), screen)
 }
@@ -39,11 +81,26 @@ pub fn clearance(beam: Beam, screen: Screen) -> F64 {
 }
 
 fn separates(normal: Vector, aim: Aim, sine_squared: Billionths, screen: Screen) -> Bool {
+  claim if result { stays_dark(screen, aim, sine_squared) }
+
+  for corner in screen.corners() {
+    if dot(normal, between(aim.from, corner)) >= 0 { return false }
+  }
+
   axis = between(aim.from, aim.to)
   along = dot(normal, axis)
-  screen.corners().all(corner => dot(normal, between(aim.from, corner)) < 0)
-    and along > 0
-    and along * along * billion > dot(normal, normal) * dot(axis, axis) * sine_squared
+  if along <= 0 { return false }
+  if along * along * billion <= dot(normal, normal) * dot(axis, axis) * sine_squared {
+    return false
+  }
+
+  proof plane_shades_screen(
+    Ray { x: normal.x, y: normal.y, z: normal.z },
+    aim,
+    sine_squared,
+    screen,
+  )
+  true
 }
 
 fn between(from: Point, to: Point) -> Vector {
