@@ -1,0 +1,57 @@
+import ./venue_file { read_venue }
+
+// Positions 0 and 1 are on the left, and 2 and 3 on the right. The Flood reaches the screen.
+const chapel = """
+  units: feet
+  stage: width 30, depth 20
+  bar Front: from -15 -10, to 15 -10, height 20, positions 4
+  bar Back: from -15 0, to 15 0, height 20, positions 2
+  lamp Par: beam 20, watts 500, count 3
+  lamp Flood: beam 100, watts 100
+  lamp Pin: beam 2, watts 100
+  circuit Small: watts 1000
+  circuit Tight: watts 499
+  circuit Back: watts 1000, bar Back
+  screen Words: from -8 19, to 8 19, bottom 8, top 14
+  spot Pulpit: at 0 2
+  spot Altar: at 0 5
+  """
+
+const first = Light { spot: 0, side: :left, position: 0, lamp: 0, lamp_number: 1, circuit: 0 }
+const second = Light { spot: 0, side: :right, position: 3, lamp: 0, lamp_number: 2, circuit: 0 }
+
+fn plot_with_first() -> Plot {
+  var plot = Plot(read_venue(chapel))
+  expect plot.hang(first)
+  plot
+}
+
+test "a spot is short until it has both sides" {
+  var plot = plot_with_first()
+  expect plot.short_spots() == [0, 1]
+  expect plot.hang(second) and plot.short_spots() == [1]
+}
+
+test "a light that breaks any one rule is refused" {
+  var plot = plot_with_first()
+  expect not plot.hang(
+    each(
+      Light { ..second, lamp_number: 1 },  // That lamp is hung already.
+      Light { ..second, lamp_number: 4 },  // There are only three.
+      Light { ..second, spot: 1, side: :left, position: 0 },
+      Light { ..second, position: 1 },  // It's on the left.
+      Light { ..second, position: 6 },
+      Light { ..second, circuit: 1 },  // It's one watt short.
+      Light { ..second, circuit: 2 },  // It doesn't reach the bar.
+      Light { ..second, lamp: 1, lamp_number: 1 },
+      Light { ..second, lamp: 2, lamp_number: 1 },  // It's too narrow.
+    )
+  )
+}
+
+test "a circuit can be filled exactly, and no further" {
+  var plot = plot_with_first()
+  third = Light { spot: 1, side: :left, position: 4, lamp: 0, lamp_number: 3, circuit: 0 }
+  expect plot.hang(second) and plot.load(0) == 1000
+  expect not plot.hang(third) and plot.hang(Light { ..third, circuit: 2 })
+}
