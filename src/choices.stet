@@ -1,0 +1,69 @@
+// The ways to light one side of one spot, if nothing else were hung.
+import ./beam { Aim, Beam }
+import ./glare
+import ./space { in_units }
+import ./venue { Position, Side, Spot, Venue, Watts }
+
+// The usual advice for faces is a lamp on each side, 45° round and a little less than 45° up.
+const ideal_pan = 45.0
+const ideal_tilt = 40.0
+
+// Lamps are aimed by hand, so a beam that passes a screen by fewer degrees than this is a risk.
+pub const safe_clearance = 3.0
+
+// `position` and `lamp` are indexes into the venue's lists. A lower cost looks better.
+pub data Choice { position: Size, lamp: Size, cost: Int }
+
+// This also records how far the rejected ones got, to explain why there are no choices.
+pub data Survey {
+  choices: List<Choice> = [],
+  has_position: Bool = false,
+  screens_hit: Set<Size> = Set(),
+  lacks_power: Bool = false,
+}
+
+pub fn survey(venue: Venue, spot: Spot, side: Side) -> Survey {
+  var found = Survey {}
+  for position_index, position in venue.positions {
+    aim = Aim { from: position.at, to: spot.face }
+    if not aim.lights_side(side) { continue }
+
+    found.has_position = true
+    for lamp_index, lamp in venue.lamps {
+      beam = Beam { aim, degrees: lamp.beam }
+      if lamp.count == 0 or not beam.covers(spot) { continue }
+
+      if venue.screens.find_where(screen => not glare.misses(beam, screen)) is some(screen) {
+        found.screens_hit.add(screen)
+      } else if not can_power(venue, position, lamp.watts) {
+        found.lacks_power = true
+      } else {
+        cost = cost_of(venue, spot, beam)
+        found.choices.push(Choice { position: position_index, lamp: lamp_index, cost })
+      }
+    }
+  }
+
+  found
+}
+
+fn can_power(venue: Venue, position: Position, watts: Watts) -> Bool {
+  venue.circuits.any(circuit => circuit.watts >= watts and circuit.bars.has(position.bar))
+}
+
+// The angle by which the beam clears the nearest screen, if there are any.
+pub fn least_clearance(venue: Venue, beam: Beam) -> F64? {
+  venue.screens.map(screen => glare.clearance(beam, screen)).min_by(degrees => degrees)
+}
+
+// The cost is in squared degrees. A beam that's twice as wide as it needs to be, and so a quarter
+// as bright, costs as much as 15° of pan.
+fn cost_of(venue: Venue, spot: Spot, beam: Beam) -> Int {
+  doublings = (beam.width_at_face() / in_units(spot.width)).log2()
+  risk = max(safe_clearance - (least_clearance(venue, beam) else safe_clearance), 0.0)
+  cost = (beam.aim.pan().abs() - ideal_pan).powi(2)
+    + (1.5 * (beam.aim.tilt() - ideal_tilt)).powi(2)
+    + (15.0 * doublings).powi(2)
+    + (15.0 * risk).powi(2)
+  cost.round().to_int() else panic("angles and widths are finite")
+}

@@ -1,0 +1,144 @@
+// The search's working copy of a plot, which is quick to copy and to change.
+import random { Rng }
+import ./choices { Choice }
+import ./plot { Light, Plot }
+import ./venue { Side, Venue }
+
+// One side of one spot, as an index. The left sides are even.
+pub type Slot = Size
+
+pub fn slot_of(spot: Size, side: Side) -> Slot { 2 * spot + Int(side) }
+
+pub fn spot_of(slot: Slot) -> Size { slot / 2 }
+
+data Pick { choice: Choice, circuit: Size }
+
+// Which circuit to use when several have room. The tightest leaves the most room for big lamps.
+pub type Packing = tightest | roomiest
+
+pub type Draft {
+  picks: List<Pick?>,    // For each slot.
+  holders: List<Slot?>,  // For each position.
+  lamps_left: List<Int>,
+  watts_left: List<Int>,
+}
+
+pub fn Draft.new(venue: Venue) -> Draft {
+  Draft {
+    picks: List.filled(2 * venue.spots.size, none),
+    holders: List.filled(venue.positions.size, none),
+    lamps_left: venue.lamps.map(lamp => lamp.count),
+    watts_left: venue.circuits.map(circuit => circuit.watts),
+  }
+}
+
+pub fn Draft.choice(self, slot: Slot) -> Choice? { @picks[slot]?.choice }
+
+pub fn Draft.is_lit(self, slot: Slot) -> Bool { @picks[slot] is not none }
+
+pub fn Draft.has_both_sides(self, spot: Size) -> Bool {
+  @is_lit(slot_of(spot, :left)) and @is_lit(slot_of(spot, :right))
+}
+
+pub fn Draft.spare_watts(self) -> Int { @watts_left.sum() }
+
+pub fn Draft.clear(edit self, venue: Venue, slot: Slot) {
+  pick = @picks[slot].take() else return
+  @holders[pick.choice.position] = none
+  @lamps_left[pick.choice.lamp] += 1
+  @watts_left[pick.circuit] += venue.lamps[pick.choice.lamp].watts
+}
+
+// Lights a dark slot with this choice, or returns false if something that it needs is in use.
+pub fn Draft.try_hang(
+  edit self,
+  venue: Venue,
+  slot: Slot,
+  choice: Choice,
+  packing: Packing,
+) -> Bool {
+  require not @is_lit(slot)
+
+  if @holders[choice.position] is not none or @lamps_left[choice.lamp] == 0 { return false }
+  circuit = @circuit_with_room(venue, choice, packing) else return false
+
+  @picks[slot] = Pick { choice, circuit }
+  @holders[choice.position] = slot
+  @lamps_left[choice.lamp] -= 1
+  @watts_left[circuit] -= venue.lamps[choice.lamp].watts
+  true
+}
+
+fn Draft.circuit_with_room(self, venue: Venue, choice: Choice, packing: Packing) -> Size? {
+  watts = venue.lamps[choice.lamp].watts
+  bar = venue.positions[choice.position].bar
+  var best: Size? = none
+  for circuit, room in @watts_left {
+    if room < watts or not venue.circuits[circuit].bars.has(bar) { continue }
+
+    is_better = match (best, packing) {
+      (none, _) => true
+      (some(other), :tightest) => room < @watts_left[other]
+      (some(other), :roomiest) => room > @watts_left[other]
+    }
+
+    if is_better { best = circuit }
+  }
+
+  best
+}
+
+// Takes down whatever stands in the way of this choice, and returns the slots that went dark.
+pub fn Draft.make_room(edit self, venue: Venue, choice: Choice, edit rng: Rng) -> List<Slot> {
+  var cleared = List<Slot>()
+  while @blocker(venue, choice, edit rng) is some(slot) {
+    @clear(venue, slot)
+    cleared.push(slot)
+  }
+
+  cleared
+}
+
+// Picks at random one of the lights that use something which this choice lacks.
+fn Draft.blocker(self, venue: Venue, choice: Choice, edit rng: Rng) -> Slot? {
+  if @holders[choice.position] is some(slot) { return slot }
+  if @lamps_left[choice.lamp] == 0 {
+    return rng.choice(@slots_where(pick => pick.choice.lamp == choice.lamp))
+  }
+
+  if @circuit_with_room(venue, choice, :tightest) is not none { return none }
+  bar = venue.positions[choice.position].bar
+  rng.choice(@slots_where(pick => venue.circuits[pick.circuit].bars.has(bar)))
+}
+
+fn Draft.slots_where(self, matches: fn(Pick) -> Bool) -> List<Slot> {
+  var slots = List<Slot>()
+  for slot, pick in @picks {
+    if pick is some(hung) and matches(hung) { slots.push(slot) }
+  }
+
+  slots
+}
+
+// Numbers the lamps of each kind along the bars, and has the Plot check every light.
+pub fn Draft.to_plot(self, venue: Venue) -> Plot {
+  var plot = Plot(venue), numbers = List.filled(venue.lamps.size, 0)
+  for position, holder in @holders {
+    slot = holder else continue
+    pick = @picks[slot] else panic("a position's holder is lit")
+    lamp = pick.choice.lamp
+    numbers[lamp] += 1
+    light = Light {
+      spot: spot_of(slot),
+      side: Side.all[slot % 2],
+      position,
+      lamp,
+      lamp_number: numbers[lamp],
+      circuit: pick.circuit,
+    }
+
+    if not plot.hang(light) { panic("the search proposed a light that breaks a rule") }
+  }
+
+  plot
+}
