@@ -35,7 +35,7 @@ pub fn survey(venue: Venue, spot: Spot, side: Side) -> Survey {
 
       if venue.screens.find_where(screen => not glare.misses(beam, screen)) is some(screen) {
         found.screens_hit.add(screen)
-      } else if not can_power(venue, position, lamp.watts) {
+      } else if circuits_for(venue, position, lamp.watts).is_empty() {
         found.lacks_power = true
       } else {
         cost = cost_of(venue, spot, beam)
@@ -47,8 +47,14 @@ pub fn survey(venue: Venue, spot: Spot, side: Side) -> Survey {
   found
 }
 
-fn can_power(venue: Venue, position: Position, watts: Watts) -> Bool {
-  venue.circuits.any(circuit => circuit.watts >= watts and circuit.bars.has(position.bar))
+// The circuits that could feed this many watts at a position, if they fed nothing else.
+pub fn circuits_for(venue: Venue, position: Position, watts: Watts) -> List<Size> {
+  var circuits = List<Size>()
+  for index, circuit in venue.circuits {
+    if circuit.watts >= watts and circuit.bars.has(position.bar) { circuits.push(index) }
+  }
+
+  circuits
 }
 
 // The angle by which the beam clears the nearest screen, if there are any.

@@ -1,6 +1,6 @@
 // The search's working copy of a plot, which is quick to copy and to change.
 import random { Rng }
-import ./choices { Choice }
+import ./choices { Choice, circuits_for }
 import ./plot { Light, Plot }
 import ./venue { Side, Venue }
 
@@ -40,7 +40,8 @@ pub fn Draft.has_both_sides(self, spot: Size) -> Bool {
   @is_lit(slot_of(spot, :left)) and @is_lit(slot_of(spot, :right))
 }
 
-pub fn Draft.spare_watts(self) -> Int { @watts_left.sum() }
+// This is higher when there are more spare watts, and when they're on fewer circuits.
+pub fn Draft.spare_power(self) -> i128 { @watts_left.sum(watts => i128(watts * watts)) }
 
 pub fn Draft.clear(edit self, venue: Venue, slot: Slot) {
   pick = @picks[slot].take() else return
@@ -91,24 +92,61 @@ fn Draft.circuit_with_room(self, venue: Venue, choice: Choice, packing: Packing)
 // Takes down whatever stands in the way of this choice, and returns the slots that went dark.
 pub fn Draft.make_room(edit self, venue: Venue, choice: Choice, edit rng: Rng) -> List<Slot> {
   var cleared = List<Slot>()
-  while @blocker(venue, choice, edit rng) is some(slot) {
-    @clear(venue, slot)
-    cleared.push(slot)
+  if @holders[choice.position] is some(holder) {
+    cleared.push(@clear_one_of(venue, [holder], edit rng))
+  }
+
+  if @lamps_left[choice.lamp] == 0 {
+    cleared.push(
+      @clear_one_of(venue, @slots_where(pick => pick.choice.lamp == choice.lamp), edit rng)
+    )
+  }
+
+  if @circuit_with_room(venue, choice, :tightest) is not none { return cleared }
+  if rng.chance(0.25) and @replug_for(venue, choice) { return cleared }
+
+  // Only one circuit is emptied, since room that's spread over several is of no use.
+  watts = venue.lamps[choice.lamp].watts
+  circuit = rng.choice(circuits_for(venue, venue.positions[choice.position], watts))
+    else panic("every choice has a circuit")
+  while @watts_left[circuit] < watts {
+    cleared.push(@clear_one_of(venue, @slots_where(pick => pick.circuit == circuit), edit rng))
   }
 
   cleared
 }
 
-// Picks at random one of the lights that use something which this choice lacks.
-fn Draft.blocker(self, venue: Venue, choice: Choice, edit rng: Rng) -> Slot? {
-  if @holders[choice.position] is some(slot) { return slot }
-  if @lamps_left[choice.lamp] == 0 {
-    return rng.choice(@slots_where(pick => pick.choice.lamp == choice.lamp))
+// Tries to make room for one more lamp by plugging them all in afresh, the largest first. It
+// changes nothing if they don't fit that way.
+fn Draft.replug_for(edit self, venue: Venue, newcomer: Choice) -> Bool {
+  if @watts_left.sum() < venue.lamps[newcomer.lamp].watts { return false }
+
+  var lamps: List<(Slot?, Choice)> = [(none, newcomer)]
+  for slot, pick in @picks {
+    if pick is some(hung) { lamps.push((slot, hung.choice)) }
   }
 
-  if @circuit_with_room(venue, choice, :tightest) is not none { return none }
-  bar = venue.positions[choice.position].bar
-  rng.choice(@slots_where(pick => venue.circuits[pick.circuit].bars.has(bar)))
+  lamps.sort_by_int(lamp => -venue.lamps[lamp.1.lamp].watts)
+  var fresh = Draft(venue), held_back = (0, 0)
+  for (slot, choice) in lamps {
+    if slot is some(hung) {
+      if not fresh.try_hang(venue, hung, choice, :tightest) { return false }
+    } else {
+      circuit = fresh.circuit_with_room(venue, choice, :tightest) else return false
+      held_back = (circuit, venue.lamps[choice.lamp].watts)
+      fresh.watts_left[circuit] -= held_back.1
+    }
+  }
+
+  fresh.watts_left[held_back.0] += held_back.1
+  self = fresh
+  true
+}
+
+fn Draft.clear_one_of(edit self, venue: Venue, slots: [Slot], edit rng: Rng) -> Slot {
+  slot = rng.choice(slots) else panic("what has run out is in use")
+  @clear(venue, slot)
+  slot
 }
 
 fn Draft.slots_where(self, matches: fn(Pick) -> Bool) -> List<Slot> {

@@ -39,3 +39,12 @@ test "making room frees a position, a lamp or a circuit" {
   expect not draft.make_room(venue, choice, edit rng).is_empty()
   expect draft.try_hang(venue, 3, choice, :tightest)
 }
+
+test "plugging in afresh gathers spare watts, and keeps the same lights" {
+  venue = read_venue(chapel)
+  var draft = Draft(venue)
+  expect draft.try_hang(venue, 0, led(0), :tightest) and draft.try_hang(venue, 1, par(3), :tightest)
+  expect draft.watts_left == [400, 400]
+  expect draft.replug_for(venue, par(2)) and draft.try_hang(venue, 3, par(2), :tightest)
+  expect draft.to_plot(venue).lights.map(light => light.position) == [0, 2, 3]
+}

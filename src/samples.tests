@@ -1,0 +1,39 @@
+// Venues for the tests of several modules.
+import random
+import ./venue { Venue }
+import ./venue_file { read_venue }
+
+const christmas_file: [u8] = embed "../examples/christmas.txt"
+
+pub fn christmas_text() -> Text { christmas_file.utf8_lossy() }
+
+pub fn christmas() -> Venue { read_venue(christmas_text()) }
+
+// A small venue that's usually short of positions, lamps or power.
+pub fn cramped(seed: i128) -> Venue {
+  var rng = random.new(seed)
+  var text = "units: feet\nstage: width 30, depth 20\n"
+  for bar in 0..2 {
+    y = -10 + 8 * bar
+    text += "bar {bar}: from -14 {y}, to 14 {y}, height 18, positions {rng.between(2, 4)}\n"
+  }
+
+  for lamp in 0..rng.between(1, 3) {
+    text += "lamp {lamp}: beam {rng.between(8, 40)}, watts {100 * rng.between(1, 6)}"
+    text += ", count {rng.between(1, 4)}\n"
+  }
+
+  for circuit in 0..rng.between(1, 3) {
+    reach = if rng.chance(0.4) { ", bar {rng.below(2)}" } else { "" }
+    text += "circuit {circuit}: watts {100 * rng.between(3, 14)}{reach}\n"
+  }
+
+  x = rng.between(-15, 8)
+  text += "screen Words: from {x} 15, to {x + 7} 17, bottom {rng.between(0, 6)}, top 12\n"
+  for spot in 0..rng.between(1, 4) {
+    text += "spot Spot {spot}: at {rng.between(-10, 10)} {rng.between(0, 10)}"
+    text += ", width {rng.between(2, 6)}\n"
+  }
+
+  read_venue(text)
+}

@@ -1,0 +1,191 @@
+// Picks a lamp, a position and a circuit for each side of every spot.
+//
+// Fitting lamps onto circuits is bin packing, so there's no quick way to the best plot. This search
+// keeps forcing one spot's lights into a draft, rehangs whatever that displaced, and keeps the
+// change unless it's worse. Its seed is fixed, so the same venue always gives the same plot.
+import random { Rng }
+import ./choices { Choice, survey }
+import ./draft { Draft, Packing, Slot, slot_of, spot_of }
+import ./plot { Plot }
+import ./venue { Side, Venue }
+
+const base_rounds = 2000
+const rounds_per_spot = 400
+
+// The search has these goals in turn. While it works on one, it ignores the later ones, which would
+// otherwise block changes that only pay off a few rounds later.
+//
+// Spare watts are only of use together, so a change that scatters them and gains nothing is kept
+// only by `scatter_chance`.
+table Goal   | packing: Packing | scatter_chance: F64 {
+  // The most spots with both sides.
+  most_pairs | :tightest        | 0.03
+  // Both sides for those that are listed first, and then one side for the others.
+  most_sides | :tightest        | 0.3
+  best_looks | :roomiest        | 1.0
+}
+
+// These compare from left to right, and higher is better.
+type Score = (Int, Int, Int, Int)
+
+type Search {
+  venue: read Venue,
+  choices: List<List<Choice>>,  // For each slot, in the order that the goal prefers.
+  goal: Goal = :most_pairs,
+}
+
+pub fn plan(venue: Venue) -> Plot {
+  var search = Search { venue, choices: [] }
+  for spot in venue.spots {
+    for side in Side.all { search.choices.push(survey(venue, spot, side).choices) }
+  }
+
+  var draft = Draft(venue), rng = random.new(1)
+  every_spot: List<Size> = List.filled_by(venue.spots.size, spot => spot)
+  for goal in Goal.all {
+    search.pursue(goal)
+    search.fill(edit draft, every_spot)
+    draft = search.improve(draft, edit rng)
+  }
+
+  // After this, no dark side could be lit with what's left over.
+  search.fill(edit draft, every_spot)
+  draft.to_plot(venue)
+}
+
+// Until it's time for looks, the lamps that draw the least come first.
+fn Search.pursue(edit self, goal: Goal) {
+  @goal = goal
+  for edit list in @choices {
+    list.sort_by_int(choice => choice.cost)
+    if goal is not :best_looks { list.sort_by_int(choice => @venue.lamps[choice.lamp].watts) }
+  }
+}
+
+fn Search.improve(self, take start: Draft, edit rng: Rng) -> Draft {
+  var best = start, best_score = @score(best)
+  for _ in 0..base_rounds + rounds_per_spot * @venue.spots.size {
+    target = rng.choice(@targets(best)) else break
+    var trial = copy best
+    @disturb(edit trial, target, edit rng)
+
+    score = @score(trial)
+    if score > best_score or (score == best_score and @takes_tie(trial, best, edit rng)) {
+      best = trial
+      best_score = score
+    }
+  }
+
+  best
+}
+
+fn Search.takes_tie(self, trial: Draft, best: Draft, edit rng: Rng) -> Bool {
+  trial.spare_power() >= best.spare_power() or rng.chance(@goal.scatter_chance)
+}
+
+fn Search.score(self, draft: Draft) -> Score {
+  var pairs = 0, ranks = 0, sides = 0, cost = 0
+  for spot in 0..@venue.spots.size {
+    if draft.has_both_sides(spot) {
+      pairs += 1
+      ranks += spot
+    }
+
+    for side in Side.all {
+      choice = draft.choice(slot_of(spot, side)) else continue
+      sides += 1
+      cost += choice.cost
+    }
+  }
+
+  match @goal {
+    :most_pairs => (pairs, 0, 0, 0)
+    :most_sides => (pairs, -ranks, sides, 0)
+    :best_looks => (pairs, -ranks, sides, -cost)
+  }
+}
+
+// The spots that could do better by the current goal.
+fn Search.targets(self, draft: Draft) -> List<Size> {
+  var spots = List<Size>()
+  for spot in 0..@venue.spots.size {
+    slots = [slot_of(spot, :left), slot_of(spot, :right)]
+    is_target = match @goal {
+      :most_pairs => not draft.has_both_sides(spot) and slots.all(slot => @is_possible(slot))
+      :most_sides => slots.any(slot => @is_possible(slot) and not draft.is_lit(slot))
+      :best_looks => slots.any(slot => @is_possible(slot))
+    }
+
+    if is_target { spots.push(spot) }
+  }
+
+  spots
+}
+
+fn Search.is_possible(self, slot: Slot) -> Bool { not @choices[slot].is_empty() }
+
+fn Search.disturb(self, edit draft: Draft, target: Size, edit rng: Rng) {
+  // A few other spots are rehung too, which lets lamps move between circuits.
+  var others = List<Size>()
+  for _ in 0..rng.below(4) { others.push(rng.below(@venue.spots.size)) }
+  for spot in others {
+    for side in Side.all { draft.clear(@venue, slot_of(spot, side)) }
+  }
+
+  var disturbed = others + [target]
+  for spot in copy disturbed {
+    for side in Side.all {
+      if not rng.chance(if spot == target { 0.75 } else { 0.15 }) { continue }
+      disturbed.append(@force(edit draft, slot_of(spot, side), edit rng).map(spot_of))
+    }
+  }
+
+  rng.shuffle(edit disturbed)
+  @fill(edit draft, disturbed)
+}
+
+// Lights a slot with a random choice, and returns the slots that went dark to allow it.
+fn Search.force(self, edit draft: Draft, slot: Slot, edit rng: Rng) -> List<Slot> {
+  if not @is_possible(slot) { return [] }
+
+  // For looks, the better choices are likelier. For coverage, an unlikely one may be the key.
+  choices = @choices[slot]
+  reach = if @goal is :best_looks {
+    1 + rng.below(1 + rng.below(choices.size))
+  } else {
+    choices.size
+  }
+
+  choice = choices[rng.below(reach)]
+  draft.clear(@venue, slot)
+  cleared = draft.make_room(@venue, choice, edit rng)
+  if not draft.try_hang(@venue, slot, choice, @goal.packing) { panic("room was just made") }
+  cleared
+}
+
+// Lights these spots with what's free, giving whole pairs the first chance.
+fn Search.fill(self, edit draft: Draft, spots: [Size]) {
+  for spot in spots {
+    dark_slots =
+      [slot_of(spot, :left), slot_of(spot, :right)].filter(slot => not draft.is_lit(slot))
+    for slot in dark_slots { @hang_first_free(edit draft, slot) }
+    if draft.has_both_sides(spot) { continue }
+
+    for side in Side.all {
+      slot = slot_of(spot, side)
+      if @goal is :most_pairs or dark_slots.has(slot) { draft.clear(@venue, slot) }
+    }
+  }
+
+  if @goal is :most_pairs { return }
+  for spot in spots {
+    for side in Side.all { @hang_first_free(edit draft, slot_of(spot, side)) }
+  }
+}
+
+fn Search.hang_first_free(self, edit draft: Draft, slot: Slot) {
+  if draft.is_lit(slot) { return }
+  for choice in @choices[slot] {
+    if draft.try_hang(@venue, slot, choice, @goal.packing) { return }
+  }
+}

@@ -1,0 +1,118 @@
+import ./plot { Light }
+import ./samples
+import ./venue_file { read_venue }
+
+// The spots with both sides, how early they're listed, and the sides that are lit.
+fn coverage(plot: Plot) -> (Int, Int, Int) {
+  var pairs = 0, ranks = 0
+  for spot in 0..plot.venue.spots.size {
+    if plot.is_lit(spot, :left) and plot.is_lit(spot, :right) {
+      pairs += 1
+      ranks += spot
+    }
+  }
+
+  (pairs, -ranks, plot.lights.size)
+}
+
+// The best coverage of any plot, found by trying them all. It asks a Plot which lights are allowed
+// alone, and shares nothing with the search.
+fn best_coverage(venue: Venue) -> (Int, Int, Int) {
+  var allowed = List<List<Light>>()
+  for spot in 0..venue.spots.size {
+    for side in Side.all { allowed.push(allowed_alone(venue, spot, side)) }
+  }
+
+  var hung = List<Light>(), best = (0, 0, 0)
+  try_all(venue, allowed, edit hung, edit best)
+  best
+}
+
+fn allowed_alone(venue: Venue, spot: Size, side: Side) -> List<Light> {
+  var lights = List<Light>()
+  for position in 0..venue.positions.size {
+    for lamp in 0..venue.lamps.size {
+      for circuit in 0..venue.circuits.size {
+        light = Light { spot, side, position, lamp, lamp_number: 1, circuit }
+        var plot = Plot(venue)
+        if plot.hang(light) { lights.push(light) }
+      }
+    }
+  }
+
+  lights
+}
+
+fn try_all(venue: Venue, rest: [List<Light>], edit hung: List<Light>, edit best: (Int, Int, Int)) {
+  if rest.is_empty() {
+    paired =
+      hung.filter(a => a.side == :left and hung.any(b => b.spot == a.spot and b.side == :right))
+    best = max(best, (paired.size, -paired.sum(light => Int(light.spot)), hung.size))
+    return
+  }
+
+  for light in rest[0] {
+    if hung.any(other => other.position == light.position) { continue }
+    if hung.count(other => other.lamp == light.lamp) == venue.lamps[light.lamp].count { continue }
+
+    hung.push(light)
+    load =
+      hung.sum(each => if each.circuit == light.circuit { venue.lamps[each.lamp].watts } else { 0 })
+    if load <= venue.circuits[light.circuit].watts {
+      try_all(venue, rest[1..], edit hung, edit best)
+    }
+
+    _ = hung.pop()
+  }
+
+  try_all(venue, rest[1..], edit hung, edit best)
+}
+
+// The search doesn't promise the best plot for every venue, so the seeds are fixed. The last few
+// need two spots to change at once.
+test "small venues get the best coverage that there is" {
+  set_time_limit(120s)
+  for seed in List.filled_by(200, seed => seed) + [211, 1175, 1317, 1358] {
+    venue = samples.cramped(seed)
+    expect (seed, coverage(plan(venue))) == (seed, best_coverage(venue))
+  }
+}
+
+test "the same venue gives the same plot" {
+  expect plan(samples.christmas()).lights == plan(samples.christmas()).lights
+}
+
+test "a venue with nothing to hang, or nobody to light, gives an empty plot" {
+  venue = read_venue("units: feet\nstage: width 9, depth 9\n" + each("", "spot A: at 0 0"))
+  expect plan(venue).lights == []
+}
+
+test "with plenty of everything, each side gets its best-looking choice" {
+  plot = plan(read_venue("""
+    units: feet
+    stage: width 30, depth 20
+    bar Front: from -20 -10, to 20 -10, height 18, positions 9
+    lamp Wide: beam 40, watts 100, count 2
+    lamp Snug: beam 12, watts 500, count 2
+    circuit A: watts 1000
+    spot Pulpit: at 0 0
+    """))
+  expect plot.lights.map(light => (light.position, light.lamp)) == [(2, 1), (6, 1)]
+}
+
+// There are 60 sides, 60 positions and 60 lamps, and a circuit fits 700 + 200 + 100 or 600 + 400,
+// so every watt is needed too.
+test "a large venue is fully lit when there's nothing to spare" {
+  var text = "units: feet\nstage: width 80, depth 40\n"
+  for row in 0..5 {
+    text += "bar {row}: from -33 {8 * row - 8}, to 33 {8 * row - 8}, height 18, positions 12\n"
+    for seat in 0..6 { text += "spot {row}-{seat}: at {12 * seat - 30} {8 * row}\n" }
+  }
+
+  for watts in [100, 200, 400, 600, 700] {
+    text += "lamp {watts}: beam 20, watts {watts}, count 12\n"
+  }
+
+  for circuit in 0..24 { text += "circuit {circuit}: watts 1000\n" }
+  expect plan(read_venue(text)).short_spots() == []
+}
