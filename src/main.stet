@@ -2,6 +2,8 @@
 import cli
 import io
 import system
+import ./search { plan }
+import ./summary { summary }
 import ./venue_file { read_venue }
 
 // Works out where to hang and aim a church's stage lights.
@@ -17,6 +19,6 @@ fn main() -> u8 {
   options = cli.read<Options>("lightplot") catch e { return cli.report(e) }
   text = io.read_text(options.venue.path()) catch e { return report_error(2, "{e}") }
   venue = read_venue(text) catch e { return report_error(1, "{e}") }
-  Console.print("Read {venue.spots.size.with_noun("spot", "spots")}.")
+  io.write_stdout(summary(plan(venue))) catch e { return report_error(3, "{e}") }
   0
 }

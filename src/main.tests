@@ -16,3 +16,26 @@ test "a mistake in the venue gives 1, and a file that can't be read gives 2" wit
       == CommandResult { exit_code: 2, stderr: "lightplot: \"x\": no such file or folder\n" }
   })
 }
+
+const chapel = """
+  units: feet
+  stage: width 30, depth 20
+  bar Front: from -10 -10, to 10 -10, height 20, positions 2
+  lamp Par: beam 20, watts 500, count 4
+  circuit A: watts 1800
+  spot Pulpit: at 0 0
+  spot Altar: at 0 2
+  """
+
+test "the summary gives the short spots and each circuit's load" with scenarios {
+  with_venue(chapel, () => {
+    expect run_command("venue.txt") == CommandResult {
+      stdout: """
+        1 of 2 spots lit from both sides, with 2 lamps.
+        Altar: No light from either side: the positions that would do are taken.
+        Circuit A: 1000 of 1800 W
+
+        """,
+    }
+  })
+}

@@ -1,0 +1,46 @@
+// Says which spots lack light from both sides, and what the leader could change.
+import ./choices { survey }
+import ./plot { Plot }
+import ./venue { Side, Spot }
+
+// `reasons` has a sentence for each dark side, or one for both.
+pub data Shortfall { spot: Spot, reasons: List<Text> }
+
+pub fn shortfalls(plot: Plot) -> List<Shortfall> {
+  plot.short_spots().map(index => {
+    spot = plot.venue.spots[index]
+    dark_sides = Side.all.filter(side => not plot.is_lit(index, side))
+    causes = dark_sides.map(side => cause(plot, spot, side))
+    if causes is [left, right] and left == right {
+      return Shortfall { spot, reasons: ["No light from either side: {left}."] }
+    }
+
+    reasons: List<Text> =
+      List.filled_by(causes.size, at => "No light from the {dark_sides[at].name}: {causes[at]}.")
+    Shortfall { spot, reasons }
+  })
+}
+
+// Names the last obstacle that any position and lamp got as far as. It relies on the search having
+// left no side dark that could be lit with what's spare.
+fn cause(plot: Plot, spot: Spot, side: Side) -> Text {
+  venue = plot.venue
+  found = survey(venue, spot, side)
+  if not found.has_position { return "no hanging position is at a good angle" }
+  if found.choices.is_empty() {
+    if found.lacks_power { return "no circuit there can power a lamp that would do" }
+    if found.screens_hit.is_empty() { return "no lamp is wide enough to cover it" }
+
+    screens = found.screens_hit.keys().sorted().map(screen => venue.screens[screen].name)
+    return "every beam that covers it would hit {screens.join(" or ")}"
+  }
+
+  free = found.choices.filter(choice => plot.lights.all(light => light.position != choice.position))
+  if free.is_empty() { return "the positions that would do are taken" }
+
+  has_spare_lamp = free.any(choice => {
+    plot.lights.count(light => light.lamp == choice.lamp) < venue.lamps[choice.lamp].count
+  })
+
+  if has_spare_lamp { "the circuits are too full" } else { "the lamps that would do are in use" }
+}

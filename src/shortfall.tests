@@ -1,0 +1,60 @@
+import ./plot { Light }
+import ./samples
+import ./search { plan }
+import ./venue_file { read_venue }
+
+const room = "units: feet\nstage: width 30, depth 20\nspot Pulpit: at 0 0\n"
+const bar = "bar Front: from -10 -10, to 10 -10, height 20, positions 2\n"
+const lamps = "lamp Par: beam 20, watts 500, count 4\n"
+const power = "circuit A: watts 2000\n"
+
+fn explain(text: Str) -> Text {
+  shortfalls(plan(read_venue(room + text)))
+    .map(short => "{short.spot.name}. {short.reasons.join(" ")}")
+    .join("\n")
+}
+
+test "a spot with both sides isn't named" { expect explain(bar + lamps + power) == "" }
+
+test "what could never work is explained" {
+  expect explain(lamps + power)
+    == "Pulpit. No light from either side: no hanging position is at a good angle."
+  expect explain(bar + power + "lamp Pin: beam 2, watts 9, count 2")
+    == "Pulpit. No light from either side: no lamp is wide enough to cover it."
+  expect explain(bar + lamps + "circuit A: watts 499")
+    == "Pulpit. No light from either side: no circuit there can power a lamp that would do."
+  expect explain(bar + lamps + power + "screen Words: from 2 4, to 6 4, bottom 0, top 3")
+    == "Pulpit. No light from the left: every beam that covers it would hit Words."
+}
+
+test "what has run out is explained" {
+  expect explain(bar + lamps + power + "spot Altar: at 0 2")
+    == "Altar. No light from either side: the positions that would do are taken."
+  expect explain(bar + power + "lamp Par: beam 20, watts 500")
+    .ends_with(": the lamps that would do are in use.")
+  expect explain(bar + lamps + "circuit A: watts 999").ends_with(": the circuits are too full.")
+}
+
+test "no side is left dark that a spare lamp could light" (seed: u32) {
+  var plot = plan(samples.cramped(seed))
+  venue = copy plot.venue
+  for spot in plot.short_spots() {
+    for side in Side.all.filter(side => not plot.is_lit(spot, side)) {
+      for choice in survey(venue, venue.spots[spot], side).choices {
+        lamp_number = plot.lights.count(light => light.lamp == choice.lamp) + 1
+        for circuit in 0..venue.circuits.size {
+          light = Light {
+            spot,
+            side,
+            position: choice.position,
+            lamp: choice.lamp,
+            lamp_number,
+            circuit,
+          }
+
+          expect not plot.hang(light)
+        }
+      }
+    }
+  }
+}
