@@ -27,7 +27,7 @@ screen Lyrics:       from -6 25.5, to 6 25.5, bottom 11, top 18
 
 spot Pulpit:       at -9 4, face 6
 spot Song leader:  at 1 3
-spot Manger:       at 11 7, face 3.5, width 6
+spot Manger:       at 11 10, face 3.5, width 6
 spot Piano:        at -18 10, face 4
 spot Choir left:   at -5 17, face 7, width 8
 spot Choir right:  at 5 17, face 7, width 8

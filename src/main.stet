@@ -1,15 +1,34 @@
-// lightplot VENUE
+// lightplot VENUE FOLDER
 import cli
 import io
 import system
+import ./plan_view { draw_plan }
+import ./plot { Plot }
 import ./search { plan }
 import ./summary { summary }
 import ./venue_file { read_venue }
 
-// Works out where to hang and aim a church's stage lights.
-data Options { venue: cli.File }
+// Works out where to hang and aim a church's stage lights, and draws the result.
+data Options {
+  venue: cli.File,   // the bars, lamps, circuits, screens and spots
+  folder: cli.File,  // where to save the drawings
+}
 
-Options is cli.Cli { venue as "VENUE" }
+Options is cli.Cli { venue as "VENUE", folder as "FOLDER" }
+
+data Page { file_name: Text, svg: Text }
+
+fn draw_pages(plot: Plot) -> List<Page> { [Page { file_name: "plan.svg", svg: draw_plan(plot) }] }
+
+fn save_pages(folder: Path, pages: [Page], venue_file: Path) {
+  for page in pages {
+    path: Path = "{folder}/{page.file_name}"
+    if io.is_same_file(path, venue_file) { fail io.error(path, :exists) }
+  }
+
+  io.make_folders(folder)
+  for page in pages { io.save("{folder}/{page.file_name}", page.svg) }
+}
 
 fn report_error(exit_code: u8, message: Str) -> u8 {
   io.report(exit_code, "lightplot: {system.unquoted_line(message)}")
@@ -19,6 +38,12 @@ fn main() -> u8 {
   options = cli.read<Options>("lightplot") catch e { return cli.report(e) }
   text = io.read_text(options.venue.path()) catch e { return report_error(2, "{e}") }
   venue = read_venue(text) catch e { return report_error(1, "{e}") }
-  io.write_stdout(summary(plan(venue))) catch e { return report_error(3, "{e}") }
+
+  plot = plan(venue)
+  save_pages(options.folder.path(), draw_pages(plot), options.venue.path()) catch e {
+    return report_error(3, "the drawings weren't all saved: {e}")
+  }
+
+  io.write_stdout(summary(plot)) catch e { return report_error(3, "{e}") }
   0
 }

@@ -1,5 +1,5 @@
 // These tests run the real main on a simulated machine.
-import server/scenarios { CommandResult, run_command }
+import server/scenarios { CommandResult, read_file, run_command, write_file }
 
 fn with_venue(text: Str, scene: fn()) {
   scenarios.run(main, autostart: false, files: [("venue.txt", text)], scene)
@@ -7,12 +7,12 @@ fn with_venue(text: Str, scene: fn()) {
 
 test "a mistake in the venue gives 1, and a file that can't be read gives 2" with scenarios {
   with_venue("units feet", () => {
-    expect run_command("venue.txt") == CommandResult {
+    expect run_command("venue.txt plot") == CommandResult {
       exit_code: 1,
       stderr: "lightplot: line 1: expected a colon, as in `spot Pulpit: at -9 4`\n",
     }
 
-    expect run_command("x")
+    expect run_command("x plot")
       == CommandResult { exit_code: 2, stderr: "lightplot: \"x\": no such file or folder\n" }
   })
 }
@@ -29,7 +29,7 @@ const chapel = """
 
 test "the summary gives the short spots and each circuit's load" with scenarios {
   with_venue(chapel, () => {
-    expect run_command("venue.txt") == CommandResult {
+    expect run_command("venue.txt plot") == CommandResult {
       stdout: """
         1 of 2 spots lit from both sides, with 2 lamps.
         Altar: No light from either side: the positions that would do are taken.
@@ -37,5 +37,20 @@ test "the summary gives the short spots and each circuit's load" with scenarios 
 
         """,
     }
+  })
+}
+
+test "the plan is saved in a new folder" with scenarios {
+  with_venue(chapel, () => {
+    expect run_command("venue.txt plot").exit_code == 0
+    expect (read_file("plot/plan.svg") else "").contains(">Not lit from both sides<")
+  })
+}
+
+test "a failed save gives 3, and a drawing never replaces the venue" with scenarios {
+  with_venue(chapel, () => {
+    expect run_command("venue.txt venue.txt").exit_code == 3
+    write_file("plan.svg", chapel)
+    expect run_command("plan.svg .").exit_code == 3 and read_file("plan.svg") == chapel
   })
 }

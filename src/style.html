@@ -22,6 +22,6 @@ text { font-family: Helvetica, Arial, sans-serif; fill: #20242c }
 .aim { stroke-width: .9; stroke-dasharray: 4 3 }
 .person { fill: #20242c; stroke: #20242c; stroke-width: 1.5 }
 .person.short { fill: #b3141f; stroke: #b3141f }
-.reach { fill: #fff; fill-opacity: .45; stroke-width: .8 }
-.person.reach.short { fill: #fdeeee; stroke-dasharray: 3 2; stroke-width: 1.5 }
+.reach { fill: none; stroke-width: .8 }
+.person.reach.short { fill: none; stroke-dasharray: 3 2; stroke-width: 1.5 }
 </style>

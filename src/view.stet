@@ -99,6 +99,12 @@ pub fn View.reserve(edit self, center: Flat, radius: F64) {
   @taken.push(Area { low: center - vec2(radius, radius), high: center + vec2(radius, radius) })
 }
 
+// Draws a line between two points of the page, and keeps later labels off it.
+pub fn View.solid_line(edit self, edit sheet: Sheet, from: Flat, to: Flat, class: Str) {
+  sheet.line(from, to, class)
+  for step in 0..=24 { @reserve(from.mix(to, F64(step) / 24.0), 2.0) }
+}
+
 // Writes a name in the nearest free place around a point of the page, with a line back to the
 // point if that's far. In a crowd, it takes the place that overlaps the fewest others.
 pub fn View.label(edit self, edit sheet: Sheet, point: Flat, name: Str, class: Str) {

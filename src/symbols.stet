@@ -1,0 +1,46 @@
+// The marks that the plan, the side view and the cards share.
+import vectors { vec2 }
+import ./footprint { Flat }
+import ./sheet { Font, Sheet, margin }
+import ./venue { Side }
+
+pub const lamp_radius = 7.0
+
+// A lamp is a disc with its position's number, and a nose that points along `heading`.
+pub fn draw_lamp(edit sheet: Sheet, center: Flat, heading: Flat, side: Side, number: Int?) {
+  ahead = heading.normalize_or_zero()
+  aside = ahead.perpendicular()
+  tip = center + ahead.scale(2.0 * lamp_radius)
+  sheet.polygon(
+    [
+      center + aside.scale(3.0),
+      tip + aside.scale(5.5),
+      tip - aside.scale(5.5),
+      center - aside.scale(3.0),
+    ],
+    side.name,
+  )
+  sheet.circle(center, lamp_radius, side.name)
+  if number is some(shown) {
+    font = Font { size: 8.5, class: "bold", anchor: :middle, max_width: 11.0 }
+    sheet.text(center + vec2(0.0, 3.0), "{shown}", font)
+  }
+}
+
+pub fn draw_empty_position(edit sheet: Sheet, center: Flat) { sheet.circle(center, 2.6, "empty") }
+
+// Adds a row that explains the colors.
+pub fn draw_key(edit sheet: Sheet) {
+  sheet.bottom += 22.0
+  for index, (class, meaning) in [
+    ("left", "Light from the left"),
+    ("right", "Light from the right"),
+    ("screen", "Screen"),
+    ("person", "Face, lit from both sides"),
+    ("person short", "Face, short of light"),
+  ] {
+    at = vec2(margin + [0.0, 135.0, 280.0, 370.0, 545.0][index], sheet.bottom)
+    sheet.circle(at + vec2(5.0, -4.0), 4.5, class)
+    sheet.text(at + vec2(16.0, 0.0), meaning)
+  }
+}
