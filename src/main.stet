@@ -5,6 +5,7 @@ import system
 import ./plan_view { draw_plan }
 import ./plot { Plot }
 import ./search { plan }
+import ./side_view { draw_side_view }
 import ./summary { summary }
 import ./venue_file { read_venue }
 
@@ -18,7 +19,12 @@ Options is cli.Cli { venue as "VENUE", folder as "FOLDER" }
 
 data Page { file_name: Text, svg: Text }
 
-fn draw_pages(plot: Plot) -> List<Page> { [Page { file_name: "plan.svg", svg: draw_plan(plot) }] }
+fn draw_pages(plot: Plot) -> List<Page> {
+  [
+    Page { file_name: "plan.svg", svg: draw_plan(plot) },
+    Page { file_name: "side.svg", svg: draw_side_view(plot) },
+  ]
+}
 
 fn save_pages(folder: Path, pages: [Page], venue_file: Path) {
   for page in pages {

@@ -96,7 +96,11 @@ fn multiples(step: F64, low: F64, high: F64) -> List<F64> {
 
 // Keeps later labels off a symbol.
 pub fn View.reserve(edit self, center: Flat, radius: F64) {
-  @taken.push(Area { low: center - vec2(radius, radius), high: center + vec2(radius, radius) })
+  @reserve_area(center - vec2(radius, radius), center + vec2(radius, radius))
+}
+
+pub fn View.reserve_area(edit self, a: Flat, b: Flat) {
+  @taken.push(Area { low: a.min(b), high: a.max(b) })
 }
 
 // Draws a line between two points of the page, and keeps later labels off it.
@@ -111,7 +115,7 @@ pub fn View.label(edit self, edit sheet: Sheet, point: Flat, name: Str, class: S
   half = vec2(min(text_width(name, label_size), 200.0) / 2.0 + 2.0, 6.0)
   var places = List<Area>()
   for gap in [9.0, 22.0, 35.0, 48.0] {
-    for (x, y) in [(0.0, 1.0), (0.0, -1.0), (1.0, 0.0), (-1.0, 0.0), (0.8, -1.0), (-0.8, -1.0)] {
+    for (x, y) in [(0.0, -1.0), (0.0, 1.0), (-1.0, 0.0), (1.0, 0.0), (-1.0, -1.0), (1.0, -1.0)] {
       center = point + vec2(x * (half.x + gap), y * (half.y + gap))
       on_page = vec2(center.x.clamp(half.x + 4.0, page_width - half.x - 4.0), center.y)
       places.push(Area { low: on_page - half, high: on_page + half })
