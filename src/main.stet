@@ -2,6 +2,7 @@
 import cli
 import io
 import system
+import ./card { draw_card }
 import ./plan_view { draw_plan }
 import ./plot { Plot }
 import ./search { plan }
@@ -19,20 +20,38 @@ Options is cli.Cli { venue as "VENUE", folder as "FOLDER" }
 
 data Page { file_name: Text, svg: Text }
 
+fn card_name(number: Int) -> Text { "card-{number}.svg" }
+
 fn draw_pages(plot: Plot) -> List<Page> {
-  [
+  var pages: List<Page> = [
     Page { file_name: "plan.svg", svg: draw_plan(plot) },
     Page { file_name: "side.svg", svg: draw_side_view(plot) },
   ]
+
+  for bar in 0..plot.venue.bars.size {
+    pages.push(Page { file_name: card_name(bar + 1), svg: draw_card(plot, bar) })
+  }
+
+  pages
+}
+
+fn is_card_name(name: Str) -> Bool {
+  name.trim_prefix("card-").trim_suffix(".svg").to_int() is some(number)
+    and number >= 1
+    and name == card_name(number)
 }
 
 fn save_pages(folder: Path, pages: [Page], venue_file: Path) {
-  for page in pages {
-    path: Path = "{folder}/{page.file_name}"
+  io.make_folders(folder)
+
+  // The old cards go first, so that nobody hangs a bar from one, even if this run stops partway.
+  old_cards = io.list_names(folder).filter(name => is_card_name(name))
+  for name in old_cards + pages.map(page => page.file_name) {
+    path: Path = "{folder}/{name}"
     if io.is_same_file(path, venue_file) { fail io.error(path, :exists) }
   }
 
-  io.make_folders(folder)
+  for name in old_cards { io.remove("{folder}/{name}") }
   for page in pages { io.save("{folder}/{page.file_name}", page.svg) }
 }
 

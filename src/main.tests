@@ -54,3 +54,16 @@ test "a failed save gives 3, and a drawing never replaces the venue" with scenar
     expect run_command("plan.svg .").exit_code == 3 and read_file("plan.svg") == chapel
   })
 }
+
+test "a card for a bar that's gone is removed, and other files are left" with scenarios {
+  with_venue(chapel + "\nbar Back: from -9 5, to 9 5, height 20, positions 3", () => {
+    expect run_command("venue.txt plot").exit_code == 0
+    expect (read_file("plot/card-2.svg") else "").contains("<title>Back</title>")
+
+    write_file("plot/card-02.svg", "mine")
+    write_file("venue.txt", chapel)
+    expect run_command("venue.txt plot").exit_code == 0
+    expect (read_file("plot/card-1.svg") else "").contains("<title>Front</title>")
+    expect read_file("plot/card-2.svg") is none and read_file("plot/card-02.svg") == "mine"
+  })
+}
