@@ -43,6 +43,9 @@ pub fn Draft.has_both_sides(self, spot: Size) -> Bool {
 // This is higher when there are more spare watts, and when they're on fewer circuits.
 pub fn Draft.spare_power(self) -> i128 { @watts_left.sum(watts => i128(watts * watts)) }
 
+// The spare watts on the emptiest circuit.
+pub fn Draft.most_room(self) -> Int { @watts_left.max() else 0 }
+
 pub fn Draft.clear(edit self, venue: Venue, slot: Slot) {
   pick = @picks[slot].take() else return
   @holders[pick.choice.position] = none

@@ -185,7 +185,11 @@ fn Search.fill(self, edit draft: Draft, spots: [Size]) {
 
 fn Search.hang_first_free(self, edit draft: Draft, slot: Slot) {
   if draft.is_lit(slot) { return }
+
+  // When power is short, this saves looking for a circuit for each choice.
+  most_room = draft.most_room()
   for choice in @choices[slot] {
+    if @venue.lamps[choice.lamp].watts > most_room { continue }
     if draft.try_hang(@venue, slot, choice, @goal.packing) { return }
   }
 }

@@ -18,6 +18,30 @@ expect_text() {
   grep -qF -- "$2" "$1" || { echo "expected '$2' in $1, but got: $(cat "$1")"; exit 1; }
 }
 
+cat > venue.txt <<'END'
+units: meters
+stage: width 10, depth 6
+bar Front: from -3 -3, to 3 -3, height 5.5, positions 2
+lamp Par: beam 20, watts 500, count 4
+circuit A: watts 2300
+spot Pulpit: at 0 0
+spot Mary & Joseph: at 0 1
+END
+cat > expected <<'END'
+1 of 2 spots lit from both sides, with 2 lamps.
+Mary & Joseph: No light from either side: the positions that would do are taken.
+Circuit A: 1000 of 2300 W
+END
+expect_exit 0 "$PROGRAM" venue.txt plot
+diff expected out
+expect_text plot/plan.svg 'Mary &amp; Joseph'
+expect_text plot/side.svg 'Side view'
+expect_text plot/card-1.svg '45° right'
+
+echo 'spot Manger: at 0' >> venue.txt
+expect_exit 1 "$PROGRAM" venue.txt plot
+expect_text err 'line 8: `at` has to be two numbers'
+
 expect_exit 2 "$PROGRAM" missing plot
 expect_text err 'no such file or folder'
 
