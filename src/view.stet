@@ -122,6 +122,8 @@ pub fn View.label(edit self, edit sheet: Sheet, point: Flat, name: Str, class: S
     }
   }
 
+  // What's above the view includes the warnings, so a label never goes there.
+  places.retain(area => area.low.y >= @top_left.y - padding)
   place = places.min_by(area => @taken.count(other => overlap(area, other)))
     else panic("there are always places")
   @taken.push(place)

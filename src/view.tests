@@ -24,3 +24,12 @@ test "labels of one point don't overlap" {
     expect not view.taken[..index].any(other => overlap(place, other))
   }
 }
+
+test "even in a crowd, labels stay out of what's above the view" {
+  var view = View([vec2(0.0, 0.0), vec2(9.0, 9.0)], :meters, 100.0), sheet = Sheet("", "")
+  for _ in 0..40 {
+    view.label(edit sheet, view.on_page(vec2(4.0, 9.0)), "Shepherd", "")
+  }
+
+  expect view.taken.all(place => place.low.y >= 100.0)
+}
