@@ -20,3 +20,7 @@ test "every light has its pool, and everything is labeled" {
     expect svg.contains(">{name}</text>")
   }
 }
+
+test "the plan measures true at its stated scale" {
+  expect samples.measure_faces(draw_plan(plan(samples.two_faces()))) == (2.0, 3.0)
+}

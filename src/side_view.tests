@@ -11,3 +11,7 @@ test "every light has its beam, and everything is labeled" {
 test "any venue can be drawn" (seed: u32) {
   expect not draw_side_view(plan(samples.cramped(seed))).contains("NaN")
 }
+
+test "the side view measures true at its stated scale" {
+  expect samples.measure_faces(draw_side_view(plan(samples.two_faces()))) == (3.0, 1.0)
+}
