@@ -13,3 +13,24 @@
 4. A side counts as lit only if its lamp is on that side and its beam covers the face.
 5. Any spot without light from both sides is named on the plan.
 6. The drawings are to scale, and a lamp that's aimed by its card points at the face.
+
+## Other rules
+- A beam is aimed at the center of the face, and nothing blocks it: not people, scenery or other
+  lamps. The back of a screen counts as the screen.
+- A beam that misses a screen by less than about 0.01° may be rejected as a hit.
+- The search prefers beams that clear the screens by 3°, but allows closer ones. The card flags
+  those with "aim with care", since it gives whole degrees.
+- A lamp serves one side of one spot. Its spill onto another spot doesn't count.
+- A spot that can't have both sides still gets one, if that costs no other spot its pair.
+- Among plots that light as much, the search prefers lamps about 45° round and 40° up, with beams
+  little wider than the spot. Wattage counts only toward circuits, and brightness isn't modeled.
+- A circuit is filled up to its stated wattage, with no margin taken off.
+- The same venue file always gives the same plot, but a small edit can move many lamps.
+- Lamps of one kind are interchangeable, and the cards number them along the bars.
+- A spot may be off the stage. Pools are drawn only where they land on the stage's floor.
+- Every file in the folder that's named like card-7.svg is removed before the new cards are saved.
+  If the venue file is one of the files to be replaced, nothing is saved.
+- Two things of one kind can't have the same name, whatever its case, and two hanging positions
+  can't be in the same place. A name can't have a colon, nor a comma if a circuit names it.
+- Lengths are rounded to a thousandth of the unit, and go up to 1,000 either way. A beam is 1° to
+  179°, a bar has up to 1,000 positions, and wattages and counts go up to a million.
