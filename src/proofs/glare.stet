@@ -57,20 +57,6 @@ proof fn screen_is_behind(
   prove inner(normal, ray_to_screen(lamp, screen, 1, 1, 1)) == corner + sideways + upward
   prove inner(normal, ray_to_screen(lamp, screen, across, up, parts))
     == corner * parts + sideways * across + upward * up
-  slope_stays_negative(corner, sideways, upward, across, up, parts)
-}
-
-proof fn slope_stays_negative(
-  corner: Int,
-  sideways: Int,
-  upward: Int,
-  across: Int,
-  up: Int,
-  parts: Int,
-) {
-  require corner < 0, corner + sideways < 0, corner + upward < 0, corner + sideways + upward < 0
-  require parts > 0, 0 <= across <= parts, 0 <= up <= parts
-  claim corner * parts + sideways * across + upward * up < 0
 }
 
 proof fn behind_is_dark(normal: Ray, axis: Ray, sine_squared: Int, direction: Ray) {
@@ -109,9 +95,7 @@ proof fn angles_add_up(nn: Int, aa: Int, dd: Int, na: Int, nd: Int, da: Int, sin
   require na * na * billion > nn * aa * sine_squared
   claim da * da * billion < dd * aa * (billion - sine_squared)
 
-  prove na * nd * da <= 0
-  prove aa * nd * nd >= 0
+  // The axis's squared cosines with the normal and with the direction add up to at most 1.
   prove nn * da * da + dd * na * na <= nn * aa * dd
   prove dd * (na * na * billion) > dd * (nn * aa * sine_squared)
-  prove nn * (da * da * billion) < nn * (dd * aa * (billion - sine_squared))
 }
