@@ -1,14 +1,9 @@
 import vectors { vec3 }
+import ./drawing { Shape, number_in, shapes, texts }
+import ./optics { cone_of, place }
 import ./samples
 import ./search { plan }
 import ./venue_file { read_venue }
-
-// The texts of a drawing, in order.
-fn texts(svg: Str) -> List<Text> {
-  svg.lines()
-    .filter(line => line.contains("</text>"))
-    .map(line => { "{line.trim_suffix("</text>").cut_last('>').1 else ""}" })
-}
 
 test "a card says where each lamp hangs, what feeds it and how to aim it" {
   plot = plan(read_venue("""
@@ -58,5 +53,126 @@ test "each lamp is on just its bar's card, and aiming by the card finds the face
     pointing = vec3(pan.sin() * tilt.cos(), pan.cos() * tilt.cos(), -tilt.sin())
     to_face = (venue.spots[light.spot].face.in_units() - position.at.in_units()).normalize_or_zero()
     expect (pointing - to_face).length().to_degrees() < 0.71  // Both angles are rounded.
+  }
+}
+
+// The rows of a card's table. Each gives the texts that are written under each heading.
+fn rows_of(svg: Str) -> List<Map<Text, List<Text>>> {
+  var headings = List<Shape>(), rows = List<Map<Text, List<Text>>>()
+  for shape in shapes(svg) {
+    if shape.tag == "polygon" and shape.class == "empty" { rows.push(Map()) }  // A box to tick.
+    if shape.tag != "text" { continue }
+
+    if rows.is_empty() {
+      if shape.class == "bold" { headings.push(shape) }
+    } else if headings.last_where(each => each.points[0].x == shape.points[0].x) is some(heading) {
+      rows[rows.size - 1].get_or_insert(heading.text, []).push(shape.text)
+    }
+  }
+
+  rows
+}
+
+// A bar's lights, in the order of their positions.
+fn lights_on(plot: Plot, bar: Int) -> List<Light> {
+  var lights = List<Light>()
+  for index, position in plot.venue.positions {
+    if position.bar == bar {
+      lights.append(plot.lights.filter(light => light.position == index))
+    }
+  }
+
+  lights
+}
+
+fn gives_length(text: Str, length: F64, tolerance: F64, ending: Str) -> Bool {
+  (number_in(text) - length).abs() <= tolerance + 1e-9 and text.ends_with(ending)
+}
+
+test "each row names its own lamp, circuit and person, and gives true lengths" (seed: u32) {
+  plot = samples.any_plot(seed)
+  venue = plot.venue
+  unit = if venue.unit == :feet { "ft" } else { "m" }
+  for index, bar in venue.bars {
+    svg = draw_card(plot, index)
+    expect texts(svg)[0] == bar.name
+    expect texts(svg)[2].starts_with("This bar is {F64(bar.from.z) / 1000.0} {unit} above")
+
+    (rows, lights) = (rows_of(svg), lights_on(plot, index))
+    expect rows.size == lights.size
+    for at, row in rows {
+      light = lights[at]
+      (lamp, cone) = (venue.lamps[light.lamp], cone_of(venue, light))
+      expect row["Lamp"] == ["{lamp.name} #{light.lamp_number}", "{lamp.beam}°, {lamp.watts} W"]
+      expect row["Circuit"] == [venue.circuits[light.circuit].name]
+      expect row["Aim at"]
+        == [venue.spots[light.spot].name, "face {cone.face.z.round_to(2)} {unit} up"]
+
+      along = (cone.lamp - place(bar.from)).length()
+      expect row["Position"][0] == "{venue.positions[light.position].number}"
+      expect gives_length(row["Position"][1].trim_prefix("at "), along, 0.005, " {unit}")
+      expect gives_length(row["Beam at face"][0], cone.width_at_face(), 0.05, " {unit} wide")
+      expect gives_length(row["Beam at face"][1], cone.throw(), 0.05, " {unit} away")
+    }
+  }
+}
+
+test "a lamp that's hung and aimed by a card alone points at the person it names" (seed: u32) {
+  plot = samples.any_plot(seed)
+  for index, bar in plot.venue.bars {
+    svg = draw_card(plot, index)
+
+    // The volunteer finds the end to measure from by its name.
+    toward = match texts(svg)[2].cut_text("from its ").1 else "" {
+      "left end." => vec3(-1.0, 0.0, 0.0)
+      "right end." => vec3(1.0, 0.0, 0.0)
+      "front end." => vec3(0.0, -1.0, 0.0)
+      "back end." => vec3(0.0, 1.0, 0.0)
+      else => panic("no end is named")
+    }
+
+    ends = [place(bar.from), place(bar.to)].sorted_by(end => -end.dot(toward))
+    along = (ends[1] - ends[0]).normalize_or_zero()
+    expect along.dot(toward) < -0.7  // Nobody could take the other end for that one.
+
+    for row in rows_of(svg) {
+      lamp = ends[0] + along.scale(number_in(row["Position"][1].trim_prefix("at ")))
+      pan = radians_in(row["Pan"][0]) * if row["Pan"][0].ends_with("left") { -1.0 } else { 1.0 }
+      tilt = radians_in(row["Tilt"][0])
+      pointing = vec3(pan.sin() * tilt.cos(), pan.cos() * tilt.cos(), -tilt.sin())
+
+      spot = plot.venue.spots.first_where(each => each.name == row["Aim at"][0])
+        else panic("nobody has that name")
+      to_face = (place(spot.face) - lamp).normalize_or_zero()
+      expect (pointing - to_face).length().to_degrees() < 0.75  // The three numbers are rounded.
+    }
+  }
+}
+
+test "a card's sketch shows each lamp at its position, pointing as it would from above" (
+  seed: u32,
+) {
+  plot = samples.any_plot(seed)
+  for index, bar in plot.venue.bars {
+    sketch = shapes(draw_card(plot, index))
+    ends = (sketch.first_where(shape => shape.class == "bar") else panic("no bar")).points
+    lamps = drawing.lamps(sketch)
+    lights = lights_on(plot, index)
+    expect lamps.size == lights.size
+
+    along = (place(bar.to) - place(bar.from)).xy()
+    for at, light in lights {
+      cone = cone_of(plot.venue, light)
+      fraction = (cone.lamp - place(bar.from)).length() / along.length()
+      expect (lamps[at].center - ends[0].mix(ends[1], fraction)).length() < 0.5
+      expect lamps[at].side == light.side.name
+      expect lamps[at].number == "{plot.venue.positions[light.position].number}"
+
+      // The page's y runs down, so turning the sketch back onto the bar flips it too.
+      heading = lamps[at].heading
+      turned = along.scale(heading.x) - vec2(-along.y, along.x).scale(heading.y)
+      aim = (cone.face - cone.lamp).xy()
+      expect (turned.normalize_or_zero() - aim.normalize_or_zero()).length() < 0.01
+    }
   }
 }

@@ -1,6 +1,7 @@
 // Venues for the tests of several modules.
 import random
-import ./venue { Venue }
+import ./plot { Light, Plot }
+import ./venue { Side, Venue }
 import ./venue_file { read_venue }
 
 const christmas_file: [u8] = embed "../examples/christmas.txt"
@@ -36,6 +37,70 @@ pub fn cramped(seed: i128) -> Venue {
   }
 
   read_venue(text)
+}
+
+// A venue in either unit, with bars and screens at any angle, and some spots off the stage.
+pub fn irregular(edit rng: random.Rng) -> Venue {
+  var text = "units: {if rng.chance(0.5) { "feet" } else { "meters" }}\n"
+  text += "stage: width {rng.between(20, 50)}, depth {rng.between(12, 25)}\n"
+  for bar in 0..rng.between(2, 4) {
+    text += "bar Bar {bar}: from {any_place(edit rng, -15, 8)}, to {any_place(edit rng, -15, 8)}"
+    text += ", height {16 + 2 * bar}.25, positions {rng.between(1, 8)}\n"
+  }
+
+  for lamp in 0..3 {
+    text += "lamp Lamp {lamp}: beam {F64(rng.between(80, 200 + 300 * lamp)) / 10.0}"
+    text += ", watts {rng.between(100, 700)}, count {rng.between(2, 5)}\n"
+  }
+
+  for circuit in 0..3 {
+    text += "circuit Circuit {circuit}: watts {rng.between(900, 2400)}\n"
+  }
+
+  for screen in 0..rng.between(0, 3) {
+    text += "screen Screen {screen}: from {any_place(edit rng, 14, 18)}"
+    text += ", to {any_place(edit rng, 19, 24)}"
+    text += ", bottom {rng.between(2, 9)}, top {rng.between(10, 20)}\n"
+  }
+
+  for spot in 0..rng.between(3, 6) {
+    text += "spot Spot {spot}: at {any_place(edit rng, -3, 13)}"
+    text += ", face {rng.between(3, 7)}.5, width {rng.between(2, 6)}\n"
+  }
+
+  read_venue(text)
+}
+
+fn any_place(edit rng: random.Rng, front: Int, back: Int) -> Text {
+  "{F64(rng.between(-1800, 1800)) / 100.0} {F64(rng.between(100 * front, 100 * back)) / 100.0}"
+}
+
+// Lights that are hung at random in an irregular venue. Unlike the search's, they're in no order,
+// and often graze a screen or the stage's edge.
+pub fn any_plot(seed: i128) -> Plot {
+  var rng = random.new(seed)
+  venue = irregular(edit rng)
+  var plot = Plot(venue)
+  for _ in 0..500 {
+    light = Light {
+      spot: rng.below(venue.spots.size),
+      side: Side.all[rng.below(2)],
+      position: rng.below(venue.positions.size),
+      lamp: rng.below(venue.lamps.size),
+      lamp_number: rng.between(1, 5),
+      circuit: rng.below(venue.circuits.size),
+    }
+
+    if not plot.is_lit(light.spot, light.side) { _ = plot.hang(light) }
+  }
+
+  plot
+}
+
+test "most random plots have several lights, and both lit and short spots" {
+  plots = List.filled_by(40, seed => any_plot(seed))
+  expect plots.count(plot => plot.lights.size >= 4) >= 25
+  expect plots.count(plot => 0 < plot.short_spots().size < plot.venue.spots.size) >= 20
 }
 
 // Two faces that are 2 m apart across the stage, 3 m apart in depth and 1 m apart in height.
