@@ -176,3 +176,49 @@ test "a card's sketch shows each lamp at its position, pointing as it would from
     }
   }
 }
+
+// Checks each row's clearance against the model's, and returns how many say "aim with care".
+fn check_clearances(plot: Plot) -> Int {
+  var warnings = 0
+  for bar in 0..plot.venue.bars.size {
+    lights = lights_on(plot, bar)
+    for at, row in rows_of(draw_card(plot, bar)) {
+      cone = cone_of(plot.venue, lights[at])
+      gaps = plot.venue.screens.map(screen => cone.degrees_from_screen(screen))
+      cell = row["Screens"]
+      if gaps.min_by(gap => gap) is some(gap) {
+        understated_by = gap - number_in(cell[0])
+        expect gap > 0.0 and -1e-6 < understated_by < if gap < 3.0 { 0.1 } else { 1.0 }
+        expect cell.has("aim with care") == (gap < 3.0)
+        if gap < 3.0 { warnings += 1 }
+      } else {
+        expect cell == ["none"]
+      }
+    }
+  }
+
+  warnings
+}
+
+test "a card gives the true room to the nearest screen, rounded down" (seed: u32) {
+  _ = check_clearances(samples.any_plot(seed))
+}
+
+test "the random plots include beams that have to be aimed with care" {
+  expect List.filled_by(20, seed => check_clearances(samples.any_plot(seed))).sum() >= 5
+}
+
+test "a warning is on the card of a beam that passes a screen by a degree or two" {
+  // The lamp is 45° up, and its beam's top edge is 35° down. The near screen ends 33.69° down.
+  plot = plan(read_venue("""
+    units: feet
+    stage: width 40, depth 20
+    bar Side: from -10 5, to -10 5, height 15, positions 1
+    lamp Par: beam 20, watts 500
+    circuit A: watts 500
+    screen Far: from -5 19, to 5 19, bottom 8, top 14
+    screen Near: from 8 0, to 8 10, bottom 3, top 9
+    spot Pulpit: at 0 5, face 5
+    """))
+  expect rows_of(draw_card(plot, 0))[0]["Screens"] == ["1.3° clear", "aim with care"]
+}
