@@ -11,13 +11,13 @@ import ./venue { Screen }
 part proofs/glare
 
 const billion = 1_000_000_000
-const normal_length = 1_000_000
+const normal_length = 10_000_000
 
 // How far the plane is turned back from the screen, in radians, so that it's still clear of the
 // corners after it's rounded. This is about 0.006°.
 const slack = 0.0001
 
-type Component = Int where -2_000_000 <= it <= 2_000_000
+type Component = Int where -2 * normal_length <= it <= 2 * normal_length
 data Vector { x: Component, y: Component, z: Component }
 
 type Billionths = Int where 0 <= it <= billion
@@ -114,11 +114,29 @@ fn dot(a: Vector, b: Vector) -> i128 { i128(a.x * b.x + a.y * b.y + a.z * b.z) }
 fn propose_plane(aim: Aim, screen: Screen) -> Vector? {
   axis = try aim.offset().normalize()
   nearest = nearest_direction(aim, screen)
-  if nearest.dot(axis) < -slack * nearest.length() { return round_normal(axis) }
+  var touching = axis
+  if nearest.dot(axis) > 0.0 {
+    outward = try (nearest - axis.scale(nearest.dot(axis))).normalize()
+    angle = angle_between(axis, nearest)
+    touching = axis.scale(angle.sin()) - outward.scale(angle.cos())
+  }
 
-  outward = try (nearest - axis.scale(nearest.dot(axis))).normalize()
-  angle = angle_between(axis, nearest) - slack
-  round_normal(axis.scale(angle.sin()) - outward.scale(angle.cos()))
+  // Every corner is within 90° of the screen's closest point, so leaning away from that frees them
+  // all. Leaning away from `nearest` could swing the plane into a far corner.
+  closest = try offset_to_closest(aim.from, screen).normalize()
+  round_normal(touching - closest.scale(slack))
+}
+
+// The shortest way from a lamp to a screen.
+fn offset_to_closest(lamp: Point, screen: Screen) -> Vec3<F64> {
+  corners = screen.corners().map(corner => corner.in_units() - lamp.in_units())
+  var offset = corners[0]
+  for edge in [corners[1] - corners[0], corners[3] - corners[0]] {
+    along = edge.normalize_or_zero()
+    offset = offset + along.scale((-corners[0].dot(along)).clamp(0.0, edge.length()))
+  }
+
+  offset
 }
 
 fn round_normal(unit: Vec3<F64>) -> Vector? {

@@ -1,4 +1,5 @@
 import random
+import ./optics { Cone, place }
 
 fn point(x: Int, y: Int, z: Int) -> Point { Point { x: x * 1000, y: y * 1000, z: z * 1000 } }
 
@@ -29,6 +30,16 @@ test "a screen behind the lamp is missed, and one that the lamp touches is hit" 
   expect misses(level_beam(179.0), screen_between(point(-9, -1, 0), point(9, -1, 30)))
   expect not misses(level_beam(1.0), screen_between(point(-9, 0, 0), point(9, 0, 30)))
   expect not misses(level_beam(1.0), screen_between(point(0, 0, 10), point(9, -9, 30)))
+}
+
+test "a lamp that's close behind a wide screen can shine past it" {
+  screen = screen_between(point(-15, 0, 14), point(15, 0, 20))
+  beam = Beam { aim: Aim { from: point(0, 2, 17), to: point(8, 8, 5) }, degrees: 20.0 }
+  expect clearance(beam, screen) > 35.0 and misses(beam, screen)
+}
+
+test "a screen with no height can be missed" {
+  expect misses(level_beam(20.0), screen_between(point(-9, 10, 20), point(9, 10, 20)))
 }
 
 test "the largest room doesn't overflow" {
@@ -75,4 +86,45 @@ test "agrees with a grid of points on the screen" (seed: u64) {
   expect -0.001 < gap - clearance(beam, screen) < 1.0
   if gap <= 0.0 { expect not misses(beam, screen) }
   if gap >= 1.0 { expect misses(beam, screen) }
+}
+
+fn any_point(edit rng: random.Rng, reach: Int) -> Point {
+  Point {
+    x: rng.between(-reach, reach),
+    y: rng.between(-reach, reach),
+    z: rng.between(-reach, reach),
+  }
+}
+
+// Whether a lamp is within a thousandth of a screen's diagonal from it, and so may count as a hit.
+fn is_against(lamp: Point, screen: Screen) -> Bool {
+  (low, high, at) = (place(screen.low), place(screen.high), place(lamp))
+  across = (high - low).xy()
+  fraction = ((at - low).xy().dot(across) / across.dot(across)).clamp(0.0, 1.0)
+  closest = Vec3.of(low.xy() + across.scale(fraction), at.z.clamp(low.z, high.z))
+  (closest - at).length() < (high - low).length() / 1000.0
+}
+
+// The proof would allow a `misses` that always said no, so this is what keeps good beams in use.
+test "a beam that just touches a screen hits it, and one that's 0.01° clear misses" (seed: u64) {
+  var rng = random.new(seed)
+  reach = [3000, 50_000, 1_000_000][rng.below(3)]
+  for _ in 0..20 {
+    aim = Aim { from: any_point(edit rng, reach), to: any_point(edit rng, reach) }
+    (a, b) = (any_point(edit rng, reach), any_point(edit rng, reach))
+    screen = if a.z < b.z { screen_between(a, b) } else { screen_between(b, a) }
+    axis = Cone { lamp: place(aim.from), face: place(aim.to), degrees: 0.0 }
+    gap = axis.degrees_from_screen(screen)
+    expect clearance(Beam { aim, degrees: 2.0 }, screen).is_near(gap - 1.0, 1e-4)
+
+    touching = 2.0 * gap
+    if touching <= 179.0 {
+      expect not misses(Beam { aim, degrees: max(touching, 1.0) }, screen)
+    }
+
+    clear = 2.0 * (gap - 0.01)
+    if clear >= 1.0 and not is_against(aim.from, screen) {
+      expect misses(Beam { aim, degrees: min(clear, 179.0) }, screen)
+    }
+  }
 }
