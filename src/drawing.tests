@@ -1,5 +1,6 @@
 // Reads a saved drawing back, so that tests check what a volunteer would see.
 import vectors { Vec2, vec2 }
+import ./space { Unit }
 
 // `points` are a polygon's corners, a line's ends, a circle's center or a text's anchor.
 pub data Shape {
@@ -77,4 +78,113 @@ fn attribute(element: Str, name: Str) -> Text {
 
 fn point_in(element: Str, x: Str, y: Str) -> Vec2<F64> {
   vec2(number_in(attribute(element, x)), number_in(attribute(element, y)))
+}
+
+// Reads a drawing's shapes in the venue's unit, with y upward, as someone would with a ruler and
+// the printed scale. The stage's first corner is taken to be at `stage_corner`.
+pub fn measured(svg: Str, unit: Unit, stage_corner: Vec2<F64>) -> List<Shape> {
+  paper_width = number_in(attribute(svg, "width").trim_suffix("mm"))
+  page_width = number_in(attribute(svg, "viewBox").trim_prefix("0 0 "))
+  ratio = number_in(svg.cut_text("Scale 1:").1 else "")
+  units_per_dot = paper_width / page_width * ratio / if unit == :feet { 304.8 } else { 1000.0 }
+
+  drawn = shapes(svg)
+  origin = with_class(drawn, "stage")[0].points[0]
+  drawn.map(shape => Shape {
+    ..shape,
+    points: shape.points.map(point => {
+      stage_corner + vec2(point.x - origin.x, origin.y - point.y).scale(units_per_dot)
+    }),
+    radius: shape.radius * units_per_dot,
+  })
+}
+
+// The shapes whose first class is this one.
+pub fn with_class(drawn: [Shape], class: Str) -> List<Shape> {
+  drawn.filter(shape => shape.class.cut(' ').0 == class)
+}
+
+// Places are written to a hundredth of a dot, which is less than this in the sample venues.
+const tolerance = 0.005
+
+pub fn are_near(drawn: [Vec2<F64>], places: [Vec2<F64>]) -> Bool {
+  for index, point in drawn {
+    if index >= places.size or (point - places[index]).length() > tolerance { return false }
+  }
+
+  drawn.size == places.size
+}
+
+// A beam's line to its face, and the outline that's painted under it, which may be empty.
+pub data DrawnBeam { side: Text, line: List<Vec2<F64>>, outline: List<Vec2<F64>> }
+
+pub fn beams(drawn: [Shape], outline_class: Str) -> List<DrawnBeam> {
+  var found = List<DrawnBeam>()
+  for index, line in drawn {
+    side = line.class.strip_prefix("aim ") else continue
+    under = drawn[index - 1]
+    outline = if under.class == "{outline_class} {side}" { under.points } else { [] }
+    found.push(DrawnBeam { side, line: line.points, outline })
+  }
+
+  expect found.count(beam => not beam.outline.is_empty()) == with_class(drawn, outline_class).size
+  found
+}
+
+// Checks that an outline has just the part of a rectangle that's in a beam. It tries a grid of
+// places, and those on each side of the outline, but none that rounding could decide.
+pub fn check_outline(
+  outline: [Vec2<F64>],
+  low: Vec2<F64>,
+  high: Vec2<F64>,
+  degrees_outside: fn(Vec2<F64>) -> F64,
+) {
+  var places = List<Vec2<F64>>()
+  for across in 0..8 {
+    for up in 0..8 {
+      size = high - low
+      places.push(low + vec2(size.x * (F64(across) + 0.5), size.y * (F64(up) + 0.5)).scale(0.125))
+    }
+  }
+
+  for index in 0..outline.size by 1 + outline.size / 20 {
+    (start, end) = (outline[index], outline[(index + 1) % outline.size])
+    aside = (end - start).perpendicular().normalize_or_zero().scale(0.1)
+    places.extend([start.mix(end, 0.5) + aside, start.mix(end, 0.5) - aside])
+  }
+
+  for place in places {
+    inset = min(min(place.x - low.x, high.x - place.x), min(place.y - low.y, high.y - place.y))
+    degrees = degrees_outside(place)
+    if inset.abs() > tolerance and degrees.abs() > 0.05 {
+      expect is_inside(outline, place) == (inset > 0.0 and degrees < 0.0)
+    }
+  }
+}
+
+// Counts the edges that are crossed on the way out to the right.
+fn is_inside(outline: [Vec2<F64>], place: Vec2<F64>) -> Bool {
+  var crossings = 0
+  for index, start in outline {
+    end = outline[(index + 1) % outline.size]
+    if (start.y > place.y) == (end.y > place.y) { continue }
+    if start.mix(end, (place.y - start.y) / (end.y - start.y)).x > place.x { crossings += 1 }
+  }
+
+  crossings % 2 == 1
+}
+
+// Checks that each grid line is where its number says, and that the scale bar has its length.
+pub fn check_grid(drawn: [Shape]) {
+  expect with_class(drawn, "grid").size >= 4
+  for index, shape in drawn {
+    if shape.class != "grid" { continue }
+    [start, end] = shape.points else panic("a line has two ends")
+    at = if start.x == end.x { start.x } else { start.y }
+    expect number_in(drawn[index + 1].text).is_near(at, tolerance)
+  }
+
+  index = drawn.find_where(shape => shape.text.contains("Scale 1:")) else panic("no scale")
+  bar = drawn[index - 1].points
+  expect number_in(drawn[index].text).is_near(bar[1].x - bar[0].x, tolerance)
 }

@@ -1,3 +1,6 @@
+import vectors { vec3 }
+import ./drawing { Shape, are_near, check_grid, check_outline, with_class }
+import ./optics { cone_of, place }
 import ./samples
 import ./search { plan }
 
@@ -23,4 +26,91 @@ test "every light has its pool, and everything is labeled" {
 
 test "the plan measures true at its stated scale" {
   expect samples.measure_faces(draw_plan(plan(samples.two_faces()))) == (2.0, 3.0)
+}
+
+// The stage's front left and back right corners.
+fn stage_of(venue: Venue) -> (Flat, Flat) {
+  (width, depth) = (F64(venue.stage.width) / 1000.0, F64(venue.stage.depth) / 1000.0)
+  (vec2(-width / 2.0, 0.0), vec2(width / 2.0, depth))
+}
+
+fn measure(plot: Plot) -> List<Shape> {
+  drawing.measured(draw_plan(plot), plot.venue.unit, stage_of(plot.venue).0)
+}
+
+test "each drawn pool is the part of the stage that its own lamp lights" (seed: u32) {
+  plot = samples.any_plot(seed)
+  (low, high) = stage_of(plot.venue)
+  beams = drawing.beams(measure(plot), "pool")
+  expect beams.size == plot.lights.size
+  for index, light in plot.lights {
+    (beam, cone) = (beams[index], cone_of(plot.venue, light))
+    expect beam.side == light.side.name and are_near(beam.line, [cone.lamp.xy(), cone.face.xy()])
+    check_outline(beam.outline, low, high, at => cone.degrees_outside(vec3(at.x, at.y, 0.0)))
+  }
+}
+
+test "the room, the lamps and the people are drawn where they are" (seed: u32) {
+  plot = samples.any_plot(seed)
+  venue = plot.venue
+  drawn = measure(plot)
+  check_grid(drawn)
+
+  (low, high) = stage_of(venue)
+  expect are_near(with_class(drawn, "stage")[0].points, [
+    low,
+    vec2(high.x, low.y),
+    high,
+    vec2(low.x, high.y),
+  ])
+  expect are_near(
+    with_class(drawn, "bar").flat_map(shape => shape.points),
+    venue.bars.flat_map(bar => [place(bar.from).xy(), place(bar.to).xy()]),
+  )
+  expect are_near(
+    with_class(drawn, "empty").flat_map(shape => shape.points),
+    venue.positions.map(position => place(position.at).xy()),
+  )
+  expect are_near(
+    with_class(drawn, "screen")
+      .filter(shape => shape.tag == "line")
+      .flat_map(shape => shape.points),
+    venue.screens.flat_map(screen => [place(screen.low).xy(), place(screen.high).xy()]),
+  )
+
+  lamps = drawing.lamps(drawn)
+  expect lamps.size == plot.lights.size
+  for index, light in plot.lights {
+    (lamp, cone) = (lamps[index], cone_of(venue, light))
+    expect lamp.side == light.side.name and are_near([lamp.center], [cone.lamp.xy()])
+    expect lamp.number == "{venue.positions[light.position].number}"
+    expect lamp.heading.normalize_or_zero().dot((cone.face - cone.lamp).xy().normalize_or_zero())
+      > 0.999
+  }
+
+  rings = drawn.filter(shape => shape.class.ends_with(" reach"))
+  expect rings.size == venue.spots.size
+  for index, spot in venue.spots {
+    expect are_near(rings[index].points, [place(spot.face).xy()])
+    expect rings[index].radius.is_near(F64(spot.width) / 2000.0, 0.005)
+    expect rings[index].class.contains("short")
+      == (plot.lights.count(light => light.spot == index) < 2)
+  }
+}
+
+test "the plan lists the lamps that are hung, and each circuit's load" (seed: u32) {
+  plot = samples.any_plot(seed)
+  venue = plot.venue
+  listed = drawing.texts(draw_plan(plot)).join("|")
+  for index, lamp in venue.lamps {
+    hung = plot.lights.count(light => light.lamp == index)
+    expect listed.contains("|{lamp.name}|{lamp.beam}°, {lamp.watts} W|{hung} of {lamp.count} hung")
+  }
+
+  for index, circuit in venue.circuits {
+    load = plot.lights
+      .filter(light => light.circuit == index)
+      .sum(light => Int(venue.lamps[light.lamp].watts))
+    expect listed.contains("|{circuit.name}|{load} of {circuit.watts} W")
+  }
 }
