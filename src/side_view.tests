@@ -1,3 +1,6 @@
+import vectors { vec3 }
+import ./drawing { Shape, are_near, check_grid, check_outline, with_class }
+import ./optics { cone_of, place }
 import ./samples
 import ./search { plan }
 
@@ -14,4 +17,77 @@ test "any venue can be drawn" (seed: u32) {
 
 test "the side view measures true at its stated scale" {
   expect samples.measure_faces(draw_side_view(plan(samples.two_faces()))) == (3.0, 1.0)
+}
+
+fn measure(plot: Plot) -> List<Shape> {
+  drawing.measured(draw_side_view(plot), plot.venue.unit, vec2(0.0, 0.0))
+}
+
+fn depth_and_height(point: Point) -> Flat { vec2(place(point).y, place(point).z) }
+
+// Beams are cut off at the box around the stage, the bars, the screens and the faces.
+fn box_around(venue: Venue) -> (Flat, Flat) {
+  var low = vec2(0.0, 0.0), high = vec2(F64(venue.stage.depth) / 1000.0, 0.0)
+  for point in venue.bars.flat_map(bar => [bar.from, bar.to])
+      + venue.screens.flat_map(screen => [screen.low, screen.high])
+      + venue.spots.map(spot => spot.face) {
+    low = low.min(depth_and_height(point))
+    high = high.max(depth_and_height(point))
+  }
+
+  (low, high)
+}
+
+test "each drawn beam is what its own lamp's cone covers from the side" (seed: u32) {
+  plot = samples.any_plot(seed)
+  (low, high) = box_around(plot.venue)
+  beams = drawing.beams(measure(plot), "beam")
+  expect beams.size == plot.lights.size
+  for index, light in plot.lights {
+    (beam, cone) = (beams[index], cone_of(plot.venue, light))
+    expect beam.side == light.side.name
+    expect are_near(beam.line, [vec2(cone.lamp.y, cone.lamp.z), vec2(cone.face.y, cone.face.z)])
+    check_outline(beam.outline, low, high, at => {
+      cone.degrees_from_line(vec3(-50_000.0, at.x, at.y), vec3(50_000.0, at.x, at.y))
+    })
+  }
+}
+
+test "the room, the lamps and the people are drawn at their depths and heights" (seed: u32) {
+  plot = samples.any_plot(seed)
+  venue = plot.venue
+  drawn = measure(plot)
+  check_grid(drawn)
+
+  floor = with_class(drawn, "stage")[0].points[..2]
+  expect are_near(floor, [vec2(0.0, 0.0), vec2(F64(venue.stage.depth) / 1000.0, 0.0)])
+  expect are_near(
+    with_class(drawn, "bar").flat_map(shape => shape.points),
+    venue.bars.flat_map(bar => [bar.from, bar.to]).map(depth_and_height),
+  )
+
+  screens = with_class(drawn, "screen").filter(shape => shape.tag == "polygon")
+  expect screens.size == venue.screens.size
+  for index, screen in venue.screens {
+    (low, high) = (depth_and_height(screen.low), depth_and_height(screen.high))
+    expect are_near(screens[index].points, [low, vec2(high.x, low.y), high, vec2(low.x, high.y)])
+  }
+
+  lamps = drawing.lamps(drawn)
+  expect lamps.size == plot.lights.size
+  for index, light in plot.lights {
+    at = depth_and_height(venue.positions[light.position].at)
+    toward = (depth_and_height(venue.spots[light.spot].face) - at).normalize_or_zero()
+    expect lamps[index].side == light.side.name and are_near([lamps[index].center], [at])
+    expect lamps[index].heading.normalize_or_zero().dot(toward) > 0.999
+  }
+
+  people = with_class(drawn, "person").filter(shape => shape.tag == "line")
+  expect people.size == venue.spots.size
+  for index, spot in venue.spots {
+    face = depth_and_height(spot.face)
+    is_short = plot.lights.count(light => light.spot == index) < 2
+    expect are_near(people[index].points, [face, vec2(face.x, 0.0)])
+    expect people[index].class.contains("short") == is_short
+  }
 }
