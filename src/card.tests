@@ -163,8 +163,10 @@ test "a card's sketch shows each lamp at its position, pointing as it would from
     along = (place(bar.to) - place(bar.from)).xy()
     for at, light in lights {
       cone = cone_of(plot.venue, light)
-      fraction = (cone.lamp - place(bar.from)).length() / along.length()
-      expect (lamps[at].center - ends[0].mix(ends[1], fraction)).length() < 0.5
+      fraction = (lamps[at].center.x - ends[0].x) / (ends[1].x - ends[0].x)
+      shown = place(bar.from).mix(place(bar.to), fraction)
+      expect (shown - cone.lamp).length() < 0.002  // Positions are rounded to thousandths.
+      expect lamps[at].center.y == ends[0].y
       expect lamps[at].side == light.side.name
       expect lamps[at].number == "{plot.venue.positions[light.position].number}"
 
