@@ -5,12 +5,12 @@
 // rounding can reject a beam that only just misses, but can't accept one that hits.
 import vectors { Vec3 }
 import ./beam { Aim, Beam }
+import ./cone { Billionths, Ray, billion, inner, is_in_cone, opening, ray }
 import ./space { Point }
 import ./venue { Screen }
 
 part proofs/glare
 
-const billion = 1_000_000_000
 const normal_length = 10_000_000
 
 // How far the plane is turned back from the screen, in radians, so that it's still clear of the
@@ -20,22 +20,6 @@ const slack = 0.0001
 type Component = Int where -2 * normal_length <= it <= 2 * normal_length
 data Vector { x: Component, y: Component, z: Component }
 
-type Billionths = Int where 0 <= it <= billion
-
-// The squared sine of the beam's half angle, rounded up.
-pub fn opening(beam: Beam) -> Billionths {
-  (beam.half_angle().sin().powi(2) * F64(billion)).ceil().to_int(0, billion)
-    else panic("a squared sine is from 0 to 1")
-}
-
-pub spec data Ray { x: Int, y: Int, z: Int }
-
-pub spec fn inner(a: Ray, b: Ray) -> Int { a.x * b.x + a.y * b.y + a.z * b.z }
-
-pub spec fn ray(from: Point, to: Point) -> Ray {
-  Ray { x: to.x - from.x, y: to.y - from.y, z: to.z - from.z }
-}
-
 // The direction from `lamp` to the point that's `across / parts` of the way across the screen, and
 // `up / parts` of the way up it.
 pub spec fn ray_to_screen(lamp: Point, screen: Screen, across: Int, up: Int, parts: Int) -> Ray {
@@ -44,13 +28,6 @@ pub spec fn ray_to_screen(lamp: Point, screen: Screen, across: Int, up: Int, par
     y: (screen.low.y - lamp.y) * parts + (screen.high.y - screen.low.y) * across,
     z: (screen.low.z - lamp.z) * parts + (screen.high.z - screen.low.z) * up,
   }
-}
-
-// Whether a direction is within the cone's half angle of its axis, by comparing their cosines.
-pub spec fn is_in_cone(direction: Ray, axis: Ray, sine_squared: Int) -> Bool {
-  inner(direction, axis) >= 0
-    and inner(direction, axis) * inner(direction, axis) * billion
-      >= inner(direction, direction) * inner(axis, axis) * (billion - sine_squared)
 }
 
 // No point of the screen is in the cone, however finely the screen is divided.

@@ -1,6 +1,7 @@
 // The lights that have been hung. Everything that's drawn or printed comes from a Plot, and a light
 // gets into one only through `hang`, so the search needs no proofs of its own.
 import ./beam { Aim, Beam }
+import ./cone
 import ./glare
 import ./venue { Side, Venue }
 
@@ -38,7 +39,7 @@ pub type Plot { pub readonly venue: Venue, pub readonly lights: List<Light> = []
   // No beam lights any point of any screen.
   claim every light in @lights {
     every screen in @venue.screens {
-      glare.stays_dark(screen, beam_of(@venue, light).aim, glare.opening(beam_of(@venue, light)))
+      glare.stays_dark(screen, beam_of(@venue, light).aim, cone.opening(beam_of(@venue, light)))
     }
   }
 

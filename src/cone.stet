@@ -1,0 +1,45 @@
+// A beam's cone in whole numbers, so that claims about what it lights can be exact.
+//
+// A cone is given by the squared sine of its half angle, in billionths.
+import ./beam { Beam }
+import ./space { Point }
+
+pub const billion = 1_000_000_000
+
+pub type Billionths = Int where 0 <= it <= billion
+type Sine = F64 where 0.0 <= it <= 1.0
+
+pub spec data Ray { x: Int, y: Int, z: Int }
+
+pub spec fn inner(a: Ray, b: Ray) -> Int { a.x * b.x + a.y * b.y + a.z * b.z }
+
+pub spec fn ray(from: Point, to: Point) -> Ray {
+  Ray { x: to.x - from.x, y: to.y - from.y, z: to.z - from.z }
+}
+
+// Whether a direction is within the cone's half angle of its axis, by comparing their cosines.
+pub spec fn is_in_cone(direction: Ray, axis: Ray, sine_squared: Int) -> Bool {
+  inner(direction, axis) >= 0
+    and inner(direction, axis) * inner(direction, axis) * billion
+      >= inner(direction, direction) * inner(axis, axis) * (billion - sine_squared)
+}
+
+// The squared sine that the lamp's degrees give, before it's rounded to whole billionths.
+spec fn stated_opening(beam: Beam) -> F64 {
+  sine = (beam.degrees / 2.0).to_radians().sin()
+  sine * sine * 1e9
+}
+
+// A cone that's just wider than the lamp's. The margin is far more than the error in `sin`.
+pub fn opening(beam: Beam) -> Billionths {
+  claim 0.5 <= F64(result) - stated_opening(beam) <= 2.5
+
+  square_above(beam.half_angle().sin())
+}
+
+fn square_above(sine: Sine) -> Billionths {
+  claim 0.5 <= F64(result) - sine * sine * 1e9 <= 2.5
+
+  (sine * sine * F64(billion) + 1.0).ceil().to_int(0, billion)
+    else panic("a beam is narrower than 180°")
+}
