@@ -19,6 +19,8 @@
   lamps. The back of a screen counts as the screen.
 - A beam that misses a screen by less than about 0.01° may be rejected as a hit. So may any beam
   from a lamp that all but touches a screen, within a thousandth of the screen's diagonal.
+- A beam covers a face if it's as wide as the spot there. One with less than about 0.002% to spare
+  may be rejected as too narrow.
 - The search prefers beams that clear the screens by 3°, but allows closer ones. The card flags
   those with "aim with care", since it gives whole degrees.
 - A lamp serves one side of one spot. Its spill onto another spot doesn't count.

@@ -1,7 +1,7 @@
-// A lamp's cone of light, and whether it does its job for a face.
+// A lamp's cone of light, and whether it comes at a face from a good angle.
 import vectors { Vec3 }
-import ./space { Point, in_units }
-import ./venue { BeamDegrees, Side, Spot }
+import ./space { Point }
+import ./venue { BeamDegrees, Side }
 
 // Nearer to straight ahead than this, a lamp leaves the side of the face dark.
 pub const min_pan = 10.0
@@ -43,5 +43,3 @@ pub fn Aim.lights_side(self, side: Side) -> Bool {
 pub fn Beam.half_angle(self) -> F64 { (@degrees / 2.0).to_radians() }
 
 pub fn Beam.width_at_face(self) -> F64 { 2.0 * @aim.throw() * @half_angle().tan() }
-
-pub fn Beam.covers(self, spot: Spot) -> Bool { @width_at_face() >= in_units(spot.width) }

@@ -23,9 +23,3 @@ test "a lamp can't be behind, straight ahead, too low or too steep" {
   expect aim_from(-6, -8, 32).lights_side(:left) and not aim_from(-6, -8, 33).lights_side(:left)
   expect not aim_from(0, 0, 5).lights_side(each(Side.all))
 }
-
-test "a beam covers a spot if it's as wide as the spot at the face" {
-  beam = Beam { aim: aim_from(-6, 0, 13), degrees: 30.0 }  // 2 * 10 * tan 15° is 5.3590.
-  expect beam.covers(Spot { name: "A", face, width: 5358 })
-  expect not beam.covers(Spot { name: "A", face, width: 5360 })
-}

@@ -1,5 +1,6 @@
 // The ways to light one side of one spot, if nothing else were hung.
 import ./beam { Aim, Beam }
+import ./coverage { covers }
 import ./glare
 import ./space { in_units }
 import ./venue { Position, Side, Spot, Venue, Watts }
@@ -31,7 +32,7 @@ pub fn survey(venue: Venue, spot: Spot, side: Side) -> Survey {
     found.has_position = true
     for lamp_index, lamp in venue.lamps {
       beam = Beam { aim, degrees: lamp.beam }
-      if lamp.count == 0 or not beam.covers(spot) { continue }
+      if lamp.count == 0 or not covers(beam, spot.width) { continue }
 
       if venue.screens.find_where(screen => not glare.misses(beam, screen)) is some(screen) {
         found.screens_hit.add(screen)

@@ -37,9 +37,23 @@ pub fn opening(beam: Beam) -> Billionths {
   square_above(beam.half_angle().sin())
 }
 
+// A cone that's just narrower than the lamp's.
+pub fn inner_opening(beam: Beam) -> Billionths {
+  claim 0.5 <= stated_opening(beam) - F64(result) <= 2.5
+
+  square_below(beam.half_angle().sin())
+}
+
 fn square_above(sine: Sine) -> Billionths {
   claim 0.5 <= F64(result) - sine * sine * 1e9 <= 2.5
 
   (sine * sine * F64(billion) + 1.0).ceil().to_int(0, billion)
     else panic("a beam is narrower than 180°")
+}
+
+fn square_below(sine: Sine) -> Billionths {
+  claim 0.5 <= sine * sine * 1e9 - F64(result) <= 2.5
+
+  (sine * sine * F64(billion) - 1.0).floor().to_int(0, billion)
+    else panic("a beam is wider than 0°")
 }

@@ -21,11 +21,12 @@ fn squared_sine_of_half(thousandths_of_degree: Int) -> i128 {
   (one - cosine) / 2
 }
 
-test "for every beam width, to a thousandth of a degree, the cone is just wider" {
+test "for every beam width, to a thousandth of a degree, one cone is just wider and one just narrower" {
   for thousandths in 1000..=179_000 {
     beam = beam_of_width(F64(thousandths) / 1000.0)
     exact = squared_sine_of_half(thousandths)
     expect billion / 2 < i128(opening(beam)) * billion - exact < 3 * billion
+    expect billion / 2 < exact - i128(inner_opening(beam)) * billion < 3 * billion
   }
 }
 

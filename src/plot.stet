@@ -2,6 +2,7 @@
 // gets into one only through `hang`, so the search needs no proofs of its own.
 import ./beam { Aim, Beam }
 import ./cone
+import ./coverage
 import ./glare
 import ./venue { Side, Venue }
 
@@ -41,6 +42,12 @@ pub type Plot { pub readonly venue: Venue, pub readonly lights: List<Light> = []
     every screen in @venue.screens {
       glare.stays_dark(screen, beam_of(@venue, light).aim, cone.opening(beam_of(@venue, light)))
     }
+  }
+
+  // Each beam lights its face, and all around it to the spot's width.
+  claim every light in @lights {
+    beam = beam_of(@venue, light)
+    coverage.lights_disc(beam.aim, @venue.spots[light.spot].width, cone.inner_opening(beam))
   }
 
   // Each lamp is above its face, not behind it, and on the side that it's counted for.
@@ -85,7 +92,7 @@ pub fn Plot.hang(edit self, light: Light) -> Bool {
 
   beam = beam_of(@venue, light)
   if not beam.aim.lights_side(light.side) { return false }
-  if not beam.covers(@venue.spots[light.spot]) { return false }
+  if not coverage.covers(beam, @venue.spots[light.spot].width) { return false }
   for screen in @venue.screens {
     if not glare.misses(beam, screen) { return false }
   }
