@@ -50,14 +50,40 @@ pub type Plot { pub readonly venue: Venue, pub readonly lights: List<Light> = []
     coverage.lights_disc(beam.aim, @venue.spots[light.spot].width, cone.inner_opening(beam))
   }
 
-  // Each lamp is above its face, not behind it, and on the side that it's counted for.
-  claim every light in @lights {
-    lamp = @venue.positions[light.position].at
-    face = @venue.spots[light.spot].face
-    lamp.z > face.z
-      and lamp.y <= face.y
-      and if light.side == :left { lamp.x < face.x } else { lamp.x > face.x }
-  }
+  // Each lamp is on the side that it's counted for, and at a good angle.
+  claim every light in @lights { is_well_placed(beam_of(@venue, light).aim, light.side) }
+
+// The lamp is above the face and not behind it. The limits are those in NOTES.md.
+spec fn is_well_placed(aim: Aim, side: Side) -> Bool {
+  aim.from.z > aim.to.z
+    and aim.from.y <= aim.to.y
+    and (if side == :left { aim.from.x < aim.to.x } else { aim.from.x > aim.to.x })
+    and aim.pan().abs() >= 10.0
+    and 15.0 <= aim.tilt() <= 70.0
+}
+
+// Whether one more light can join these. Whether a beam misses a screen is left to `glare.misses`,
+// which is proved never to pass one that hits, but only tested to pass those that don't.
+spec fn is_allowed(venue: Venue, lights: [Light], light: Light) -> Bool {
+  if not is_from_stock(venue, light) { return false }
+
+  beam = beam_of(venue, light)
+  position = venue.positions[light.position]
+  circuit = venue.circuits[light.circuit]
+  load = lights.sum(other => watts_on(venue, other, light.circuit))
+  is_well_placed(beam.aim, light.side)
+    and coverage.is_wide_enough(beam.aim, venue.spots[light.spot].width, cone.inner_opening(beam))
+    and (every screen in venue.screens { glare.misses(beam, screen) })
+    and (every other in lights { not clash(venue, other, light) })
+    and circuit.bars.has(position.bar)
+    and load + venue.lamps[light.lamp].watts <= circuit.watts
+}
+
+// Whether two lights need the same lamp or the same place.
+spec fn clash(venue: Venue, a: Light, b: Light) -> Bool {
+  (a.lamp, a.lamp_number) == (b.lamp, b.lamp_number)
+    or venue.positions.get(a.position)?.at == venue.positions.get(b.position)?.at
+}
 
 spec fn watts_on(venue: Venue, light: Light, circuit: Int) -> Int {
   if light.circuit == circuit and light.lamp < venue.lamps.size {
@@ -67,7 +93,7 @@ spec fn watts_on(venue: Venue, light: Light, circuit: Int) -> Int {
   }
 }
 
-fn is_from_stock(venue: Venue, light: Light) -> Bool {
+spec fn is_from_stock(venue: Venue, light: Light) -> Bool {
   light.spot < venue.spots.size
     and light.position < venue.positions.size
     and light.circuit < venue.circuits.size
@@ -76,24 +102,39 @@ fn is_from_stock(venue: Venue, light: Light) -> Bool {
 }
 
 pub fn beam_of(venue: Venue, light: Light) -> Beam {
+  // The claims about a Plot's beams rest on this one.
+  claim result.aim.from == venue.positions[light.position].at
+    and result.aim.to == venue.spots[light.spot].face
+    and result.degrees == venue.lamps[light.lamp].beam
+
   Beam {
     aim: Aim { from: venue.positions[light.position].at, to: venue.spots[light.spot].face },
     degrees: venue.lamps[light.lamp].beam,
   }
 }
 
-pub fn Plot.new(take venue: Venue) -> Plot { Plot { venue } }
+pub fn Plot.new(take venue: Venue) -> Plot {
+  claim identical(result.venue, old venue) and result.lights.is_empty()
+
+  Plot { venue }
+}
 
 // Adds the light, or returns false if it would break a rule.
 pub fn Plot.hang(edit self, light: Light) -> Bool {
+  claim result == is_allowed(@venue, old @lights, light)
   claim @lights == if result { old @lights + [light] } else { old @lights }
+  claim identical(@venue, old @venue)
 
-  if not is_from_stock(@venue, light) { return false }
+  if light.spot >= @venue.spots.size or light.position >= @venue.positions.size { return false }
+  if light.lamp >= @venue.lamps.size or light.circuit >= @venue.circuits.size { return false }
+  if light.lamp_number == 0 or light.lamp_number > @venue.lamps[light.lamp].count { return false }
 
   beam = beam_of(@venue, light)
   if not beam.aim.lights_side(light.side) { return false }
   if not coverage.covers(beam, @venue.spots[light.spot].width) { return false }
-  for screen in @venue.screens {
+  for at, screen in @venue.screens {
+    invariant every passed in @venue.screens[..at] { glare.misses(beam, passed) }
+
     if not glare.misses(beam, screen) { return false }
   }
 

@@ -35,6 +35,9 @@ type Search {
 }
 
 pub fn plan(venue: Venue) -> Plot {
+  // So the Plot's claims are about the leader's own screens, circuits and spots.
+  claim identical(result.venue, venue)
+
   var search = Search { venue, choices: [] }
   for spot in venue.spots {
     for side in Side.all { search.choices.push(survey(venue, spot, side).choices) }
