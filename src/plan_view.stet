@@ -11,6 +11,8 @@ import ./venue { Venue }
 import ./view { View }
 
 pub fn draw_plan(plot: Plot) -> Text {
+  claim any name_short_spots(_, named) returned _ { identical(named, plot) }
+
   var sheet = Sheet(plot.venue.title, "Plan. {headline(plot)}")
   name_short_spots(edit sheet, plot)
 
@@ -51,6 +53,12 @@ fn landmarks(venue: Venue) -> List<Flat> {
 
 // This comes first on the page, so that nobody can miss it.
 fn name_short_spots(edit sheet: Sheet, plot: Plot) {
+  claim every index, spot in plot.venue.spots {
+    if not (plot.is_lit(index, :left) and plot.is_lit(index, :right)) {
+      any Sheet.text(_, _, written, _) returned _ { written == spot.name }
+    }
+  }
+
   short = shortfalls(plot)
   if short.is_empty() { return }
 

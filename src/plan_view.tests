@@ -114,3 +114,29 @@ test "the plan lists the lamps that are hung, and each circuit's load" (seed: u3
     expect listed.contains("|{circuit.name}|{load} of {circuit.watts} W")
   }
 }
+
+test "each short spot has its own lines in the warning, and nothing covers them" (seed: u32) {
+  plot = samples.any_plot(seed)
+  var expected: List<Text> = ["Not lit from both sides"]
+  for short in shortfalls(plot) {
+    expect not short.reasons.is_empty()
+    expected.append([short.spot.name] + short.reasons)
+  }
+
+  drawn = drawing.shapes(draw_plan(plot))
+  index = drawn.find_where(shape => shape.class == "alert") else {
+    expect plot.lights.size == 2 * plot.venue.spots.size
+    return
+  }
+
+  (top, bottom) = (drawn[index].points[0].y, drawn[index].points[2].y)
+  within = drawn[index + 1..].filter(shape => shape.points.any(at => at.y - shape.radius <= bottom))
+  expect within.map(shape => shape.text) == expected
+  for at, line in within {
+    start = line.points[0]
+    expect start.y >= top + 12.0
+    expect within[..at].all(
+      other => other.points[0].x != start.x or other.points[0].y <= start.y - 12.0
+    )
+  }
+}

@@ -7,6 +7,19 @@ import ./venue { Side, Spot }
 pub data Shortfall { spot: Spot, reasons: List<Text> }
 
 pub fn shortfalls(plot: Plot) -> List<Shortfall> {
+  // Every spot that lacks a side is listed, and no other.
+  claim every index, spot in plot.venue.spots {
+    if not (plot.is_lit(index, :left) and plot.is_lit(index, :right)) {
+      any short in result { short.spot == spot }
+    }
+  }
+
+  claim every short in result {
+    any index, spot in plot.venue.spots {
+      short.spot == spot and not (plot.is_lit(index, :left) and plot.is_lit(index, :right))
+    }
+  }
+
   plot.short_spots().map(index => {
     spot = plot.venue.spots[index]
     dark_sides = Side.all.filter(side => not plot.is_lit(index, side))

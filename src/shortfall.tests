@@ -58,3 +58,20 @@ test "no side is left dark that a spare lamp could light" (seed: u32) {
     }
   }
 }
+
+test "a short spot's reasons name just the sides that are dark" (seed: u32) {
+  plot = samples.any_plot(seed)
+  listed = shortfalls(plot)
+  for index, spot in plot.venue.spots {
+    reasons = listed.filter(short => short.spot == spot).flat_map(short => short.reasons)
+    for side in Side.all {
+      mentions = reasons.count(reason => {
+        reason.starts_with("No light from the {side.name}:")
+          or reason.starts_with("No light from either side:")
+      })
+
+      is_lit = plot.lights.any(light => light.spot == index and light.side == side)
+      expect mentions == if is_lit { 0 } else { 1 }
+    }
+  }
+}
