@@ -33,6 +33,7 @@
 - A spot may be off the stage. Pools are drawn only where they land on the stage's floor.
 - Every file in the folder that's named like card-7.svg is removed before the new cards are saved.
   If the venue file is one of the files to be replaced, nothing is saved.
+- Two runs that save in one folder take turns, so their drawings are never mixed.
 - Two things of one kind can't have the same name, whatever its case, and two hanging positions
   can't be in the same place. A name can't have a colon, nor a comma if a circuit names it.
 - Lengths are rounded to a thousandth of the unit, and go up to 1,000 either way. A beam is 1° to

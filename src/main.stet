@@ -43,6 +43,7 @@ fn is_card_name(name: Str) -> Bool {
 
 fn save_pages(folder: Path, pages: [Page], venue_file: Path) {
   io.make_folders(folder)
+  _lock = io.lock("{folder}/")  // Cards from two runs could hang one lamp twice.
 
   // The old cards go first, so that nobody hangs a bar from one, even if this run stops partway.
   old_cards = io.list_names(folder).filter(name => is_card_name(name))

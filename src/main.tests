@@ -1,5 +1,6 @@
 // These tests run the real main on a simulated machine.
-import server/scenarios { CommandResult, read_file, run_command, write_file }
+import server/scenarios { CommandResult, check_concurrent, read_file, run_command, write_file }
+import ./samples
 
 fn with_venue(text: Str, scene: fn()) {
   scenarios.run(main, autostart: false, files: [("venue.txt", text)], scene)
@@ -66,4 +67,51 @@ test "a card for a bar that's gone is removed, and other files are left" with sc
     expect (read_file("plot/card-1.svg") else "").contains("<title>Front</title>")
     expect read_file("plot/card-2.svg") is none and read_file("plot/card-02.svg") == "mine"
   })
+}
+
+test "each drawing of the example is saved under its own name" with scenarios {
+  with_venue(samples.christmas_text(), () => {
+    expect run_command("venue.txt plot").exit_code == 0
+    plot = plan(samples.christmas())
+    expect read_file("plot/plan.svg") == draw_plan(plot)
+    expect read_file("plot/side.svg") == draw_side_view(plot)
+    for bar in 0..5 {
+      expect read_file("plot/card-{bar + 1}.svg") == draw_card(plot, bar)
+    }
+  })
+}
+
+// Cards from two plots could hang one lamp twice, or overload a circuit. So the tests below use
+// two venues, whose drawings can be told apart by their titles.
+fn with_two_venues(scene: fn()) {
+  room = "units: feet\nstage: width 30, depth 20\n"
+    + "bar Front: from -9 -9, to 9 -9, height 20, positions 2\n"
+    + "bar Back: from -9 5, to 9 5, height 20, positions 2\n"
+  with_venue(room + "title: Advent", () => {
+    write_file("easter.txt", room + "title: Easter")
+    scene()
+  })
+}
+
+fn is_saved_for(title: Str, name: Str) -> Bool {
+  read_file("plot/{name}.svg") is some(svg) and svg.contains(title)
+}
+
+test "a run that's cut short never leaves an old card beside a new drawing" with scenarios {
+  with_two_venues(() => {
+    expect run_command("venue.txt plot").exit_code == 0
+    outcome = simulate(() => run_command("easter.txt plot"))
+
+    names = ["plan", "side", "card-1", "card-2"]
+    if names.any(name => is_saved_for("Easter", name)) {
+      expect not is_saved_for("Advent", "card-1") and not is_saved_for("Advent", "card-2")
+    }
+
+    if outcome.exit_code != 0 { expect run_command("easter.txt plot").exit_code == 0 }
+    expect names.all(name => is_saved_for("Easter", name))
+  })
+}
+
+test "two runs that save in one folder at once don't mix their drawings" with scenarios {
+  with_two_venues(() => check_concurrent("venue.txt plot", "easter.txt plot"))
 }
