@@ -1,3 +1,5 @@
+import random
+import ./optics { cone_of }
 import ./plot { Light }
 import ./samples
 import ./venue_file { read_venue }
@@ -115,4 +117,21 @@ test "a large venue is fully lit when there's nothing to spare" {
 
   for circuit in 0..24 { text += "circuit {circuit}: watts 1000\n" }
   expect plan(read_venue(text)).short_spots() == []
+}
+
+// The claims stop at the whole-number cones. This goes by the lamps' own degrees.
+test "in any room, the search's beams cover their faces and miss the screens" (seed: u32) {
+  var rng = random.new(seed)
+  venue = samples.irregular(edit rng)
+  lights = plan(venue).lights
+  for index, light in lights {
+    cone = cone_of(venue, light)
+    expect cone.width_at_face() >= F64(venue.spots[light.spot].width) / 1000.0
+    expect venue.screens.all(screen => cone.degrees_from_screen(screen) > 0.0)
+
+    // A side gets one lamp, and each kind is numbered along the bars.
+    expect not lights[..index].any(other => other.spot == light.spot and other.side == light.side)
+    expect light.lamp_number
+      == lights.count(other => other.lamp == light.lamp and other.position <= light.position)
+  }
 }
