@@ -223,4 +223,5 @@ test "a warning is on the card of a beam that passes a screen by a degree or two
     spot Pulpit: at 0 5, face 5
     """))
   expect rows_of(draw_card(plot, 0))[0]["Screens"] == ["1.3° clear", "aim with care"]
+  expect draw_card(plot, 0).contains(`warning">1.3° clear<`)
 }

@@ -36,3 +36,9 @@ test "a position whose beam would hit a screen is rejected" {
   found = left_of_pulpit("screen Low: from 12 4, to 15 4, bottom 0, top 1")
   expect pairs(found) == [(1, 0)] and found.screens_hit.keys() == [0]
 }
+
+test "a beam that grazes a screen is offered, but after one with more room" {
+  // Position 1 looks better, but its beam passes this by 0.5°, and position 0's by 2.1°.
+  found = left_of_pulpit("screen Low: from -2 10, to 3 10, bottom 0, top 1")
+  expect pairs(found) == [(0, 0), (1, 0)]
+}

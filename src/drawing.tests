@@ -1,6 +1,7 @@
 // Reads a saved drawing back, so that tests check what a volunteer would see.
 import vectors { Vec2, vec2 }
 import ./space { Unit }
+import ./venue { Spot }
 
 // `points` are a polygon's corners, a line's ends, a circle's center or a text's anchor.
 pub data Shape {
@@ -187,4 +188,22 @@ pub fn check_grid(drawn: [Shape]) {
   index = drawn.find_where(shape => shape.text.contains("Scale 1:")) else panic("no scale")
   bar = drawn[index - 1].points
   expect number_in(drawn[index].text).is_near(bar[1].x - bar[0].x, tolerance)
+}
+
+// Checks that each spot's name is written near its face. The faces are in the spots' order.
+pub fn check_spot_labels(svg: Str, spots: [Spot]) {
+  drawn = shapes(svg)
+  faces = with_class(drawn, "person")
+    .filter(shape => shape.radius == 4.0 and not shape.class.ends_with("reach"))
+  labels = with_class(drawn, "label")
+  for index, spot in spots {
+    [label] = labels.filter(each => each.text == spot.name) else panic("it needs one label")
+    offset = label.points[0] - faces[index].points[0]
+    expect offset.x.abs() < 70.0 and offset.y.abs() < 60.0
+  }
+}
+
+pub fn is_all_on_page(svg: Str) -> Bool {
+  [_, _, width, height] = attribute(svg, "viewBox").words().map(number_in) else return false
+  shapes(svg).all(shape => shape.points.all(at => 0.0 <= at.x <= width and 0.0 <= at.y <= height))
 }

@@ -140,3 +140,10 @@ test "each short spot has its own lines in the warning, and nothing covers them"
     )
   }
 }
+
+test "each name is beside its own face, and nothing is off the page" (seed: u32) {
+  plot = samples.any_plot(seed)
+  svg = draw_plan(plot)
+  drawing.check_spot_labels(svg, plot.venue.spots)
+  expect drawing.is_all_on_page(svg)
+}

@@ -91,3 +91,10 @@ test "the room, the lamps and the people are drawn at their depths and heights" 
     expect people[index].class.contains("short") == is_short
   }
 }
+
+test "each name is beside its own face, and nothing is off the page" (seed: u32) {
+  plot = samples.any_plot(seed)
+  svg = draw_side_view(plot)
+  drawing.check_spot_labels(svg, plot.venue.spots)
+  expect drawing.is_all_on_page(svg)
+}

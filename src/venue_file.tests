@@ -57,6 +57,11 @@ test "every kind of line is read, in any order" {
   ]
 }
 
+test "in feet, a face is 5.5 up and 3 wide unless the spot says" {
+  expect read_venue(room + "spot A: at 0 0").spots
+    == [Spot { name: "A", face: Point { x: 0, y: 0, z: 5500 }, width: 3000 }]
+}
+
 test "the units and the stage are needed, once each" {
   expect mistake_in("") == "the file needs a line that starts with `units:`"
   expect mistake_in("units: feet") == "the file needs a line that starts with `stage:`"

@@ -1,0 +1,15 @@
+import ./samples
+import ./search { plan }
+
+test "the example prints what README.md shows" {
+  expect summary(plan(samples.christmas())) == """
+    7 of 8 spots lit from both sides, with 14 lamps.
+    Angel: No light from either side: every beam that covers it would hit Right screen.
+    Circuit A: 450 of 1800 W
+    Circuit B: 1150 of 1800 W
+    Circuit C: 1875 of 2400 W
+    Circuit D: 1725 of 2400 W
+    Circuit E: 1150 of 1200 W
+
+    """
+}
