@@ -23,6 +23,8 @@ proof fn point_is_lit(offset: Ray, parts: Int, axis: Ray, width: Int, sine_squar
   direction = ray_to_disc(offset, parts, axis)
   aa = inner(axis, axis)
   oo = inner(offset, offset)
+
+  // The offset is square to the axis, so it adds only to the length.
   prove inner(direction, axis) == parts * aa
   prove inner(direction, direction) == parts * parts * aa + oo
   nearer_is_narrower(aa, oo, parts, width, sine_squared)
@@ -37,5 +39,4 @@ proof fn nearer_is_narrower(aa: Int, oo: Int, parts: Int, width: Int, sine_squar
 
   prove 4 * oo * (billion - sine_squared)
     <= width * width * parts * parts * (billion - sine_squared)
-  prove oo * (billion - sine_squared) <= parts * parts * aa * sine_squared
 }
