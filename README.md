@@ -54,15 +54,38 @@ proved that every plot which passes that check follows these rules:
 
 - No lamp is hung twice, no more are hung than the church has, and no two hang in one place.
 - No circuit carries more than its stated wattage, or feeds a bar that it doesn't reach.
-- No point of any screen is inside any beam's cone. Turning the lamp's degrees into that cone takes
-  one floating-point step, which is only tested.
-- Each lamp is above its face, not behind it, and on the side that it's counted for.
-- The list of short spots has every spot that lacks a side, and no spot that has both.
+- No point of any screen is inside any beam's cone.
+- Each beam covers its face: it lights all of a disc that's as wide as the spot, centered on the
+  face and turned toward the lamp.
+- Each lamp is above its face, not behind it, and on the side that it's counted for. Its pan and
+  tilt are within the limits in NOTES.md.
 
-That a beam is wide enough and at a good angle is checked on every run, and tested, but not proved.
+It's also proved that:
 
-The rest is only tested: reading the venue, the pools, the scale, the cards' angles, the reasons why
-a spot is short, and that the drawings show the plot and name its short spots.
+- The search's plot is for the venue that was read, with nothing dropped or changed.
+- The check accepts every light that follows those rules and that the test for glare passes.
+- The list of short spots has every spot that lacks a side, and no spot that has both. The plan's
+  warning writes the name of each.
+
+The proofs stop at these places, where tests take over:
+
+- **Trigonometry.** A cone comes from the floating-point sine of the lamp's half angle. It's proved
+  to be rounded outward for screens and inward for faces, with a margin. The sine itself is tested
+  against a series in whole numbers, at every thousandth of a degree. Working out pan and tilt is
+  only tested.
+- **Beams that are wrongly rejected.** The test for glare is proved never to pass a beam that hits.
+  That it passes one that's 0.01° clear is only tested, and NOTES.md has the one exception.
+- **The search.** Nothing proves that it proposes only good lights. If the check refused one, the
+  run would stop before it saved anything.
+- **The drawings.** Tests read the SVG back for random rooms, and compare it with a separate, plain
+  model of the light. They measure the pools, the side view's beams and the room by the printed
+  scale. They check each card's names, lengths, angles and clearances, and that the warning's names
+  are on the page with nothing over them.
+- **Saving.** Simulations cut a run short, and run two at once. No old card is left beside a new
+  drawing, but a run that's cut short can leave some drawings missing, or an old plan or side view.
+
+Reading the venue, the printed summary and the reasons why a spot is short are only tested too. The
+proofs are about runs that finish, and don't rule out a crash.
 
 The search isn't guaranteed to find the best plot. In the tests it lights as many spots as trying
 every plot does in about 200 small venues, and as many as the power allows in two large ones. The
