@@ -62,7 +62,7 @@ proved that every plot which passes that check follows these rules:
 
 It's also proved that:
 
-- The search's plot is for the venue that was read, with nothing dropped or changed.
+- The search's plot is for the venue that it's given, with nothing dropped or changed.
 - The check accepts every light that follows those rules and that the test for glare passes.
 - The list of short spots has every spot that lacks a side, and no spot that has both. The plan's
   warning writes the name of each.
