@@ -44,7 +44,11 @@ pub fn irregular(edit rng: random.Rng) -> Venue {
   var text = "units: {if rng.chance(0.5) { "feet" } else { "meters" }}\n"
   text += "stage: width {rng.between(20, 50)}, depth {rng.between(12, 25)}\n"
   for bar in 0..rng.between(2, 4) {
-    text += "bar Bar {bar}: from {any_place(edit rng, -15, 8)}, to {any_place(edit rng, -15, 8)}"
+    from = any_place(edit rng, -15, 8)
+    var to = any_place(edit rng, -15, 8)
+    while to == from { to = any_place(edit rng, -15, 8) }  // The reader refuses such a bar.
+
+    text += "bar Bar {bar}: from {from}, to {to}"
     text += ", height {16 + 2 * bar}.25, positions {rng.between(1, 8)}\n"
   }
 
@@ -101,6 +105,10 @@ test "most random plots have several lights, and both lit and short spots" {
   plots = List.filled_by(40, seed => any_plot(seed))
   expect plots.count(plot => plot.lights.size >= 4) >= 25
   expect plots.count(plot => 0 < plot.short_spots().size < plot.venue.spots.size) >= 20
+}
+
+test "a room whose bar first comes out with no length is still a venue" {
+  expect any_plot(65377).venue.bars.all(bar => bar.from != bar.to)
 }
 
 // Two faces that are 2 m apart across the stage, 3 m apart in depth and 1 m apart in height.
