@@ -135,3 +135,35 @@ test "in any room, the search's beams cover their faces and miss the screens" (s
       == lights.count(other => other.lamp == light.lamp and other.position <= light.position)
   }
 }
+
+// There's power for the Choir and the Pulpit, or for two of the three between them.
+test "the first spot isn't left dark so that the second and third can be lit" {
+  plot = plan(read_venue("""
+    units: feet
+    stage: width 60, depth 20
+    bar Front: from -20 -10, to 20 -10, height 20, positions 8
+    lamp Wide: beam 40, watts 600, count 2
+    lamp Medium: beam 25, watts 400, count 4
+    lamp Narrow: beam 12, watts 200, count 2
+    circuit A: watts 1600
+    spot Choir: at 0 2, width 14
+    spot Piano: at -3 2, width 8
+    spot Drums: at 3 2, width 8
+    spot Band: at 0 4, width 8
+    spot Pulpit: at 0 0
+    """))
+  expect plot.short_spots() == [1, 2, 3]
+}
+
+test "the only lamp goes to the first spot, though it would look better on the second" {
+  plot = plan(read_venue("""
+    units: feet
+    stage: width 30, depth 20
+    bar Front: from -10 -10, to 10 -10, height 20, positions 2
+    lamp Par: beam 20, watts 500
+    circuit A: watts 1800
+    spot Pulpit: at 0 12
+    spot Altar: at 0 0
+    """))
+  expect plot.lights.map(light => light.spot) == [0]
+}
