@@ -4,28 +4,31 @@ import ./plot { Light }
 import ./samples
 import ./venue_file { read_venue }
 
-// The spots with both sides, how early they're listed, and the sides that are lit.
-fn coverage(plot: Plot) -> (Int, Int, Int) {
-  var pairs = 0, ranks = 0
-  for spot in 0..plot.venue.spots.size {
-    if plot.is_lit(spot, :left) and plot.is_lit(spot, :right) {
-      pairs += 1
-      ranks += spot
-    }
-  }
+// The spots that go without both sides, and then those that go without any. Of two such lists the
+// shorter is better, or else the one that spares the first spot where they differ.
+type Coverage = (Int, List<Int>, Int, List<Int>)
 
-  (pairs, -ranks, plot.lights.size)
+// `sides` says how many sides each spot has lit. A higher result is better.
+fn coverage_of(sides: [Int]) -> Coverage {
+  spots = List.filled_by(sides.size, spot => spot)
+  short = spots.filter(spot => sides[spot] < 2)
+  dark = spots.filter(spot => sides[spot] == 0)
+  (-short.size, short, -dark.size, dark)
+}
+
+fn coverage(venue: Venue, lights: [Light]) -> Coverage {
+  coverage_of(List.filled_by(venue.spots.size, spot => lights.count(light => light.spot == spot)))
 }
 
 // The best coverage of any plot, found by trying them all. It asks a Plot which lights are allowed
 // alone, and shares nothing with the search.
-fn best_coverage(venue: Venue) -> (Int, Int, Int) {
+fn best_coverage(venue: Venue) -> Coverage {
   var allowed = List<List<Light>>()
   for spot in 0..venue.spots.size {
     for side in Side.all { allowed.push(allowed_alone(venue, spot, side)) }
   }
 
-  var hung = List<Light>(), best = (0, 0, 0)
+  var hung = List<Light>(), best = coverage(venue, [])
   try_all(venue, allowed, edit hung, edit best)
   best
 }
@@ -45,11 +48,9 @@ fn allowed_alone(venue: Venue, spot: Size, side: Side) -> List<Light> {
   lights
 }
 
-fn try_all(venue: Venue, rest: [List<Light>], edit hung: List<Light>, edit best: (Int, Int, Int)) {
+fn try_all(venue: Venue, rest: [List<Light>], edit hung: List<Light>, edit best: Coverage) {
   if rest.is_empty() {
-    paired =
-      hung.filter(a => a.side == :left and hung.any(b => b.spot == a.spot and b.side == :right))
-    best = max(best, (paired.size, -paired.sum(light => Int(light.spot)), hung.size))
+    best = max(best, coverage(venue, hung))
     return
   }
 
@@ -76,7 +77,35 @@ test "small venues get the best coverage that there is" {
   set_time_limit(120s)
   for seed in List.filled_by(200, seed => seed) + [211, 1175, 1317, 1358] {
     venue = samples.cramped(seed)
-    expect (seed, coverage(plan(venue))) == (seed, best_coverage(venue))
+    expect (seed, coverage(venue, plan(venue).lights)) == (seed, best_coverage(venue))
+  }
+}
+
+// Each of five spots needs lamps of 100, 200 or 300 W, and only the power runs out.
+test "whatever each spot needs, those listed first win between plots that light as much" {
+  set_time_limit(120s)
+  ways = List.filled_by(243, way => List.filled_by(5, spot => way / (3).pow(spot) % 3))
+  for sizes in ways {
+    var text = """
+      units: feet
+      stage: width 30, depth 20
+      bar Left: from -16 -15, to -14 -15, height 25, positions 5
+      bar Right: from 16 -15, to 14 -15, height 25, positions 5
+      lamp Narrow: beam 10, watts 100, count 10
+      lamp Medium: beam 30, watts 200, count 10
+      lamp Wide: beam 55, watts 300, count 10
+      circuit A: watts 900
+
+      """
+    for spot, size in sizes { text += "spot {spot}: at 0 0, width {[3, 12, 24][size]}\n" }
+
+    affordable = ways.filter(sides => {
+      List.filled_by(5, spot => sides[spot] * 100 * (sizes[spot] + 1)).sum() <= 900
+    })
+
+    venue = read_venue(text)
+    expect (sizes, affordable.map(coverage_of).max())
+      == (sizes, some(coverage(venue, plan(venue).lights)))
   }
 }
 
