@@ -4,7 +4,8 @@
 - **What counts as light from a side?** The spec doesn't say. Here everyone faces the congregation,
   and a lamp has to be 10° to 90° round from straight ahead, and 15° to 70° above the face.
 - **Who goes without when there isn't enough?** Here the most spots get both sides, and between
-  equal plots the spots that are listed first win.
+  equal plots a spot wins over all that are listed after it. The same then goes for one side. So
+  the first spot goes dark if that lights two others. The alternative is to go strictly by the list.
 
 ## Rules that must always hold
 1. No lamp is hung twice, and no hanging position holds two lamps.

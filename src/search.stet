@@ -20,13 +20,22 @@ const rounds_per_spot = 400
 table Goal   | packing: Packing | scatter_chance: F64 {
   // The most spots with both sides.
   most_pairs | :tightest        | 0.03
-  // Both sides for those that are listed first, and then one side for the others.
+  // Both sides for those that are listed first, and then one side for the others, in that order.
   most_sides | :tightest        | 0.3
   best_looks | :roomiest        | 1.0
 }
 
-// These compare from left to right, and higher is better.
-type Score = (Int, Int, Int, Int)
+// These compare from top to bottom, and higher is better. The lists go by spot, so one that's
+// listed earlier outweighs all the later ones together.
+data Score {
+  pairs: Int = 0,
+  has_pair: List<Bool> = [],
+  sides: Int = 0,
+  has_light: List<Bool> = [],
+  looks: Int = 0,
+}
+
+Score is Ordered
 
 type Search {
   venue: read Venue,
@@ -87,25 +96,24 @@ fn Search.takes_tie(self, trial: Draft, best: Draft, edit rng: Rng) -> Bool {
 }
 
 fn Search.score(self, draft: Draft) -> Score {
-  var pairs = 0, ranks = 0, sides = 0, cost = 0
+  var score = Score {}
   for spot in 0..@venue.spots.size {
-    if draft.has_both_sides(spot) {
-      pairs += 1
-      ranks += spot
-    }
+    if draft.has_both_sides(spot) { score.pairs += 1 }
+    if @goal is :most_pairs { continue }
 
+    var sides = 0
     for side in Side.all {
       choice = draft.choice(slot_of(spot, side)) else continue
       sides += 1
-      cost += choice.cost
+      if @goal is :best_looks { score.looks -= choice.cost }
     }
+
+    score.sides += sides
+    score.has_pair.push(sides == 2)
+    score.has_light.push(sides > 0)
   }
 
-  match @goal {
-    :most_pairs => (pairs, 0, 0, 0)
-    :most_sides => (pairs, -ranks, sides, 0)
-    :best_looks => (pairs, -ranks, sides, -cost)
-  }
+  score
 }
 
 // The spots that could do better by the current goal.
