@@ -98,3 +98,8 @@ test "a damaged file is read or refused, and never panics" (position: u16, new_b
   if new_byte is some(byte) { input[index] = byte } else { input.truncate(index) }
   _ = mistake_in(input.utf8_lossy())
 }
+
+test "a screen isn't lost in a comment that ends with a lone carriage return" {
+  text = room + "# The screens\rscreen Words: from -9 3, to 9 3, bottom 0, top 9\n"
+  expect read_venue(text).screens.size == 1
+}
