@@ -1,3 +1,5 @@
+import random
+
 const room = "units: feet\nstage: width 20, depth 10\n"
 const christmas: [u8] = embed "../examples/christmas.txt"
 
@@ -102,4 +104,28 @@ test "a damaged file is read or refused, and never panics" (position: u16, new_b
 test "a screen isn't lost in a comment that ends with a lone carriage return" {
   text = room + "# The screens\rscreen Words: from -9 3, to 9 3, bottom 0, top 9\n"
   expect read_venue(text).screens.size == 1
+}
+
+// These are all the line breaks that Unicode has.
+const line_ends: List<Text> = [
+  "\n",
+  "\r\n",
+  "\r",
+  "\u{b}",
+  "\u{c}",
+  "\u{85}",
+  "\u{2028}",
+  "\u{2029}",
+]
+
+test "however its lines end, a file gives the same venue and the same line numbers" (seed: u32) {
+  var rng = random.new(seed), text = ""
+  lines = christmas.utf8_lossy().lines()
+  for line in lines {
+    // The space keeps a blank line's LF from joining the CR before it.
+    text += "{line} {line_ends[rng.below(line_ends.size)]}"
+  }
+
+  expect read_venue(text) == read_venue(christmas.utf8_lossy())
+  expect mistake_in(text + "spot").starts_with("line {lines.size + 1}:")
 }
