@@ -37,5 +37,6 @@
 - Two runs that save in one folder take turns, so their drawings are never mixed.
 - Two things of one kind can't have the same name, whatever its case, and two hanging positions
   can't be in the same place. A name can't have a colon, nor a comma if a circuit names it.
+- A line of the venue ends at any of Unicode's line breaks, such as a lone carriage return.
 - Lengths are rounded to a thousandth of the unit, and go up to 1,000 either way. A beam is 1° to
   179°, a bar has up to 1,000 positions, and wattages and counts go up to a million.

@@ -14,10 +14,17 @@ Mistake is Shown {
 
 pub data Entry { line: Int, kind: Text, name: Text, body: Text }
 
+// An editor may start a new line at any of these. If the reader didn't, a comment could hide the
+// line that seems to follow it.
+fn is_line_break(c: Char) -> Bool {
+  c is '\n' | '\r' | '\u{b}' | '\u{c}' | '\u{85}' | '\u{2028}' | '\u{2029}'
+}
+
 // Returns an entry for each line that isn't blank or a comment.
 pub fn read_entries(text: Str) -> List<Entry> {
   var entries = List<Entry>()
-  for index, whole_line in text.trim_prefix("\u{feff}").lines() {
+  plain = text.trim_prefix("\u{feff}").replace("\r\n", "\n")
+  for index, whole_line in unicode.split_where(plain, is_line_break) {
     line = index + 1
     content = unicode.words(whole_line).join(" ")
     if content.is_empty() or content.starts_with("#") { continue }
