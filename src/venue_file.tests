@@ -87,6 +87,12 @@ test "two positions can't be in one place" {
     == "line 4: position 2 is in the same place as position 3 of A"
 }
 
+test "two bars can't each have a position where they cross, between whole thousandths" {
+  front = "bar Front: from -10 -10, to 10 -10, height 20, positions 4\n"
+  expect mistake_in(room + front + "bar Spur: from 0 -20, to -5 -5, height 20, positions 4")
+    == "line 4: position 3 is in the same place as position 2 of Front"
+}
+
 test "a screen needs a width and a height" {
   expect mistake_in(room + "screen A: from 0 0, to 1 0, bottom 2, top 2")
     == "line 3: `top` has to be above `bottom`"
