@@ -19,8 +19,23 @@ pub fn in_units(length: Int) -> F64 { F64(length) / F64(steps_per_unit) }
 
 pub fn Point.in_units(self) -> Vec3<F64> { vec3(in_units(@x), in_units(@y), in_units(@z)) }
 
+// Whether `length` is the whole number that's nearest to `step / gaps` of the way from `first` to
+// `last`. A tie goes up, so the answer depends only on that place, and not on the ends.
+spec fn is_nearest(length: Int, first: Int, last: Int, step: Int, gaps: Int) -> Bool {
+  -gaps < 2 * (length * gaps - (first * gaps + (last - first) * step)) <= gaps
+}
+
 // Returns `count` evenly spaced points from `first` to `last`. A single point goes in the middle.
 pub fn spread(first: Point, last: Point, count: Size) -> List<Point> {
+  // So where two bars have a position in one place, their points are equal.
+  claim result.size == count
+  claim every index, point in result {
+    (step, gaps) = if count == 1 { (1, 2) } else { (index, count - 1) }
+    is_nearest(point.x, first.x, last.x, step, gaps)
+      and is_nearest(point.y, first.y, last.y, step, gaps)
+      and is_nearest(point.z, first.z, last.z, step, gaps)
+  }
+
   gaps = if count == 1 { 2 } else { count - 1 }
   List.filled_by(count, index => {
     step = if count == 1 { 1 } else { index }
