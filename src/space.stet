@@ -40,11 +40,15 @@ pub fn spread(first: Point, last: Point, count: Size) -> List<Point> {
   List.filled_by(count, index => {
     step = if count == 1 { 1 } else { index }
     Point {
-      x: first.x + (last.x - first.x) * step / gaps,
-      y: first.y + (last.y - first.y) * step / gaps,
-      z: first.z + (last.z - first.z) * step / gaps,
+      x: part_way(first.x, last.x, step, gaps),
+      y: part_way(first.y, last.y, step, gaps),
+      z: part_way(first.z, last.z, step, gaps),
     }
   })
+}
+
+fn part_way(first: Length, last: Length, step: Size, gaps: Size) -> Length {
+  first + (2 * (last - first) * step + gaps).floor_div(2 * gaps)
 }
 
 test "points are spread evenly, and a single one is in the middle" {
