@@ -225,3 +225,15 @@ test "a warning is on the card of a beam that passes a screen by a degree or two
   expect rows_of(draw_card(plot, 0))[0]["Screens"] == ["1.3° clear", "aim with care"]
   expect draw_card(plot, 0).contains(`warning">1.3° clear<`)
 }
+
+test "names in capitals don't print over the next column" {
+  plot = plan(read_venue("""
+    units: feet
+    stage: width 30, depth 20
+    bar Front: from -10 -10, to 10 -10, height 20, positions 1
+    lamp SOURCE FOUR ZOOM: beam 20, watts 500
+    circuit DIMMER 12A: watts 1800
+    spot WOMENS CHOIR ROW AA: at 9 0
+    """))
+  expect drawing.overrunning_texts(draw_card(plot, 0)) == []
+}

@@ -1,5 +1,6 @@
 // Reads a saved drawing back, so that tests check what a volunteer would see.
 import vectors { Vec2, vec2 }
+import ./helvetica
 import ./space { Unit }
 import ./venue { Spot }
 
@@ -206,4 +207,43 @@ pub fn check_spot_labels(svg: Str, spots: [Spot]) {
 pub fn is_all_on_page(svg: Str) -> Bool {
   [_, _, width, height] = attribute(svg, "viewBox").words().map(number_in) else return false
   shapes(svg).all(shape => shape.points.all(at => 0.0 <= at.x <= width and 0.0 <= at.y <= height))
+}
+
+// The stretch of the page that a text takes up when a browser draws it.
+data Span { text: Text, class: Text, size: F64, baseline: F64, left: F64, right: F64 }
+
+fn read_span(line: Str) -> Span? {
+  shape = try read_shape(line)
+  if shape.tag != "text" { return none }
+
+  size = number_in(attribute(line, "font-size"))
+  text = shape.text.replace("&lt;", "<").replace("&gt;", ">").replace("&amp;", "&")
+  width = if line.contains(` textLength="`) {
+    number_in(attribute(line, "textLength"))
+  } else {
+    size * helvetica.width(text, shape.class.contains("bold"))
+  }
+
+  at = shape.points[0]
+  left = at.x - width * match attribute(line, "text-anchor") {
+    "middle" => 0.5
+    "end" => 1.0
+    else => 0.0
+  }
+
+  Span { text, class: shape.class, size, baseline: at.y, left, right: left + width }
+}
+
+// The texts that run off the page, or into another on their line. Labels and the numbers in lamps
+// go where the things are, so in a crowd they may overlap.
+pub fn overrunning_texts(svg: Str) -> List<Text> {
+  page_width = number_in(attribute(svg, "viewBox").trim_prefix("0 0 "))
+  spans = svg.lines().filter_map(read_span)
+  in_rows = spans.filter(span => not span.class.starts_with("label") and span.size >= 9.0)
+  off_page = spans.filter(span => span.left < 0.0 or span.right > page_width)
+  overprinted = in_rows.filter(span => {
+    in_rows.any(next => next.baseline == span.baseline and span.left < next.left < span.right)
+  })
+
+  (off_page + overprinted).map(span => span.text)
 }
