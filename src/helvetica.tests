@@ -35,6 +35,8 @@ const widths: List<(Text, Int, Int)> = [
   ("@", 1015, 975),
 ]
 
+pub fn measured_characters() -> Text { widths.map(row => row.0).join("") }
+
 // The result is in multiples of the font's size.
 pub fn width(text: Str, is_bold: Bool) -> F64 {
   thousandths = text.char_list().sum(c => {

@@ -1,5 +1,8 @@
 // These tests run the real main on a simulated machine.
+import random
 import server/scenarios { CommandResult, check_concurrent, read_file, run_command, write_file }
+import ./drawing
+import ./helvetica
 import ./samples
 
 fn with_venue(text: Str, scene: fn()) {
@@ -79,6 +82,26 @@ test "each drawing of the example is saved under its own name" with scenarios {
       expect read_file("plot/card-{bar + 1}.svg") == draw_card(plot, bar)
     }
   })
+}
+
+// A name has only a few different characters, so that wide and narrow ones don't average out.
+fn any_name(edit rng: random.Rng, max_size: Int) -> Text {
+  known = helvetica.measured_characters().char_list()
+  var few = List<Char>(), name = ""
+  for _ in 0..rng.between(1, 3) { few.push(known[rng.below(known.size)]) }
+  for _ in 0..rng.between(1, max_size) { name.push_char(few[rng.below(few.size)]) }
+  name
+}
+
+test "whatever things are named, no text runs into the next or off its page" (seed: u32) {
+  var rng = random.new(seed), venue = samples.cramped(seed)
+  venue.title = any_name(edit rng, 90)
+  for edit bar in venue.bars { bar.name = any_name(edit rng, 90) }
+  for edit lamp in venue.lamps { lamp.name = any_name(edit rng, 30) }
+  for edit circuit in venue.circuits { circuit.name = any_name(edit rng, 30) }
+  for edit screen in venue.screens { screen.name = any_name(edit rng, 60) }
+  for edit spot in venue.spots { spot.name = any_name(edit rng, 30) }
+  for page in draw_pages(plan(venue)) { expect drawing.overrunning_texts(page.svg) == [] }
 }
 
 // Cards from two plots could hang one lamp twice, or overload a circuit. So the tests below use
