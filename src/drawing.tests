@@ -217,7 +217,12 @@ fn read_span(line: Str) -> Span? {
   if shape.tag != "text" { return none }
 
   size = number_in(attribute(line, "font-size"))
-  text = shape.text.replace("&lt;", "<").replace("&gt;", ">").replace("&amp;", "&")
+  text = shape.text
+    .replace("&lt;", "<")
+    .replace("&gt;", ">")
+    .replace("&#39;", "'")
+    .replace("&quot;", "\"")
+    .replace("&amp;", "&")
   width = if line.contains(` textLength="`) {
     number_in(attribute(line, "textLength"))
   } else {
@@ -225,11 +230,12 @@ fn read_span(line: Str) -> Span? {
   }
 
   at = shape.points[0]
-  left = at.x - width * match attribute(line, "text-anchor") {
-    "middle" => 0.5
-    "end" => 1.0
-    else => 0.0
-  }
+  left = at.x
+    - width * match attribute(line, "text-anchor") {
+      "middle" => 0.5
+      "end" => 1.0
+      else => 0.0
+    }
 
   Span { text, class: shape.class, size, baseline: at.y, left, right: left + width }
 }

@@ -36,8 +36,23 @@ pub fn Sheet.new(title: Str, subtitle: Str) -> Sheet {
 
 fn number(value: F64) -> Text { "{value.round_to(2) + 0.0}" }
 
-// An estimate, since the viewer chooses the font.
-pub fn text_width(text: Str, size: F64) -> F64 { F64(unicode.display_width(text)) * size * 0.53 }
+// An estimate that errs on the wide side, so that a text never runs into the next one.
+pub fn text_width(text: Str, size: F64) -> F64 {
+  size * F64(unicode.nfd(text).char_list().sum(char_width)) / 100.0
+}
+
+// In hundredths of the font's size. Each is enough for Helvetica and Arial, bold or not.
+fn char_width(c: Char) -> Int {
+  match c {
+    ' ' | ',' | '.' | '\'' | '/' | 'I' | 'i' | 'j' | 'l' => 28
+    '(' | ')' | '-' | ':' | 'f' | 'r' | 't' | '°' => 40
+    '0'..='9' | '#' | 'a' | 'c' | 'e' | 's' => 56
+    'M' | 'W' | 'm' | '%' | '@' => 102
+    'A'..='Z' | 'w' | '&' => 78
+    '!'..='~' => 62
+    else => if unicode.char_width(c) == 0 { 0 } else if unicode.is_lower(c) { 90 } else { 105 }
+  }
+}
 
 // `at` is on the baseline.
 pub fn Sheet.text(edit self, at: Flat, text: Str, font: Font = Font {}) {
