@@ -1,6 +1,8 @@
 // These tests run the real main on a simulated machine.
 import random
-import server/scenarios { CommandResult, check_concurrent, read_file, run_command, write_file }
+import server/scenarios {
+  CommandResult, check_concurrent, main_host, read_file, run_command, write_file,
+}
 import ./drawing
 import ./helvetica
 import ./samples
@@ -132,6 +134,16 @@ test "a run that's cut short never leaves an old card beside a new drawing" with
 
     if outcome.exit_code != 0 { expect run_command("easter.txt plot").exit_code == 0 }
     expect names.all(name => is_saved_for("Easter", name))
+  })
+}
+
+test "a new plan isn't left beside an old side view when a write fails" with scenarios {
+  changes_that_work = each(0..30)
+  with_two_venues(() => {
+    expect run_command("venue.txt plot").exit_code == 0
+    main_host().edit_disk(disk => disk.failing_changes = [changes_that_work])
+    _ = run_command("easter.txt plot")
+    expect not (is_saved_for("Easter", "plan") and is_saved_for("Advent", "side"))
   })
 }
 
