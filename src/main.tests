@@ -122,14 +122,14 @@ fn is_saved_for(title: Str, name: Str) -> Bool {
   read_file("plot/{name}.svg") is some(svg) and svg.contains(title)
 }
 
-test "a run that's cut short never leaves an old card beside a new drawing" with scenarios {
+test "a run that's cut short never leaves an old drawing beside a new one" with scenarios {
   with_two_venues(() => {
     expect run_command("venue.txt plot").exit_code == 0
     outcome = simulate(() => run_command("easter.txt plot"))
 
     names = ["plan", "side", "card-1", "card-2"]
     if names.any(name => is_saved_for("Easter", name)) {
-      expect not is_saved_for("Advent", "card-1") and not is_saved_for("Advent", "card-2")
+      expect not names.any(name => is_saved_for("Advent", name))
     }
 
     if outcome.exit_code != 0 { expect run_command("easter.txt plot").exit_code == 0 }
