@@ -81,8 +81,8 @@ The proofs stop at these places, where tests take over:
   model of the light. They measure the pools, the side view's beams and the room by the printed
   scale. They check each card's names, lengths, angles and clearances, and that the warning's names
   are on the page with nothing over them.
-- **Saving.** Simulations cut a run short, and run two at once. No old card is left beside a new
-  drawing, but a run that's cut short can leave some drawings missing, or an old plan or side view.
+- **Saving.** Simulations cut a run short, and run two at once. No old drawing is left beside a new
+  one, but a run that's cut short can leave some drawings missing.
 
 Reading the venue, the printed summary and the reasons why a spot is short are only tested too. The
 proofs are about runs that finish, and don't rule out a crash.

@@ -45,14 +45,15 @@ fn save_pages(folder: Path, pages: [Page], venue_file: Path) {
   io.make_folders(folder)
   _lock = io.lock("{folder}/")  // Cards from two runs could hang one lamp twice.
 
-  // The old cards go first, so that nobody hangs a bar from one, even if this run stops partway.
   old_cards = io.list_names(folder).filter(name => is_card_name(name))
-  for name in old_cards + pages.map(page => page.file_name) {
+  replaced = old_cards + pages.map(page => page.file_name)
+  for name in replaced {
     path: Path = "{folder}/{name}"
     if io.is_same_file(path, venue_file) { fail io.error(path, :exists) }
   }
 
-  for name in old_cards { io.remove("{folder}/{name}") }
+  // The old drawings all go first, so that a run that stops partway doesn't leave a mix of plots.
+  for name in replaced { io.remove("{folder}/{name}") }
   for page in pages { io.save("{folder}/{page.file_name}", page.svg) }
 }
 
