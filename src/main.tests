@@ -74,6 +74,16 @@ test "a card for a bar that's gone is removed, and other files are left" with sc
   })
 }
 
+const greeting = `<svg xmlns="http://www.w3.org/2000/svg"><text>Merry Christmas</text></svg>`
+
+test "the church's own Christmas card isn't deleted" with scenarios {
+  with_venue(chapel, () => {
+    write_file("card-2026.svg", greeting)
+    expect run_command("venue.txt .").exit_code == 0
+    expect read_file("card-2026.svg") == greeting
+  })
+}
+
 test "each drawing of the example is saved under its own name" with scenarios {
   with_venue(samples.christmas_text(), () => {
     expect run_command("venue.txt plot").exit_code == 0
