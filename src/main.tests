@@ -1,7 +1,7 @@
 // These tests run the real main on a simulated machine.
 import random
 import server/scenarios {
-  CommandResult, check_concurrent, main_host, read_file, run_command, write_file,
+  CommandResult, check_concurrent, main_host, read_file, read_file_bytes, run_command, write_file,
 }
 import ./drawing
 import ./helvetica
@@ -81,6 +81,27 @@ test "the church's own Christmas card isn't deleted" with scenarios {
     write_file("card-2026.svg", greeting)
     expect run_command("venue.txt .").exit_code == 0
     expect read_file("card-2026.svg") == greeting
+  })
+}
+
+test "of the files that it doesn't save, a run removes just the cards of earlier runs"
+    with scenarios {
+  name = each("card-2.svg", "card-2026.svg", "card-0.svg", "card-02.svg", "card-2.svg/a", "a.svg")
+  is_named_as_card = name is "card-2.svg" | "card-2026.svg"
+  (contents, is_drawn_card) = match each(0..6) {
+    0 => (concat([draw_card(plan(read_venue(chapel)), 0)]), true)
+    1 => (concat([draw_card(Plot(read_venue(chapel)), 0)]), true)  // Nothing hangs on this one.
+    2 => (concat([draw_plan(plan(read_venue(chapel)))]), false)
+    3 => (concat([greeting]), false)
+    4 => (List.filled(3, u8(0xff)), false)
+    else => (List<u8>(), false)
+  }
+
+  with_venue(chapel, () => {
+    write_file("plot/{name}", contents)
+    expect run_command("venue.txt plot").exit_code == 0
+    expect read_file_bytes("plot/{name}")
+      == if is_named_as_card and is_drawn_card { none } else { some(contents) }
   })
 }
 
