@@ -32,8 +32,9 @@
 - The same venue file always gives the same plot, but a small edit can move many lamps.
 - Lamps of one kind are interchangeable, and the cards number them along the bars.
 - A spot may be off the stage. Pools are drawn only where they land on the stage's floor.
-- Every file in the folder that's named like card-7.svg is removed before the new cards are saved.
-  If the venue file is one of the files to be replaced, nothing is saved.
+- Cards from earlier runs are removed before anything is saved. They're known by a name like
+  card-7.svg and by their wording. Any file with the name of a new drawing is replaced, whatever it
+  holds, unless it's the venue file, and then nothing is saved.
 - Two runs that save in one folder take turns, so their drawings are never mixed.
 - Two things of one kind can't have the same name, whatever its case, and two hanging positions
   can't be in the same place. A name can't have a colon, nor a comma if a circuit names it.

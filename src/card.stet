@@ -10,6 +10,9 @@ import ./venue { Bar, Venue }
 
 const row_height = 34.0
 
+// Every card has these words. Cards from earlier runs are known by them, so don't reword them.
+const counting_words = "Count and measure from its"
+
 table Column | heading: Str   | x: F64 | width: F64 {
   position   | "Position"     | 46.0   | 62.0
   lamp       | "Lamp"         | 112.0  | 122.0
@@ -33,7 +36,7 @@ pub fn draw_card(plot: Plot, bar_index: Size) -> Text {
   var sheet = Sheet(bar.name, "Card {bar_index + 1} of {venue.bars.size}. {venue.title}")
   height = measure(in_units(bar.from.z), venue.unit)
   sheet.write_line(
-    "This bar is {height} above the stage's floor. Count and measure from its {end_name(bar.from, bar.to)}.",
+    "This bar is {height} above the stage's floor. {counting_words} {end_name(bar.from, bar.to)}.",
     Font { size: 12.0 },
   )
   draw_bar(edit sheet, venue, bar_index, lights)
@@ -54,6 +57,8 @@ pub fn draw_card(plot: Plot, bar_index: Size) -> Text {
 
   sheet.svg()
 }
+
+pub fn is_card(file: [u8]) -> Bool { file.contains(counting_words) }
 
 fn measure(length: F64, unit: Unit) -> Text { "{length.round_to(2)} {unit.symbol}" }
 

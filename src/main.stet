@@ -2,7 +2,7 @@
 import cli
 import io
 import system
-import ./card { draw_card }
+import ./card { draw_card, is_card }
 import ./plan_view { draw_plan }
 import ./plot { Plot }
 import ./search { plan }
@@ -41,11 +41,17 @@ fn is_card_name(name: Str) -> Bool {
     and name == card_name(number)
 }
 
+// A file of the church's own can have a card's name too.
+fn is_old_card(folder: Path, name: Str) -> Bool {
+  path: Path = "{folder}/{name}"
+  is_card_name(name) and io.stat(path)?.kind == :file and is_card(io.read(path))
+}
+
 fn save_pages(folder: Path, pages: [Page], venue_file: Path) {
   io.make_folders(folder)
   _lock = io.lock("{folder}/")  // Cards from two runs could hang one lamp twice.
 
-  old_cards = io.list_names(folder).filter(name => is_card_name(name))
+  old_cards = io.list_names(folder).filter(name => is_old_card(folder, name))
   replaced = old_cards + pages.map(page => page.file_name)
   for name in replaced {
     path: Path = "{folder}/{name}"
