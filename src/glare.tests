@@ -128,3 +128,26 @@ test "a beam that just touches a screen hits it, and one that's 0.01° clear mis
     }
   }
 }
+
+// Real rooms are square, so a lamp is often in a screen's plane or in line with one of its edges.
+// Points that are drawn from a large range never are.
+test "a beam that's 0.01° clear misses, even where things line up exactly" (seed: u64) {
+  var rng = random.new(seed), points = List<Point>()
+  for _ in 0..4 {
+    points.push(point(rng.between(-2, 2), rng.between(-2, 2), rng.between(0, 2)))
+  }
+
+  aim = Aim { from: points[0], to: points[1] }
+  screen = screen_between(points[2], Point { ..points[3], z: points[2].z + points[3].z + 1000 })
+  has_width = place(screen.low).xy() != place(screen.high).xy()
+  if aim.from == aim.to or not has_width or is_against(aim.from, screen) { return }
+
+  axis = Cone { lamp: place(aim.from), face: place(aim.to), degrees: 0.0 }
+  gap = axis.degrees_from_screen(screen)
+  expect clearance(Beam { aim, degrees: 2.0 }, screen).is_near(gap - 1.0, 1e-3)
+
+  clear = 2.0 * (gap - 0.01)
+  if clear >= 1.0 {
+    expect misses(Beam { aim, degrees: min(clear, 179.0) }, screen)
+  }
+}
