@@ -6,6 +6,16 @@
 - **Who goes without when there isn't enough?** Here the most spots get both sides, and between
   equal plots a spot wins over all that are listed after it. The same then goes for one side. So
   the first spot goes dark if that lights two others. The alternative is to go strictly by the list.
+- **Should a beam have to clear a screen by some margin?** Here any beam that misses will do. A card
+  gives whole degrees, so a lamp that's 0.2° clear can hit the screen until it's centered on the
+  face. Requiring 1° would prevent that, and leave a few more spots short.
+- **How close can two lamps hang?** Here only positions in the very same place are refused, so two
+  lamps can be an inch apart. The alternative is a least spacing, which the leader would give.
+- **Is a nearly best plot enough?** Here the search stops after a fixed effort, so with next to
+  nothing to spare it can light one spot fewer than is possible, or favor a later spot. An exact
+  search could take far longer.
+- **Should a file that this program didn't draw be replaced?** Here anything with the name of a new
+  drawing is, such as the church's own plan.svg. The alternative is to refuse to save.
 
 ## Rules that must always hold
 1. No lamp is hung twice, and no hanging position holds two lamps.
@@ -35,6 +45,8 @@
 - Cards from earlier runs are removed before anything is saved. They're known by a name like
   card-7.svg and by their wording. Any file with the name of a new drawing is replaced, whatever it
   holds, unless it's the venue file, and then nothing is saved.
+- A drawing is one page, however tall. A long card, or a plan with long lists, prints on several
+  sheets and may be cut through a line.
 - Two runs that save in one folder take turns, so their drawings are never mixed.
 - Two things of one kind can't have the same name, whatever its case, and two hanging positions
   can't be in the same place. A name can't have a colon, nor a comma if a circuit names it.

@@ -63,7 +63,10 @@ proved that every plot which passes that check follows these rules:
 It's also proved that:
 
 - The search's plot is for the venue that it's given, with nothing dropped or changed.
-- The check accepts every light that follows those rules and that the test for glare passes.
+- The check accepts every light that follows those rules, if the test for glare passes it and its
+  beam is still wide enough once it's rounded inward.
+- Spacing positions along a bar puts each within half a thousandth of its true place, each way, and
+  rounds a place alike on every bar.
 - The list of short spots has every spot that lacks a side, and no spot that has both. The plan's
   warning writes the name of each.
 
@@ -80,7 +83,10 @@ The proofs stop at these places, where tests take over:
 - **The drawings.** Tests read the SVG back for random rooms, and compare it with a separate, plain
   model of the light. They measure the pools, the side view's beams and the room by the printed
   scale. They check each card's names, lengths, angles and clearances, and that the warning's names
-  are on the page with nothing over them.
+  are on the page with nothing over them. With random names, they check that no text runs into the
+  next column in Helvetica or Arial.
+- **Aiming.** The proofs are about a beam that's centered on the face. A card gives whole degrees,
+  so a lamp that's set by those alone can be 0.7° off, and hit a screen that it clears by less.
 - **Saving.** Simulations cut a run short, and run two at once. No old drawing is left beside a new
   one, but a run that's cut short can leave some drawings missing.
 
@@ -88,5 +94,6 @@ Reading the venue, the printed summary and the reasons why a spot is short are o
 proofs are about runs that finish, and don't rule out a crash.
 
 The search isn't guaranteed to find the best plot. In the tests it lights as many spots as trying
-every plot does in about 200 small venues, and as many as the power allows in two large ones. The
-example takes well under a second, and 150 spots with 600 positions take about 20 seconds.
+every plot does in about 450 small venues, and as many as the power allows in two large ones. With
+next to nothing to spare, it can leave a spot short that could have been lit. The example takes
+well under a second, and 150 spots with 600 positions take 10 to 20 seconds.
