@@ -1,21 +1,7 @@
 # Notes
 
 ## Open questions about the spec
-- **What counts as light from a side?** The spec doesn't say. Here everyone faces the congregation,
-  and a lamp has to be 10° to 90° round from straight ahead, and 15° to 70° above the face.
-- **Who goes without when there isn't enough?** Here the most spots get both sides, and between
-  equal plots a spot wins over all that are listed after it. The same then goes for one side. So
-  the first spot goes dark if that lights two others. The alternative is to go strictly by the list.
-- **Should a beam have to clear a screen by some margin?** Here any beam that misses will do. A card
-  gives whole degrees, so a lamp that's 0.2° clear can hit the screen until it's centered on the
-  face. Requiring 1° would prevent that, and leave a few more spots short.
-- **How close can two lamps hang?** Here only positions in the very same place are refused, so two
-  lamps can be an inch apart. The alternative is a least spacing, which the leader would give.
-- **Is a nearly best plot enough?** Here the search stops after a fixed effort, so with next to
-  nothing to spare it can light one spot fewer than is possible, or favor a later spot. An exact
-  search could take far longer.
-- **Should a file that this program didn't draw be replaced?** Here anything with the name of a new
-  drawing is, such as the church's own plan.svg. The alternative is to refuse to save.
+None.
 
 ## Rules that must always hold
 1. No lamp is hung twice, and no hanging position holds two lamps.
@@ -24,8 +10,19 @@
 4. A side counts as lit only if its lamp is on that side and its beam covers the face.
 5. Any spot without light from both sides is named on the plan.
 6. The drawings are to scale, and a lamp that's aimed by its card points at the face.
+7. Doing just what a rehang's cards say turns RIG into exactly the rig that's drawn and saved.
+8. A bolted lamp never comes down, and RIG is never changed.
+9. With nothing bolted, a rehang lights at least as many spots from both sides as a plain run.
 
 ## Other rules
+- Everyone faces the congregation. To light a side, a lamp has to be 10° to 90° round from straight
+  ahead, and 15° to 70° above the face.
+- When there isn't enough, the most spots get both sides, and between equal plots a spot wins over
+  all that are listed after it. The same then goes for one side. So the first spot goes dark if that
+  lights two others.
+- A beam needs no margin from a screen, and lamps have no least spacing.
+- The search stops after a fixed effort. With next to nothing to spare, it can light one spot fewer
+  than is possible, favor a later spot, or ask for more work than is needed.
 - A beam is aimed at the center of the face, and nothing blocks it: not people, scenery or other
   lamps. The back of a screen counts as the screen.
 - A beam that misses a screen by less than about 0.01° may be rejected as a hit. So may any beam
@@ -39,12 +36,12 @@
 - Among plots that light as much, the search prefers lamps about 45° round and 40° up, with beams
   little wider than the spot. Wattage counts only toward circuits, and brightness isn't modeled.
 - A circuit is filled up to its stated wattage, with no margin taken off.
-- The same venue file always gives the same plot, but a small edit can move many lamps.
+- The same files always give the same plot. Without `--from`, a small edit can move many lamps.
 - Lamps of one kind are interchangeable, and the cards number them along the bars.
 - A spot may be off the stage. Pools are drawn only where they land on the stage's floor.
 - Cards from earlier runs are removed before anything is saved. They're known by a name like
   card-7.svg and by their wording. Any file with the name of a new drawing is replaced, whatever it
-  holds, unless it's the venue file, and then nothing is saved.
+  holds, unless it's the venue file or RIG, and then nothing is saved. rig.txt counts as a drawing.
 - A drawing is one page, however tall. A long card, or a plan with long lists, prints on several
   sheets and may be cut through a line.
 - Two runs that save in one folder take turns, so their drawings are never mixed.
@@ -53,3 +50,16 @@
 - A line of the venue ends at any of Unicode's line breaks, such as a lone carriage return.
 - Lengths are rounded to a thousandth of the unit, and go up to 1,000 either way. A beam is 1° to
   179°, a bar has up to 1,000 positions, and wattages and counts go up to a million.
+
+### Rehanging
+- Light comes first, in the order above. Then come the fewest take-downs plus hangs, then the fewest
+  re-aims plus replugs, and then looks.
+- An unchanged venue's own rig needs no work, unless that lights more.
+- A lamp stays if the plot has the same kind at its position. It's re-aimed unless both angles are
+  within 0.01° of those wanted, and replugged if its circuit changes. Any other is taken down.
+- A bolted lamp uses one of its kind's `count`. If it lights no spot, it's idle: it keeps its aim
+  and ends up unplugged, which counts as a replug if it was plugged in.
+- In a short spot's reason, a position that's bolted to another kind is "taken", and a lamp that's
+  bolted somewhere else is "in use".
+- RIG may hit a screen, overload a circuit, use one that doesn't reach, or exceed a `count`.
+- A rehang may take about three times as long as a plain run.
