@@ -5,6 +5,8 @@ import system
 import ./card { draw_card, is_card }
 import ./plan_view { draw_plan }
 import ./plot { Plot }
+import ./rig { rig_of }
+import ./rig_file { write_rig }
 import ./search { plan }
 import ./side_view { draw_side_view }
 import ./summary { summary }
@@ -18,18 +20,18 @@ data Options {
 
 Options is cli.Cli { venue as "VENUE", folder as "FOLDER" }
 
-data Page { file_name: Text, svg: Text }
+data Page { file_name: Text, contents: Text }
 
 fn card_name(number: Int) -> Text { "card-{number}.svg" }
 
 fn draw_pages(plot: Plot) -> List<Page> {
   var pages: List<Page> = [
-    Page { file_name: "plan.svg", svg: draw_plan(plot) },
-    Page { file_name: "side.svg", svg: draw_side_view(plot) },
+    Page { file_name: "plan.svg", contents: draw_plan(plot) },
+    Page { file_name: "side.svg", contents: draw_side_view(plot) },
   ]
 
   for bar in 0..plot.venue.bars.size {
-    pages.push(Page { file_name: card_name(bar + 1), svg: draw_card(plot, bar) })
+    pages.push(Page { file_name: card_name(bar + 1), contents: draw_card(plot, bar) })
   }
 
   pages
@@ -60,7 +62,7 @@ fn save_pages(folder: Path, pages: [Page], venue_file: Path) {
 
   // The old drawings all go first, so that a run that stops partway doesn't leave a mix of plots.
   for name in replaced { io.remove("{folder}/{name}") }
-  for page in pages { io.save("{folder}/{page.file_name}", page.svg) }
+  for page in pages { io.save("{folder}/{page.file_name}", page.contents) }
 }
 
 fn report_error(exit_code: u8, message: Str) -> u8 {
@@ -73,7 +75,8 @@ fn main() -> u8 {
   venue = read_venue(text) catch e { return report_error(1, "{e}") }
 
   plot = plan(venue)
-  save_pages(options.folder.path(), draw_pages(plot), options.venue.path()) catch e {
+  rig_page = Page { file_name: "rig.txt", contents: write_rig(venue, rig_of(plot)) }
+  save_pages(options.folder.path(), draw_pages(plot) + [rig_page], options.venue.path()) catch e {
     return report_error(3, "the drawings weren't all saved: {e}")
   }
 

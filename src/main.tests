@@ -53,6 +53,20 @@ test "the plan is saved in a new folder" with scenarios {
   })
 }
 
+test "the rig is saved with the drawings, but never over the venue" with scenarios {
+  with_venue(chapel, () => {
+    expect run_command("venue.txt plot").exit_code == 0
+    expect read_file("plot/rig.txt") == """
+      hung Par: bar Front, position 1, circuit A, pan 45.00, tilt 45.72
+      hung Par: bar Front, position 2, circuit A, pan -45.00, tilt 45.72
+
+      """
+
+    write_file("rig.txt", chapel)
+    expect run_command("rig.txt .").exit_code == 3 and read_file("rig.txt") == chapel
+  })
+}
+
 test "a failed save gives 3, and a drawing never replaces the venue" with scenarios {
   with_venue(chapel, () => {
     expect run_command("venue.txt venue.txt").exit_code == 3
@@ -134,23 +148,24 @@ test "whatever things are named, no text runs into the next or off its page" (se
   for edit circuit in venue.circuits { circuit.name = any_name(edit rng, 30) }
   for edit screen in venue.screens { screen.name = any_name(edit rng, 60) }
   for edit spot in venue.spots { spot.name = any_name(edit rng, 30) }
-  for page in draw_pages(plan(venue)) { expect drawing.overrunning_texts(page.svg) == [] }
+  for page in draw_pages(plan(venue)) { expect drawing.overrunning_texts(page.contents) == [] }
 }
 
 // Cards from two plots could hang one lamp twice, or overload a circuit. So the tests below use
-// two venues, whose drawings can be told apart by their titles.
+// two venues, whose drawings can be told apart by their titles, and their rigs by their lamps.
 fn with_two_venues(scene: fn()) {
   room = "units: feet\nstage: width 30, depth 20\n"
     + "bar Front: from -9 -9, to 9 -9, height 20, positions 2\n"
     + "bar Back: from -9 5, to 9 5, height 20, positions 2\n"
-  with_venue(room + "title: Advent", () => {
-    write_file("easter.txt", room + "title: Easter")
+    + "circuit A: watts 500\nspot Pulpit: at 0 0\n"
+  with_venue(room + "title: Advent\nlamp Advent: beam 20, watts 500", () => {
+    write_file("easter.txt", room + "title: Easter\nlamp Easter: beam 20, watts 500")
     scene()
   })
 }
 
 fn is_saved_for(title: Str, name: Str) -> Bool {
-  read_file("plot/{name}.svg") is some(svg) and svg.contains(title)
+  read_file("plot/{name}") is some(contents) and contents.contains(title)
 }
 
 test "a run that's cut short never leaves an old drawing beside a new one" with scenarios {
@@ -158,7 +173,7 @@ test "a run that's cut short never leaves an old drawing beside a new one" with 
     expect run_command("venue.txt plot").exit_code == 0
     outcome = simulate(() => run_command("easter.txt plot"))
 
-    names = ["plan", "side", "card-1", "card-2"]
+    names = ["plan.svg", "side.svg", "card-1.svg", "card-2.svg", "rig.txt"]
     if names.any(name => is_saved_for("Easter", name)) {
       expect not names.any(name => is_saved_for("Advent", name))
     }
@@ -174,7 +189,7 @@ test "a new plan isn't left beside an old side view when a write fails" with sce
     expect run_command("venue.txt plot").exit_code == 0
     main_host().edit_disk(disk => disk.failing_changes = [changes_that_work])
     _ = run_command("easter.txt plot")
-    expect not (is_saved_for("Easter", "plan") and is_saved_for("Advent", "side"))
+    expect not (is_saved_for("Easter", "plan.svg") and is_saved_for("Advent", "side.svg"))
   })
 }
 

@@ -19,7 +19,7 @@ awk -v spots="$spots" 'BEGIN {
 
 "$PROGRAM" venue.txt plot > out
 head -n 1 out
-test "$(ls plot | wc -l)" -eq 14
+test "$(ls plot | wc -l)" -eq 15
 
 # The circuits can feed at most 227 of these lamps, so 113 spots is the ceiling.
 lit=$(awk 'NR == 1 { print $1 }' out)

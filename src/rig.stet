@@ -1,0 +1,37 @@
+// What hangs on the bars. Unlike a Plot, it may break any rule about light or power.
+import ./beam { Aim }
+import ./plot { Plot, beam_of }
+import ./venue { Venue }
+
+// A lamp's pan and tilt, in hundredths of a degree.
+pub data Angles { pan: Int, tilt: Int }
+
+// `lamp` and `circuit` are indexes into the venue's lists. An unplugged lamp has no circuit, and
+// one whose aim is unknown has no angles.
+pub data Hung { lamp: Size, circuit: Size? = none, angles: Angles? = none, is_bolted: Bool = false }
+
+// What hangs at each of the venue's positions.
+pub type Rig = List<Hung?>
+
+pub fn bare_rig(venue: Venue) -> Rig { List.filled(venue.positions.size, none) }
+
+pub fn to_hundredths(degrees: F64) -> Int? { (degrees * 100.0).round().to_int() }
+
+pub fn in_degrees(hundredths: Int) -> F64 { F64(hundredths) / 100.0 }
+
+pub fn angles_of(aim: Aim) -> Angles {
+  Angles {
+    pan: to_hundredths(aim.pan()) else panic("a pan is finite"),
+    tilt: to_hundredths(aim.tilt()) else panic("a tilt is finite"),
+  }
+}
+
+pub fn rig_of(plot: Plot) -> Rig {
+  var rig = bare_rig(plot.venue)
+  for light in plot.lights {
+    angles = angles_of(beam_of(plot.venue, light).aim)
+    rig[light.position] = Hung { lamp: light.lamp, circuit: light.circuit, angles }
+  }
+
+  rig
+}
