@@ -1,4 +1,4 @@
-// One line of a venue file, such as `spot Pulpit: at -9 4, face 6`. It has a kind, a name and
+// One line of a venue or a rig, such as `spot Pulpit: at -9 4, face 6`. It has a kind, a name and
 // fields, and each field is a key and its values.
 import unicode
 import ./space { Length, Point, max_units, steps_per_unit }
@@ -20,8 +20,9 @@ fn is_line_break(c: Char) -> Bool {
   c is '\n' | '\r' | '\u{b}' | '\u{c}' | '\u{85}' | '\u{2028}' | '\u{2029}'
 }
 
-// Returns an entry for each line that isn't blank or a comment.
-pub fn read_entries(text: Str) -> List<Entry> {
+// Returns an entry for each line that isn't blank or a comment. `example` is shown to whoever
+// leaves out a colon.
+pub fn read_entries(text: Str, example: Str = "spot Pulpit: at -9 4") -> List<Entry> {
   var entries = List<Entry>()
   plain = text.trim_prefix("\u{feff}").replace("\r\n", "\n")
   for index, whole_line in unicode.split_where(plain, is_line_break) {
@@ -33,7 +34,7 @@ pub fn read_entries(text: Str) -> List<Entry> {
     }
 
     (head, some(body)) = content.cut(':')
-      else fail Mistake { line, message: "expected a colon, as in `spot Pulpit: at -9 4`" }
+      else fail Mistake { line, message: "expected a colon, as in `{example}`" }
 
     (kind, name) = head.cut(' ')
     entries.push(Entry { line, kind, name: (name else "").trim(), body: body.trim() })
@@ -75,7 +76,7 @@ pub fn Entry.values(self, key: Str) -> List<Text> {
 
 pub fn Entry.has(self, key: Str) -> Bool { not @values(key).is_empty() }
 
-fn Entry.value(self, key: Str) -> Text {
+pub fn Entry.value(self, key: Str) -> Text {
   match @values(key) {
     [] => fail @mistake("this {@kind} needs `{key}`")
     [value] => value

@@ -15,6 +15,10 @@ pub type Rig = List<Hung?>
 
 pub fn bare_rig(venue: Venue) -> Rig { List.filled(venue.positions.size, none) }
 
+pub fn bolted_count(rig: Rig, lamp: Int) -> Size {
+  rig.count(place => place is some(hung) and hung.is_bolted and hung.lamp == lamp)
+}
+
 pub fn to_hundredths(degrees: F64) -> Int? { (degrees * 100.0).round().to_int() }
 
 pub fn in_degrees(hundredths: Int) -> F64 { F64(hundredths) / 100.0 }

@@ -1,8 +1,12 @@
 // A rig as text, with a line for each lamp:
 //
 //     hung Profile 26: bar Front pipe, position 4, circuit A, pan -43.27, tilt 41.02
-import ./rig { Rig, in_degrees }
+import unicode
+import ./entry { Entry, read_entries }
+import ./rig { Angles, Hung, Rig, bare_rig, bolted_count, in_degrees, to_hundredths }
 import ./venue { Venue }
+
+const keys: List<Str> = ["bar", "position", "circuit", "pan", "tilt", "bolted"]
 
 pub fn write_rig(venue: Venue, rig: Rig) -> Text {
   var text = ""
@@ -20,4 +24,75 @@ pub fn write_rig(venue: Venue, rig: Rig) -> Text {
   }
 
   text
+}
+
+pub fn read_rig(text: Str, venue: Venue) -> Rig {
+  var rig = bare_rig(venue), lines = Map<Size, Int>()
+  for line in read_entries(text, example: "hung Profile: bar Front, position 4") {
+    if line.kind != "hung" { fail line.mistake("a line starts with `hung`") }
+    if line.name.is_empty() { fail line.mistake("this lamp needs a name before its colon") }
+
+    entry = Entry { ..line, kind: "hung lamp" }
+    entry.allow_keys(keys)
+    hung = read_hung(entry, venue)
+    position = read_position(entry, venue)
+    first_line = lines.get_or_insert(position, entry.line)
+    if first_line != entry.line {
+      fail entry.mistake("line {first_line} already has a lamp at this position")
+    }
+
+    rig[position] = hung
+    lamp = venue.lamps[hung.lamp]
+    if hung.is_bolted and bolted_count(rig, hung.lamp) > lamp.count {
+      fail entry.mistake("more of `{lamp.name}` are bolted than its count of {lamp.count}")
+    }
+  }
+
+  rig
+}
+
+fn read_hung(entry: Entry, venue: Venue) -> Hung {
+  var hung = Hung { lamp: look_up(entry, "lamp", entry.name, venue.lamps.map(lamp => lamp.name)) }
+  if entry.has("circuit") {
+    hung.circuit = read_name(entry, "circuit", venue.circuits.map(circuit => circuit.name))
+  }
+
+  if entry.has("pan") or entry.has("tilt") {
+    hung.angles = Angles { pan: read_angle(entry, "pan"), tilt: read_angle(entry, "tilt") }
+  }
+
+  hung.is_bolted = entry.has("bolted")
+  if hung.is_bolted and not entry.value("bolted").is_empty() {
+    fail entry.mistake("expected nothing after `bolted`")
+  }
+
+  hung
+}
+
+fn read_position(entry: Entry, venue: Venue) -> Size {
+  bar = read_name(entry, "bar", venue.bars.map(bar => bar.name))
+  number = entry.whole_number("position", 1, venue.positions.count(position => position.bar == bar))
+  venue.positions.find_where(position => position.bar == bar and position.number == number)
+    else panic("a bar's positions are numbered from 1")
+}
+
+fn read_angle(entry: Entry, key: Str) -> Int {
+  if entry.value(key).to_float() is some(degrees) and to_hundredths(degrees) is some(angle) {
+    return angle
+  }
+
+  fail entry.mistake("`{key}` has to be a number of degrees")
+}
+
+fn read_name(entry: Entry, key: Str, names: [Text]) -> Size {
+  look_up(entry, key, entry.value(key), names)
+}
+
+fn look_up(entry: Entry, kind: Str, name: Str, names: [Text]) -> Size {
+  find_name(names, name) else fail entry.mistake("the venue has no {kind} named `{name}`")
+}
+
+fn find_name(names: [Text], name: Str) -> Size? {
+  key = unicode.name_key(name)
+  names.find_where(each => unicode.name_key(each) == key)
 }

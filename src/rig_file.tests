@@ -1,4 +1,5 @@
-import ./rig { Angles, Hung, bare_rig }
+import random
+import ./samples
 import ./venue_file { read_venue }
 
 const chapel = """
@@ -30,4 +31,71 @@ test "each lamp has a line, which leaves out what the lamp lacks" {
     hung Profile 26: bar Back, position 2, circuit B
 
     """
+}
+
+test "a rig that's written by hand can have comments, any order, any case and finer angles" {
+  venue = read_venue(chapel)
+  expect read_rig(each("", "# Nothing is up.\n\n"), venue) == bare_rig(venue)
+  expect some_lamps == read_rig(
+    """
+      # As we found it.
+      hung profile  26: circuit b, position 2, bar BACK,
+      hung Pin: bolted, bar Front pipe, position 3, tilt -0.049, pan -0
+
+      hung Profile 26 : bar Front pipe,position 1, circuit A, pan -43.27, tilt 41
+      """,
+    venue,
+  )
+}
+
+fn mistake_in(text: Str) -> Text {
+  _ = read_rig(text, read_venue(chapel)) catch e { return "{e}" }
+  "none"
+}
+
+test "a malformed line is refused" {
+  (line, why) = each(
+    ("hung Pin bar Back", "expected a colon, as in `hung Profile: bar Front, position 4`"),
+    ("lamp Pin: bar Back, position 1", "a line starts with `hung`"),
+    ("hung: bar Back, position 1", "this lamp needs a name before its colon"),
+    ("hung Pin: position 1", "this hung lamp needs `bar`"),
+    ("hung Pin: bar Back", "this hung lamp needs `position`"),
+    ("hung Pin: bar Back, position 1, pan 3", "this hung lamp needs `tilt`"),
+    ("hung Pin: bar Back, position 1, tilt 3", "this hung lamp needs `pan`"),
+    ("hung Pin: bar Back, position 1, pan nan, tilt 3", "`pan` has to be a number of degrees"),
+    ("hung Pin: bar Back, position 1, pan 3, tilt 1e300", "`tilt` has to be a number of degrees"),
+    ("hung Pin: bar Back, position 1, circuit A, circuit B", "`circuit` is given twice"),
+    ("hung Pin: bar Back, position 1, bolted no", "expected nothing after `bolted`"),
+    (
+      "hung Pin: bar Back, position 1, boltd",
+      "a hung lamp has no `boltd`, only bar, position, circuit, pan, tilt, bolted",
+    ),
+  )
+
+  expect mistake_in("# A comment.\n{line}") == "line 2: {why}"
+}
+
+test "what the venue lacks is refused" {
+  expect mistake_in("hung Par: bar Back, position 1") == "line 1: the venue has no lamp named `Par`"
+  expect mistake_in("hung Pin: bar Mid, position 1") == "line 1: the venue has no bar named `Mid`"
+  expect mistake_in("hung Pin: bar Back, position {each(0, 3)}")
+    == "line 1: `position` has to be a whole number from 1 to 2"
+  expect mistake_in("hung Pin: bar Back, position 1, circuit C")
+    == "line 1: the venue has no circuit named `C`"
+}
+
+test "a position holds one lamp, and only bolted lamps have to be within their count" {
+  (first, second) = ("hung Pin: bar Back, position 1", "hung Pin: bar Back, position 2")
+  expect mistake_in("{first}\n{second}\n{first}")
+    == "line 3: line 1 already has a lamp at this position"
+  expect mistake_in("{first}\n{second}, bolted") == "none"
+  expect mistake_in("{first}, bolted\n{second}, bolted")
+    == "line 2: more of `Pin` are bolted than its count of 1"
+}
+
+test "any rig reads back" (seed: u32) {
+  var rng = random.new(seed)
+  venue = samples.irregular(edit rng)
+  rig = samples.any_rig(venue, edit rng)
+  expect read_rig(write_rig(venue, rig), venue) == rig
 }

@@ -1,6 +1,8 @@
 // Venues for the tests of several modules.
 import random
 import ./plot { Light, Plot }
+import ./beam { Aim }
+import ./rig { Angles, Hung, Rig, angles_of, bare_rig, bolted_count }
 import ./venue { Side, Venue }
 import ./venue_file { read_venue }
 
@@ -109,6 +111,29 @@ test "most random plots have several lights, and both lit and short spots" {
 
 test "a room whose bar first comes out with no length is still a venue" {
   expect any_plot(65377).venue.bars.all(bar => bar.from != bar.to)
+}
+
+// Lamps that are hung with no regard for the rules. Many point at a face, and some are bolted.
+pub fn any_rig(venue: Venue, edit rng: random.Rng, bolt_chance: F64 = 0.25) -> Rig {
+  var rig = bare_rig(venue)
+  for index, position in venue.positions {
+    if rng.chance(0.35) { continue }
+
+    var hung = Hung { lamp: rng.below(venue.lamps.size) }
+    if rng.chance(0.8) { hung.circuit = rng.below(venue.circuits.size) }
+    if rng.chance(0.7) {
+      face = venue.spots[rng.below(venue.spots.size)].face
+      hung.angles = angles_of(Aim { from: position.at, to: face })
+    } else if rng.chance(0.5) {
+      hung.angles = Angles { pan: rng.between(-18_000, 18_000), tilt: rng.between(-9000, 9000) }
+    }
+
+    hung.is_bolted =
+      rng.chance(bolt_chance) and bolted_count(rig, hung.lamp) < venue.lamps[hung.lamp].count
+    rig[index] = hung
+  }
+
+  rig
 }
 
 // Two faces that are 2 m apart across the stage, 3 m apart in depth and 1 m apart in height.
