@@ -99,3 +99,66 @@ test "any rig reads back" (seed: u32) {
   rig = samples.any_rig(venue, edit rng)
   expect read_rig(write_rig(venue, rig), venue) == rig
 }
+
+test "a name with commas can be written just as the venue has it" {
+  name = each("A, stage left", "A,B", "Dimmer 1, bar 2", "Dimmer 1, bolted, spare", "C,")
+  venue = read_venue(
+    chapel + "circuit {name}: watts 9\nbar {name}: from 0 5, to 0 5, height 9, positions 1"
+  )
+  expect read_rig("hung Pin: bar {name}, position 1, circuit {name}, bolted", venue)[5]
+    == Hung { lamp: 1, circuit: 2, is_bolted: true }
+}
+
+test "a comma is saved as a colon only if what follows it would pass for a field" {
+  venue = read_venue(chapel + "circuit A, stage left: watts 9\ncircuit A, bolted: watts 9")
+  rig: Rig = [Hung { lamp: 1, circuit: 2 }, Hung { lamp: 1, circuit: 3 }, none, none, none]
+  expect write_rig(venue, rig) == """
+    hung Pin: bar Front pipe, position 1, circuit A, stage left
+    hung Pin: bar Front pipe, position 2, circuit A: bolted
+
+    """
+}
+
+test "a missing name is given whole" {
+  expect mistake_in("hung Pin: bar Back, position 1, circuit A, stage left, bolted")
+    == "line 1: the venue has no circuit named `A, stage left`"
+}
+
+// Each name is the one before it with more added, which often reads like the rest of a line.
+fn confusing_names(edit rng: random.Rng, count: Size) -> List<Text> {
+  endings: List<Text> = [
+    ",",
+    " ,",
+    ",x",
+    ", x",
+    " #",
+    "\"",
+    ", bar A",
+    ", position 1",
+    ", circuit A",
+    ",bolted",
+    ", bolted",
+    ", pan 1.00, tilt 2.00",
+    ", circuit",
+  ]
+
+  var names = List<Text>(), name = if rng.chance(0.8) { "A" } else { "," }
+  for _ in 0..count {
+    names.push(name)
+    for _ in 0..rng.between(1, 2) { name += endings[rng.below(endings.size)] }
+  }
+
+  names
+}
+
+test "a rig reads back whatever things are named" (seed: u32) {
+  var rng = random.new(seed), text = "units: feet\nstage: width 9, depth 9\nspot A: at 0 0\n"
+  for index, name in confusing_names(edit rng, 4) {
+    text += "bar {name}: from -5 {index}, to 5 {index}, height 9, positions 3\n"
+    text += "lamp {name}: beam 20, watts 9, count 3\ncircuit {name}: watts 9\n"
+  }
+
+  venue = read_venue(text)
+  rig = samples.any_rig(venue, edit rng)
+  expect read_rig(write_rig(venue, rig), venue) == rig
+}
