@@ -4,6 +4,7 @@ import ./beam { Aim, Beam }
 import ./cone
 import ./coverage
 import ./glare
+import ./rig { Angles }
 import ./venue { Side, Venue }
 
 // One lamp, hung and aimed. `spot`, `position`, `lamp` and `circuit` are indexes into the venue's
@@ -17,7 +18,14 @@ pub data Light {
   circuit: Size,
 }
 
-pub type Plot { pub readonly venue: Venue, pub readonly lights: List<Light> = [] }
+// A bolted lamp that lights no spot. It's unplugged, so it has no beam.
+pub data Idle { position: Size, lamp: Size, lamp_number: Size, angles: Angles? }
+
+pub type Plot {
+  pub readonly venue: Venue,
+  pub readonly lights: List<Light> = [],
+  pub readonly idle: List<Idle> = [],
+}
   // Every light is made of things that the church has.
   claim every light in @lights { is_from_stock(@venue, light) }
 
@@ -26,6 +34,17 @@ pub type Plot { pub readonly venue: Venue, pub readonly lights: List<Light> = []
     every b in @lights[..i] {
       (a.lamp, a.lamp_number) != (b.lamp, b.lamp_number)
         and @venue.positions[a.position].at != @venue.positions[b.position].at
+    }
+  }
+
+  // The same goes for the idle lamps, among themselves and beside the lights.
+  claim every idle in @idle { is_owned(@venue, idle) }
+  claim every i, a in @idle {
+    every b in @idle[..i] { not blocks(@venue, b, a.position, a.lamp, a.lamp_number) }
+  }
+  claim every light in @lights {
+    every idle in @idle {
+      not blocks(@venue, idle, light.position, light.lamp, light.lamp_number)
     }
   }
 
@@ -64,7 +83,7 @@ spec fn is_well_placed(aim: Aim, side: Side) -> Bool {
 
 // Whether one more light can join these. Whether a beam misses a screen is left to `glare.misses`,
 // which is proved never to pass one that hits, but only tested to pass those that don't.
-spec fn is_allowed(venue: Venue, lights: [Light], light: Light) -> Bool {
+spec fn is_allowed(venue: Venue, lights: [Light], idle: [Idle], light: Light) -> Bool {
   if not is_from_stock(venue, light) { return false }
 
   beam = beam_of(venue, light)
@@ -75,6 +94,9 @@ spec fn is_allowed(venue: Venue, lights: [Light], light: Light) -> Bool {
     and coverage.is_wide_enough(beam.aim, venue.spots[light.spot].width, cone.inner_opening(beam))
     and (every screen in venue.screens { glare.misses(beam, screen) })
     and (every other in lights { not clash(venue, other, light) })
+    and (every other in idle {
+      not blocks(venue, other, light.position, light.lamp, light.lamp_number)
+    })
     and circuit.bars.has(position.bar)
     and load + venue.lamps[light.lamp].watts <= circuit.watts
 }
@@ -83,6 +105,18 @@ spec fn is_allowed(venue: Venue, lights: [Light], light: Light) -> Bool {
 spec fn clash(venue: Venue, a: Light, b: Light) -> Bool {
   (a.lamp, a.lamp_number) == (b.lamp, b.lamp_number)
     or venue.positions.get(a.position)?.at == venue.positions.get(b.position)?.at
+}
+
+// Whether an idle lamp is this very lamp, or hangs in this place.
+spec fn blocks(venue: Venue, idle: Idle, position: Int, lamp: Int, lamp_number: Int) -> Bool {
+  (idle.lamp == lamp and idle.lamp_number == lamp_number)
+    or venue.positions.get(idle.position)?.at == venue.positions.get(position)?.at
+}
+
+spec fn is_owned(venue: Venue, idle: Idle) -> Bool {
+  idle.position < venue.positions.size
+    and idle.lamp < venue.lamps.size
+    and 1 <= idle.lamp_number <= venue.lamps[idle.lamp].count
 }
 
 spec fn watts_on(venue: Venue, light: Light, circuit: Int) -> Int {
@@ -114,20 +148,19 @@ pub fn beam_of(venue: Venue, light: Light) -> Beam {
 }
 
 pub fn Plot.new(take venue: Venue) -> Plot {
-  claim identical(result.venue, old venue) and result.lights.is_empty()
+  claim identical(result.venue, old venue) and result.lights.is_empty() and result.idle.is_empty()
 
   Plot { venue }
 }
 
 // Adds the light, or returns false if it would break a rule.
 pub fn Plot.hang(edit self, light: Light) -> Bool {
-  claim result == is_allowed(@venue, old @lights, light)
+  claim result == is_allowed(@venue, old @lights, @idle, light)
   claim @lights == if result { old @lights + [light] } else { old @lights }
-  claim identical(@venue, old @venue)
+  claim identical(@venue, old @venue) and @idle == old @idle
 
-  if light.spot >= @venue.spots.size or light.position >= @venue.positions.size { return false }
-  if light.lamp >= @venue.lamps.size or light.circuit >= @venue.circuits.size { return false }
-  if light.lamp_number == 0 or light.lamp_number > @venue.lamps[light.lamp].count { return false }
+  if light.spot >= @venue.spots.size or light.circuit >= @venue.circuits.size { return false }
+  if not @is_free(light.position, light.lamp, light.lamp_number) { return false }
 
   beam = beam_of(@venue, light)
   if not beam.aim.lights_side(light.side) { return false }
@@ -139,17 +172,46 @@ pub fn Plot.hang(edit self, light: Light) -> Bool {
   }
 
   position = @venue.positions[light.position]
-  for other in @lights {
-    if other.lamp == light.lamp and other.lamp_number == light.lamp_number { return false }
-    if @venue.positions[other.position].at == position.at { return false }
-  }
-
   circuit = @venue.circuits[light.circuit]
   if not circuit.bars.has(position.bar) { return false }
   if @load(light.circuit) + @venue.lamps[light.lamp].watts > circuit.watts { return false }
 
   @lights.push(light)
   true
+}
+
+// Adds an idle lamp, or returns false if it would break a rule.
+pub fn Plot.leave_idle(edit self, idle: Idle) -> Bool {
+  claim @idle == if result { old @idle + [idle] } else { old @idle }
+  claim identical(@venue, old @venue) and @lights == old @lights
+
+  if not @is_free(idle.position, idle.lamp, idle.lamp_number) { return false }
+  @idle.push(idle)
+  true
+}
+
+// Whether the church has this position and this lamp, and neither is in use.
+fn Plot.is_free(self, position: Size, lamp: Size, lamp_number: Size) -> Bool {
+  if position >= @venue.positions.size or lamp >= @venue.lamps.size { return false }
+  if lamp_number == 0 or lamp_number > @venue.lamps[lamp].count { return false }
+
+  at = @venue.positions[position].at
+  for other in @lights {
+    if other.lamp == lamp and other.lamp_number == lamp_number { return false }
+    if @venue.positions[other.position].at == at { return false }
+  }
+
+  for other in @idle {
+    if other.lamp == lamp and other.lamp_number == lamp_number { return false }
+    if @venue.positions[other.position].at == at { return false }
+  }
+
+  true
+}
+
+// How many lamps of a kind are on the bars, idle or not.
+pub fn Plot.hung_count(self, lamp: Int) -> Int {
+  @lights.count(light => light.lamp == lamp) + @idle.count(idle => idle.lamp == lamp)
 }
 
 // The watts that a circuit carries.

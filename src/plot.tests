@@ -55,3 +55,23 @@ test "a circuit can be filled exactly, and no further" {
   expect plot.hang(second) and plot.load(0) == 1000
   expect not plot.hang(third) and plot.hang(Light { ..third, circuit: 2 })
 }
+
+test "an idle lamp takes up a lamp and a place, but no power" {
+  var plot = plot_with_first()
+  idle = Idle { position: 2, lamp: 0, lamp_number: 3, angles: none }
+  expect plot.leave_idle(idle) and plot.load(0) == 500 and plot.hung_count(0) == 2
+  expect not plot.hang(each(Light { ..second, position: 2 }, Light { ..second, lamp_number: 3 }))
+
+  spare = Idle { ..idle, position: 1, lamp: 1, lamp_number: 1 }
+  expect not plot.leave_idle(
+    each(
+      Idle { ..spare, position: 0 },
+      Idle { ..spare, position: 2 },
+      Idle { ..spare, lamp: 0 },
+      Idle { ..spare, lamp: 0, lamp_number: 3 },
+      Idle { ..spare, lamp_number: 2 },
+    )
+  )
+
+  expect plot.leave_idle(spare) and plot.hang(second)
+}

@@ -48,11 +48,17 @@ fn cause(plot: Plot, spot: Spot, side: Side) -> Text {
     return "every beam that covers it would hit {screens.join(" or ")}"
   }
 
-  free = found.choices.filter(choice => plot.lights.all(light => light.position != choice.position))
+  free = found.choices.filter(choice => {
+    plot.lights.all(light => light.position != choice.position)
+      and plot.idle.all(idle => idle.position != choice.position or idle.lamp == choice.lamp)
+  })
+
   if free.is_empty() { return "the positions that would do are taken" }
 
+  // An idle lamp is spare only where it's bolted.
   has_spare_lamp = free.any(choice => {
-    plot.lights.count(light => light.lamp == choice.lamp) < venue.lamps[choice.lamp].count
+    plot.hung_count(choice.lamp) < venue.lamps[choice.lamp].count
+      or plot.idle.any(idle => idle.position == choice.position)
   })
 
   if has_spare_lamp { "the circuits are too full" } else { "the lamps that would do are in use" }

@@ -1,4 +1,4 @@
-import ./plot { Light }
+import ./plot { Idle, Light }
 import ./samples
 import ./search { plan }
 import ./venue_file { read_venue }
@@ -33,6 +33,26 @@ test "what has run out is explained" {
   expect explain(bar + power + "lamp Par: beam 20, watts 500")
     .ends_with(": the lamps that would do are in use.")
   expect explain(bar + lamps + "circuit A: watts 999").ends_with(": the circuits are too full.")
+}
+
+test "an idle lamp takes its position from other kinds, and is in use everywhere else" {
+  var plot = Plot(
+    read_venue(
+      room + bar + """
+        lamp Par: beam 20, watts 500
+        lamp Pin: beam 2, watts 9
+        circuit A: watts 2000
+        """
+    )
+  )
+  (lamp, left, right) = each(
+    (0, "the circuits are too full", "the lamps that would do are in use"),
+    (1, "the positions that would do are taken", "the circuits are too full"),
+  )
+
+  expect plot.leave_idle(Idle { position: 0, lamp, lamp_number: 1, angles: none })
+  expect shortfalls(plot)[0].reasons
+    == ["No light from the left: {left}.", "No light from the right: {right}."]
 }
 
 test "no side is left dark that a spare lamp could light" (seed: u32) {
