@@ -5,12 +5,13 @@ import system
 import ./card { draw_card, is_card }
 import ./plan_view { draw_plan }
 import ./plot { Plot }
-import ./rig { rig_of }
+import ./rig { bare_rig }
 import ./rig_file { write_rig }
 import ./search { plan }
 import ./side_view { draw_side_view }
 import ./summary { summary }
 import ./venue_file { read_venue }
+import ./work { Work }
 
 // Works out where to hang and aim a church's stage lights, and draws the result.
 data Options {
@@ -75,7 +76,8 @@ fn main() -> u8 {
   venue = read_venue(text) catch e { return report_error(1, "{e}") }
 
   plot = plan(venue)
-  rig_page = Page { file_name: "rig.txt", contents: write_rig(venue, rig_of(plot)) }
+  work = Work(bare_rig(venue), plot)
+  rig_page = Page { file_name: "rig.txt", contents: write_rig(venue, work.after) }
   save_pages(options.folder.path(), draw_pages(plot) + [rig_page], options.venue.path()) catch e {
     return report_error(3, "the drawings weren't all saved: {e}")
   }

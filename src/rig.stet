@@ -1,6 +1,5 @@
 // What hangs on the bars. Unlike a Plot, it may break any rule about light or power.
 import ./beam { Aim }
-import ./plot { Plot, beam_of }
 import ./venue { Venue }
 
 // A lamp's pan and tilt, in hundredths of a degree.
@@ -28,14 +27,4 @@ pub fn angles_of(aim: Aim) -> Angles {
     pan: to_hundredths(aim.pan()) else panic("a pan is finite"),
     tilt: to_hundredths(aim.tilt()) else panic("a tilt is finite"),
   }
-}
-
-pub fn rig_of(plot: Plot) -> Rig {
-  var rig = bare_rig(plot.venue)
-  for light in plot.lights {
-    angles = angles_of(beam_of(plot.venue, light).aim)
-    rig[light.position] = Hung { lamp: light.lamp, circuit: light.circuit, angles }
-  }
-
-  rig
 }

@@ -1,6 +1,7 @@
 // What the command prints about a plot.
 import ./plot { Plot }
 import ./shortfall { shortfalls }
+import ./work { Job, Work }
 
 pub fn headline(plot: Plot) -> Text {
   spots = plot.venue.spots.size
@@ -20,4 +21,8 @@ pub fn summary(plot: Plot) -> Text {
   }
 
   text
+}
+
+pub fn work_line(work: Work) -> Text {
+  "Work: {Job.all.map(job => "{work.count(job)} to {job.verb}").join(", ")}.\n"
 }

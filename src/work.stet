@@ -1,0 +1,153 @@
+// What the crew has to do to get from the rig that's up to a plot.
+import ./beam { Beam }
+import ./plot { Light, Plot, beam_of }
+import ./rig { Angles, Hung, Rig, angles_of, in_degrees }
+
+// In degrees. The extra billionth is for rounding, so that 45.01 is within 0.01 of 45.
+const aim_tolerance = 0.01 + 1e-9
+
+pub table Job | verb: Str {
+  take_down   | "take down"
+  hang        | "hang"
+  re_aim      | "re-aim"
+  replug      | "replug"
+  leave       | "leave"
+}
+
+pub type Work { pub readonly before: Rig, pub readonly after: Rig }
+  claim @after.size == @before.size
+
+  // A bolted lamp is still there and still bolted, and no other becomes so.
+  claim every position, place in @before { bolted_kind(@after[position]) == bolted_kind(place) }
+
+fn bolted_kind(place: Hung?) -> Size? {
+  claim result == if place is some(hung) and hung.is_bolted { some(hung.lamp) } else { none }
+
+  hung = try place
+  if hung.is_bolted { hung.lamp } else { none }
+}
+
+pub fn Work.new(take before: Rig, plot: Plot) -> Work {
+  claim result.before == old before
+
+  // The rig that results has the plot's lamps, on the plot's circuits, and no others.
+  claim every position, place in result.after { is_as_plotted(place, plot, position) }
+
+  after: Rig = List.filled_by(before.size, position => outcome(before[position], plot, position))
+  for position, place in before {
+    if bolted_kind(after[position]) != bolted_kind(place) {
+      panic("the search proposed a plot that doesn't keep to the bolts")
+    }
+  }
+
+  Work { before, after }
+}
+
+spec fn is_as_plotted(place: Hung?, plot: Plot, position: Int) -> Bool {
+  (every light in plot.lights {
+    if light.position == position {
+      place is some(hung) and hung.lamp == light.lamp and hung.circuit == light.circuit
+    }
+  })
+    and (every idle in plot.idle {
+      if idle.position == position {
+        place is some(hung) and hung.lamp == idle.lamp and hung.circuit is none
+      }
+    })
+    and (place is none
+      or (any light in plot.lights { light.position == position })
+      or (any idle in plot.idle { idle.position == position }))
+}
+
+// What ends up at a position.
+fn outcome(before: Hung?, plot: Plot, position: Int) -> Hung? {
+  if plot.idle.first_where(idle => idle.position == position) is some(idle) {
+    return Hung { lamp: idle.lamp, angles: idle.angles, is_bolted: true }
+  }
+
+  light = try plot.lights.first_where(each => each.position == position)
+  beam = beam_of(plot.venue, light)
+  var hung = Hung { lamp: light.lamp, circuit: light.circuit, angles: angles_of(beam.aim) }
+  if before is some(staying) and staying.lamp == light.lamp {
+    hung.is_bolted = staying.is_bolted
+
+    // Nobody turns this lamp, so it keeps its own angles and not the ideal ones.
+    if is_aimed(staying, beam) { hung.angles = staying.angles }
+  }
+
+  hung
+}
+
+// Whether a lamp casts this beam without being re-aimed.
+pub fn is_aimed(hung: Hung, beam: Beam) -> Bool {
+  angles = hung.angles else return false
+  (in_degrees(angles.pan) - beam.aim.pan()).abs() <= aim_tolerance
+    and (in_degrees(angles.tilt) - beam.aim.tilt()).abs() <= aim_tolerance
+}
+
+// The jobs at one position, in the order that they're done.
+pub fn Work.jobs(self, position: Size) -> List<Job> {
+  // They can be done, and they leave just what's wanted.
+  claim leads_to(result, @before[position], @after[position])
+
+  // A bolted lamp never comes down.
+  claim if bolted_kind(@before[position]) is not none { not result.has(:take_down) }
+
+  // No job is needless.
+  claim if @before[position] is some(had)
+      and @after[position] is some(wanted)
+      and had.lamp == wanted.lamp {
+    not result.has(:take_down)
+      and result.has(:re_aim) == (had.angles != wanted.angles)
+      and result.has(:replug) == (had.circuit != wanted.circuit)
+      and result.has(:leave) == (had == wanted)
+  }
+
+  match (@before[position], @after[position]) {
+    (none, none) => []
+    (some(_), none) => [:take_down]
+    (none, some(_)) => [:hang]
+    (some(had), some(wanted)) => {
+      if had.lamp != wanted.lamp { return [:take_down, :hang] }
+
+      var jobs = List<Job>()
+      if had.angles != wanted.angles { jobs.push(:re_aim) }
+      if had.circuit != wanted.circuit { jobs.push(:replug) }
+      if jobs.is_empty() { [:leave] } else { jobs }
+    }
+  }
+}
+
+// Whether a crew that does just these jobs turns `before` into `wanted`. It can't bolt a lamp, hang
+// one where there's another, or do anything to one that isn't there.
+spec fn leads_to(jobs: [Job], before: Hung?, wanted: Hung?) -> Bool {
+  if jobs.has(:take_down) and before is none { return false }
+
+  kept = if jobs.has(:take_down) { none } else { before }
+  hung = kept else {
+    return not (jobs.has(:re_aim) or jobs.has(:replug) or jobs.has(:leave))
+      and if jobs.has(:hang) {
+        wanted is some(fresh) and not fresh.is_bolted
+      } else {
+        wanted is none
+      }
+  }
+
+  not jobs.has(:hang)
+    and wanted is some(goal)
+    and goal == Hung {
+      ..hung,
+      angles: if jobs.has(:re_aim) { goal.angles } else { hung.angles },
+      circuit: if jobs.has(:replug) { goal.circuit } else { hung.circuit },
+    }
+}
+
+// How many lamps have this job.
+pub fn Work.count(self, job: Job) -> Int {
+  var lamps = 0
+  for position in 0..@before.size {
+    if @jobs(position).has(job) { lamps += 1 }
+  }
+
+  lamps
+}
