@@ -2,6 +2,7 @@
 import ./beam { Aim, Beam }
 import ./coverage { covers }
 import ./glare
+import ./rig { Rig, bolted_kind, unbolted_counts }
 import ./space { in_units }
 import ./venue { Position, Side, Spot, Venue, Watts }
 
@@ -13,7 +14,12 @@ const ideal_tilt = 40.0
 pub const safe_clearance = 3.0
 
 // `position` and `lamp` are indexes into the venue's lists. A lower cost looks better.
-pub data Choice { position: Size, lamp: Size, cost: Int }
+pub data Choice {
+  position: Size,
+  lamp: Size,
+  cost: Int,
+  is_bolted: Bool = false,  // It uses the lamp that's bolted there, and not one from the stock.
+}
 
 // This also records how far the rejected ones got, to explain why there are no choices.
 pub data Survey {
@@ -46,6 +52,33 @@ pub fn survey(venue: Venue, spot: Spot, side: Side) -> Survey {
   }
 
   found
+}
+
+// The choices for each side of each spot, without those that the rig's bolts rule out.
+pub fn choices_from(venue: Venue, rig: Rig) -> List<List<Choice>> {
+  unbolted = unbolted_counts(venue, rig)
+  var lists = List<List<Choice>>()
+  for spot in venue.spots {
+    for side in Side.all {
+      var list = List<Choice>()
+      for choice in survey(venue, spot, side).choices {
+        bolted = bolted_kind(rig[choice.position])
+        is_possible = if bolted is some(lamp) {
+          lamp == choice.lamp
+        } else {
+          unbolted[choice.lamp] > 0
+        }
+
+        if is_possible {
+          list.push(Choice { ..choice, is_bolted: bolted is not none })
+        }
+      }
+
+      lists.push(list)
+    }
+  }
+
+  lists
 }
 
 // The circuits that could feed this many watts at a position, if they fed nothing else.

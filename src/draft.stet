@@ -1,7 +1,8 @@
 // The search's working copy of a plot, which is quick to copy and to change.
 import random { Rng }
 import ./choices { Choice, circuits_for }
-import ./plot { Light, Plot }
+import ./plot { Idle, Light, Plot }
+import ./rig { Rig, unbolted_counts }
 import ./venue { Side, Venue }
 
 // One side of one spot, as an index. The left sides are even.
@@ -17,17 +18,17 @@ data Pick { choice: Choice, circuit: Size }
 pub type Packing = tightest | roomiest
 
 pub type Draft {
-  picks: List<Pick?>,    // For each slot.
-  holders: List<Slot?>,  // For each position.
-  lamps_left: List<Int>,
+  picks: List<Pick?>,     // For each slot.
+  holders: List<Slot?>,   // For each position.
+  lamps_left: List<Int>,  // Bolted lamps are never among these.
   watts_left: List<Int>,
 }
 
-pub fn Draft.new(venue: Venue) -> Draft {
+pub fn Draft.new(venue: Venue, rig: Rig) -> Draft {
   Draft {
     picks: List.filled(2 * venue.spots.size, none),
     holders: List.filled(venue.positions.size, none),
-    lamps_left: venue.lamps.map(lamp => lamp.count),
+    lamps_left: unbolted_counts(venue, rig),
     watts_left: venue.circuits.map(circuit => circuit.watts),
   }
 }
@@ -49,7 +50,7 @@ pub fn Draft.most_room(self) -> Int { @watts_left.max() else 0 }
 pub fn Draft.clear(edit self, venue: Venue, slot: Slot) {
   pick = @picks[slot].take() else return
   @holders[pick.choice.position] = none
-  @lamps_left[pick.choice.lamp] += 1
+  if not pick.choice.is_bolted { @lamps_left[pick.choice.lamp] += 1 }
   @watts_left[pick.circuit] += venue.lamps[pick.choice.lamp].watts
 }
 
@@ -63,14 +64,18 @@ pub fn Draft.try_hang(
 ) -> Bool {
   require not @is_lit(slot)
 
-  if @holders[choice.position] is not none or @lamps_left[choice.lamp] == 0 { return false }
+  if @holders[choice.position] is not none or @lacks_lamp(choice) { return false }
   circuit = @circuit_with_room(venue, choice, packing) else return false
 
   @picks[slot] = Pick { choice, circuit }
   @holders[choice.position] = slot
-  @lamps_left[choice.lamp] -= 1
+  if not choice.is_bolted { @lamps_left[choice.lamp] -= 1 }
   @watts_left[circuit] -= venue.lamps[choice.lamp].watts
   true
+}
+
+fn Draft.lacks_lamp(self, choice: Choice) -> Bool {
+  not choice.is_bolted and @lamps_left[choice.lamp] == 0
 }
 
 fn Draft.circuit_with_room(self, venue: Venue, choice: Choice, packing: Packing) -> Size? {
@@ -99,10 +104,9 @@ pub fn Draft.make_room(edit self, venue: Venue, choice: Choice, edit rng: Rng) -
     cleared.push(@clear_one_of(venue, [holder], edit rng))
   }
 
-  if @lamps_left[choice.lamp] == 0 {
-    cleared.push(
-      @clear_one_of(venue, @slots_where(pick => pick.choice.lamp == choice.lamp), edit rng)
-    )
+  if @lacks_lamp(choice) {
+    users = @slots_where(pick => pick.choice.lamp == choice.lamp and not pick.choice.is_bolted)
+    cleared.push(@clear_one_of(venue, users, edit rng))
   }
 
   if @circuit_with_room(venue, choice, :tightest) is not none { return cleared }
@@ -130,7 +134,8 @@ fn Draft.replug_for(edit self, venue: Venue, newcomer: Choice) -> Bool {
   }
 
   lamps.sort_by_int(lamp => -venue.lamps[lamp.1.lamp].watts)
-  var fresh = Draft(venue), held_back = (0, 0)
+  var fresh = copy self, held_back = (0, 0)
+  for slot in 0..@picks.size { fresh.clear(venue, slot) }
   for (slot, choice) in lamps {
     if slot is some(hung) {
       if not fresh.try_hang(venue, hung, choice, :tightest) { return false }
@@ -161,11 +166,26 @@ fn Draft.slots_where(self, matches: fn(Pick) -> Bool) -> List<Slot> {
   slots
 }
 
-// Numbers the lamps of each kind along the bars, and has the Plot check every light.
-pub fn Draft.to_plot(self, venue: Venue) -> Plot {
+// Numbers the lamps of each kind along the bars, and has the Plot check every one.
+pub fn Draft.to_plot(self, venue: Venue, rig: Rig) -> Plot {
   var plot = Plot(venue), numbers = List.filled(venue.lamps.size, 0)
   for position, holder in @holders {
-    slot = holder else continue
+    slot = holder else {
+      if rig[position] is some(hung) and hung.is_bolted {
+        numbers[hung.lamp] += 1
+        idle = Idle {
+          position,
+          lamp: hung.lamp,
+          lamp_number: numbers[hung.lamp],
+          angles: hung.angles,
+        }
+
+        if not plot.leave_idle(idle) { panic("the search didn't allow for a bolted lamp") }
+      }
+
+      continue
+    }
+
     pick = @picks[slot] else panic("a position's holder is lit")
     lamp = pick.choice.lamp
     numbers[lamp] += 1

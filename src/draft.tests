@@ -1,4 +1,5 @@
 import random
+import ./rig { bare_rig }
 import ./venue_file { read_venue }
 
 const chapel = """
@@ -19,18 +20,18 @@ fn led(position: Size) -> Choice { Choice { position, lamp: 1, cost: 0 } }
 
 test "the packing picks the circuit, and clearing gives everything back" {
   venue = read_venue(chapel)
-  var draft = Draft(venue)
+  var draft = Draft(venue, bare_rig(venue))
   expect draft.try_hang(venue, 1, par(3), :tightest) and draft.watts_left == [900, 0]
   draft.clear(venue, 1)
-  expect draft == Draft(venue)
+  expect draft == Draft(venue, bare_rig(venue))
   expect draft.try_hang(venue, 1, par(3), :roomiest) and draft.watts_left == [400, 500]
-  expect draft.to_plot(venue).lights
+  expect draft.to_plot(venue, bare_rig(venue)).lights
     == [Light { spot: 0, side: :right, position: 3, lamp: 0, lamp_number: 1, circuit: 0 }]
 }
 
 test "making room frees a position, a lamp or a circuit" {
   venue = read_venue(chapel)
-  var draft = Draft(venue), rng = random.new(1)
+  var draft = Draft(venue, bare_rig(venue)), rng = random.new(1)
   expect draft.try_hang(venue, 0, par(0), :tightest) and draft.try_hang(venue, 1, par(3), :tightest)
   expect draft.try_hang(venue, 2, led(1), :tightest)
 
@@ -42,9 +43,9 @@ test "making room frees a position, a lamp or a circuit" {
 
 test "plugging in afresh gathers spare watts, and keeps the same lights" {
   venue = read_venue(chapel)
-  var draft = Draft(venue)
+  var draft = Draft(venue, bare_rig(venue))
   expect draft.try_hang(venue, 0, led(0), :tightest) and draft.try_hang(venue, 1, par(3), :tightest)
   expect draft.watts_left == [400, 400]
   expect draft.replug_for(venue, par(2)) and draft.try_hang(venue, 3, par(2), :tightest)
-  expect draft.to_plot(venue).lights.map(light => light.position) == [0, 2, 3]
+  expect draft.to_plot(venue, bare_rig(venue)).lights.map(light => light.position) == [0, 2, 3]
 }

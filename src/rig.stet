@@ -14,8 +14,19 @@ pub type Rig = List<Hung?>
 
 pub fn bare_rig(venue: Venue) -> Rig { List.filled(venue.positions.size, none) }
 
-pub fn bolted_count(rig: Rig, lamp: Int) -> Size {
-  rig.count(place => place is some(hung) and hung.is_bolted and hung.lamp == lamp)
+// The kind of lamp that's bolted at a position, if there is one.
+pub fn bolted_kind(place: Hung?) -> Size? {
+  claim result == if place is some(hung) and hung.is_bolted { some(hung.lamp) } else { none }
+
+  hung = try place
+  if hung.is_bolted { hung.lamp } else { none }
+}
+
+pub fn bolted_count(rig: Rig, lamp: Size) -> Size { rig.count(place => bolted_kind(place) == lamp) }
+
+// How many lamps of each kind can be hung anywhere.
+pub fn unbolted_counts(venue: Venue, rig: Rig) -> List<Int> {
+  List.filled_by(venue.lamps.size, lamp => venue.lamps[lamp].count - bolted_count(rig, lamp))
 }
 
 pub fn to_hundredths(degrees: F64) -> Int? { (degrees * 100.0).round().to_int() }

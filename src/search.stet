@@ -4,10 +4,13 @@
 // keeps forcing one spot's lights into a draft, rehangs whatever that displaced, and keeps the
 // change unless it's worse. Its seed is fixed, so the same venue always gives the same plot.
 import random { Rng }
-import ./choices { Choice, survey }
+import ./choices { Choice, choices_from }
 import ./draft { Draft, Packing, Slot, slot_of, spot_of }
 import ./plot { Plot }
+import ./rig { Rig, bare_rig }
 import ./venue { Side, Venue }
+
+part rehang
 
 const base_rounds = 2000
 const rounds_per_spot = 400
@@ -39,6 +42,7 @@ Score is Ordered
 
 type Search {
   venue: read Venue,
+  rig: read Rig,
   choices: List<List<Choice>>,  // For each slot, in the order that the goal prefers.
   goal: Goal = :most_pairs,
 }
@@ -47,23 +51,26 @@ pub fn plan(venue: Venue) -> Plot {
   // So the Plot's claims are about the leader's own screens, circuits and spots.
   claim identical(result.venue, venue)
 
-  var search = Search { venue, choices: [] }
-  for spot in venue.spots {
-    for side in Side.all { search.choices.push(survey(venue, spot, side).choices) }
-  }
+  rig = bare_rig(venue)
+  var search = Search { venue, rig, choices: choices_from(venue, rig) }
+  search.start_afresh().to_plot(venue, rig)
+}
 
-  var draft = Draft(venue), rng = random.new(1)
-  every_spot: List<Size> = List.filled_by(venue.spots.size, spot => spot)
+// Finds a plot that keeps the rig's bolted lamps, and takes no notice of its others.
+fn Search.start_afresh(edit self) -> Draft {
+  var draft = Draft(@venue, @rig), rng = random.new(1)
   for goal in Goal.all {
-    search.pursue(goal)
-    search.fill(edit draft, every_spot)
-    draft = search.improve(draft, edit rng)
+    @pursue(goal)
+    @fill(edit draft, @every_spot())
+    draft = @improve(draft, edit rng)
   }
 
   // After this, no dark side could be lit with what's left over.
-  search.fill(edit draft, every_spot)
-  draft.to_plot(venue)
+  @fill(edit draft, @every_spot())
+  draft
 }
+
+fn Search.every_spot(self) -> List<Size> { List.filled_by(@venue.spots.size, spot => spot) }
 
 // Until it's time for looks, the lamps that draw the least come first.
 fn Search.pursue(edit self, goal: Goal) {

@@ -1,7 +1,7 @@
 // What the crew has to do to get from the rig that's up to a plot.
 import ./beam { Beam }
 import ./plot { Light, Plot, beam_of }
-import ./rig { Angles, Hung, Rig, angles_of, in_degrees }
+import ./rig { Angles, Hung, Rig, angles_of, bolted_kind, in_degrees }
 
 // In degrees. The extra billionth is for rounding, so that 45.01 is within 0.01 of 45.
 const aim_tolerance = 0.01 + 1e-9
@@ -19,13 +19,6 @@ pub type Work { pub readonly before: Rig, pub readonly after: Rig }
 
   // A bolted lamp is still there and still bolted, and no other becomes so.
   claim every position, place in @before { bolted_kind(@after[position]) == bolted_kind(place) }
-
-fn bolted_kind(place: Hung?) -> Size? {
-  claim result == if place is some(hung) and hung.is_bolted { some(hung.lamp) } else { none }
-
-  hung = try place
-  if hung.is_bolted { hung.lamp } else { none }
-}
 
 pub fn Work.new(take before: Rig, plot: Plot) -> Work {
   claim result.before == old before
