@@ -21,13 +21,13 @@ pub fn texts(svg: Str) -> List<Text> {
 }
 
 // A lamp's symbol. `heading` runs from its center to its nose, and `number` is empty if it has
-// none.
+// none. An idle lamp's `side` is "idle".
 pub data DrawnLamp { side: Text, center: Vec2<F64>, heading: Vec2<F64>, number: Text }
 
 pub fn lamps(drawn: [Shape]) -> List<DrawnLamp> {
   var found = List<DrawnLamp>()
   for index, nose in drawn {
-    if nose.tag != "polygon" or nose.class is not "left" | "right" { continue }
+    if nose.tag != "polygon" or nose.class.cut(' ').0 is not "left" | "right" | "idle" { continue }
 
     disc = drawn[index + 1]
     expect disc.tag == "circle" and disc.class == nose.class
@@ -36,7 +36,7 @@ pub fn lamps(drawn: [Shape]) -> List<DrawnLamp> {
     next = drawn[index + 2]
     is_in_disc = (next.points[0] - center).length() < disc.radius
     found.push(DrawnLamp {
-      side: disc.class,
+      side: disc.class.cut(' ').0,
       center,
       heading,
       number: if is_in_disc { next.text } else { "" },

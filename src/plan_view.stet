@@ -6,7 +6,7 @@ import ./sheet { Font, Sheet, inner_width, margin }
 import ./shortfall { shortfalls }
 import ./space { Point, in_units }
 import ./summary { headline }
-import ./symbols { draw_empty_position, draw_key, draw_lamp, lamp_radius }
+import ./symbols { draw_empty_position, draw_idle_lamp, draw_key, draw_lamp, lamp_radius }
 import ./venue { Venue }
 import ./view { View }
 
@@ -24,7 +24,7 @@ pub fn draw_plan(plot: Plot) -> Text {
   draw_spots(edit sheet, edit view, plot)
   draw_labels(edit sheet, edit view, plot)
 
-  draw_key(edit sheet)
+  draw_key(edit sheet, has_idle_lamps: not plot.idle.is_empty())
   sheet.write_line(
     "The congregation is at the bottom. Pools are on the floor, so they land behind people and can pass under screens.",
     Font { class: "quiet" },
@@ -117,6 +117,18 @@ fn draw_room(edit sheet: Sheet, edit view: View, plot: Plot) {
     draw_lamp(edit sheet, center, heading, light.side, position.number)
     view.reserve(center, lamp_radius + 1.0)
   }
+
+  for idle in plot.idle {
+    position = venue.positions[idle.position]
+    center = view.on_page(from_above(position.at))
+    draw_idle_lamp(
+      edit sheet,
+      center,
+      vec2(idle.direction().x, -idle.direction().y),
+      position.number,
+    )
+    view.reserve(center, lamp_radius + 1.0)
+  }
 }
 
 fn draw_spots(edit sheet: Sheet, edit view: View, plot: Plot) {
@@ -155,7 +167,7 @@ fn list_equipment(edit sheet: Sheet, plot: Plot) {
   sheet.text(vec2(margin, top), "Lamps", Font { size: 12.0, class: "bold" })
   for index, lamp in venue.lamps {
     y = top + 16.0 * F64(index + 1)
-    used = plot.lights.count(light => light.lamp == index)
+    used = plot.hung_count(index)
     sheet.text(vec2(margin, y), lamp.name, name_font)
     sheet.text(vec2(170.0, y), "{lamp.beam}°, {lamp.watts} W", Font { class: "quiet" })
     sheet.text(vec2(340.0, y), "{used} of {lamp.count} hung", Font { anchor: :end })

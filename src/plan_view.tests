@@ -147,3 +147,21 @@ test "each name is beside its own face, and nothing is off the page" (seed: u32)
   drawing.check_spot_labels(svg, plot.venue.spots)
   expect drawing.is_all_on_page(svg)
 }
+
+test "idle lamps are gray and have no beams, and count as hung but not in the first line" {
+  plot = samples.with_idle_lamps()
+  drawn = measure(plot)
+  [aimed, unknown] = drawing.lamps(drawn).filter(lamp => lamp.side == "idle") else panic("not two")
+  expect are_near([aimed.center, unknown.center], [vec2(-15.0, -10.0), vec2(0.0, -10.0)])
+  expect are_near(
+    [aimed.heading.normalize_or_zero(), unknown.heading],
+    [vec2(0.5, 0.866), vec2(0.0, 0.0)],
+  )
+  expect (aimed.number, unknown.number) == ("1", "4")
+  expect with_class(drawn, "idle").all(shape => shape.class.contains(" quiet"))
+  expect drawing.beams(drawn, "pool").size == 2
+
+  listed = drawing.texts(draw_plan(plot)).join("|")
+  expect listed.contains("with 2 lamps.") and listed.contains("|Pin|2°, 50 W|2 of 3 hung")
+  expect listed.contains("|Idle lamp:") and not draw_plan(plan(plot.venue)).contains("Idle")
+}

@@ -1,5 +1,6 @@
 // The lights that have been hung. Everything that's drawn or printed comes from a Plot, and a light
 // gets into one only through `hang`, so the search needs no proofs of its own.
+import vectors { Vec3, vec3 }
 import ./beam { Aim, Beam }
 import ./cone
 import ./coverage
@@ -20,6 +21,11 @@ pub data Light {
 
 // A bolted lamp that lights no spot. It's unplugged, so it has no beam.
 pub data Idle { position: Size, lamp: Size, lamp_number: Size, angles: Angles? }
+
+// The way that it points, or zero if that's unknown.
+pub fn Idle.direction(self) -> Vec3<F64> {
+  if @angles is some(angles) { angles.direction() } else { vec3(0.0, 0.0, 0.0) }
+}
 
 pub type Plot {
   pub readonly venue: Venue,

@@ -1,4 +1,5 @@
 // What hangs on the bars. Unlike a Plot, it may break any rule about light or power.
+import vectors { Vec3, vec3 }
 import ./beam { Aim }
 import ./venue { Venue }
 
@@ -32,6 +33,11 @@ pub fn unbolted_counts(venue: Venue, rig: Rig) -> List<Int> {
 pub fn to_hundredths(degrees: F64) -> Int? { (degrees * 100.0).round().to_int() }
 
 pub fn in_degrees(hundredths: Int) -> F64 { F64(hundredths) / 100.0 }
+
+pub fn Angles.direction(self) -> Vec3<F64> {
+  (pan, tilt) = (in_degrees(@pan).to_radians(), in_degrees(@tilt).to_radians())
+  vec3(pan.sin() * tilt.cos(), pan.cos() * tilt.cos(), -tilt.sin())
+}
 
 pub fn angles_of(aim: Aim) -> Angles {
   Angles {

@@ -2,6 +2,8 @@
 import random
 import ./plot { Light, Plot }
 import ./beam { Aim }
+import ./rig_file { read_rig }
+import ./search { rehang }
 import ./rig { Angles, Hung, Rig, angles_of, bare_rig, bolted_count }
 import ./venue { Side, Venue }
 import ./venue_file { read_venue }
@@ -134,6 +136,24 @@ pub fn any_rig(venue: Venue, edit rng: random.Rng, bolt_chance: F64 = 0.25) -> R
   }
 
   rig
+}
+
+// Two Pins are idle, of which one has an unknown aim, and two Pars light the Pulpit.
+pub fn with_idle_lamps() -> Plot {
+  venue = read_venue("""
+    units: feet
+    stage: width 30, depth 20
+    bar Front: from -15 -10, to 15 -10, height 18, positions 7
+    lamp Par: beam 20, watts 500, count 2
+    lamp Pin: beam 2, watts 50, count 3
+    circuit A: watts 1000
+    spot Pulpit: at 0 0
+    """)
+  rig = """
+    hung Pin: bar Front, position 1, circuit A, pan 30, tilt 60, bolted
+    hung Pin: bar Front, position 4, bolted
+    """
+  rehang(venue, read_rig(rig, venue))
 }
 
 // Two faces that are 2 m apart across the stage, 3 m apart in depth and 1 m apart in height.

@@ -4,7 +4,7 @@ import ./footprint { Area, Flat, silhouette }
 import ./plot { Plot, beam_of }
 import ./sheet { Font, Sheet }
 import ./space { Point, in_units }
-import ./symbols { draw_key, draw_lamp, lamp_radius }
+import ./symbols { draw_idle_lamp, draw_key, draw_lamp, lamp_radius }
 import ./venue { Venue }
 import ./view { View }
 
@@ -17,7 +17,7 @@ pub fn draw_side_view(plot: Plot) -> Text {
   draw_people(edit sheet, edit view, plot)
   draw_labels(edit sheet, edit view, plot)
 
-  draw_key(edit sheet)
+  draw_key(edit sheet, has_idle_lamps: not plot.idle.is_empty())
   sheet.write_line(
     "The congregation is at the left. A beam that seems to cross a screen here passes to one side of it.",
     Font { class: "quiet" },
@@ -66,6 +66,12 @@ fn draw_room(edit sheet: Sheet, edit view: View, plot: Plot) {
   }
 
   // The lamps on a bar hide each other from here, so they aren't numbered.
+  for idle in plot.idle {
+    center = view.on_page(from_side(venue.positions[idle.position].at))
+    draw_idle_lamp(edit sheet, center, vec2(idle.direction().y, -idle.direction().z), none)
+    view.reserve(center, lamp_radius + 1.0)
+  }
+
   for light in plot.lights {
     aim = beam_of(venue, light).aim
     center = view.on_page(from_side(aim.from))

@@ -98,3 +98,11 @@ test "each name is beside its own face, and nothing is off the page" (seed: u32)
   drawing.check_spot_labels(svg, plot.venue.spots)
   expect drawing.is_all_on_page(svg)
 }
+
+test "idle lamps are drawn without beams" {
+  drawn = measure(samples.with_idle_lamps())
+  [aimed, unknown] = drawing.lamps(drawn).filter(lamp => lamp.side == "idle") else panic("not two")
+  expect are_near([aimed.center, unknown.center], [vec2(-10.0, 18.0), vec2(-10.0, 18.0)])
+  expect are_near([aimed.heading.normalize_or_zero()], [vec2(0.447, -0.894)])
+  expect drawing.beams(drawn, "beam").size == 2
+}

@@ -6,8 +6,21 @@ import ./venue { Side }
 
 pub const lamp_radius = 7.0
 
-// A lamp is a disc with its position's number, and a nose that points along `heading`.
+// Gray, with a lighter edge that sets it off from its bar.
+const idle_class = "idle quiet rule"
+
 pub fn draw_lamp(edit sheet: Sheet, center: Flat, heading: Flat, side: Side, number: Int?) {
+  draw_body(edit sheet, center, heading, side.name)
+  draw_number(edit sheet, center, number, "bold")
+}
+
+pub fn draw_idle_lamp(edit sheet: Sheet, center: Flat, heading: Flat, number: Int?) {
+  draw_body(edit sheet, center, heading, idle_class)
+  draw_number(edit sheet, center, number, "bold paper")
+}
+
+// A lamp is a disc with its position's number, and a nose that points along `heading`.
+fn draw_body(edit sheet: Sheet, center: Flat, heading: Flat, class: Str) {
   ahead = heading.normalize_or_zero()
   aside = ahead.perpendicular()
   tip = center + ahead.scale(2.0 * lamp_radius)
@@ -18,11 +31,14 @@ pub fn draw_lamp(edit sheet: Sheet, center: Flat, heading: Flat, side: Side, num
       tip - aside.scale(5.5),
       center - aside.scale(3.0),
     ],
-    side.name,
+    class,
   )
-  sheet.circle(center, lamp_radius, side.name)
+  sheet.circle(center, lamp_radius, class)
+}
+
+fn draw_number(edit sheet: Sheet, center: Flat, number: Int?, class: Str) {
   if number is some(shown) {
-    font = Font { size: 8.5, class: "bold", anchor: :middle, max_width: 11.0 }
+    font = Font { size: 8.5, class, anchor: :middle, max_width: 11.0 }
     sheet.text(center + vec2(0.0, 3.0), "{shown}", font)
   }
 }
@@ -30,7 +46,7 @@ pub fn draw_lamp(edit sheet: Sheet, center: Flat, heading: Flat, side: Side, num
 pub fn draw_empty_position(edit sheet: Sheet, center: Flat) { sheet.circle(center, 2.6, "empty") }
 
 // Adds a row that explains the colors.
-pub fn draw_key(edit sheet: Sheet) {
+pub fn draw_key(edit sheet: Sheet, has_idle_lamps: Bool) {
   sheet.bottom += 22.0
   for index, (class, meaning) in [
     ("left", "Light from the left"),
@@ -39,8 +55,17 @@ pub fn draw_key(edit sheet: Sheet) {
     ("person", "Face, lit from both sides"),
     ("person short", "Face, short of light"),
   ] {
-    at = vec2(margin + [0.0, 135.0, 280.0, 370.0, 545.0][index], sheet.bottom)
-    sheet.circle(at + vec2(5.0, -4.0), 4.5, class)
-    sheet.text(at + vec2(16.0, 0.0), meaning)
+    draw_key_item(edit sheet, [0.0, 135.0, 280.0, 370.0, 545.0][index], class, meaning)
   }
+
+  if has_idle_lamps {
+    sheet.bottom += 16.0
+    draw_key_item(edit sheet, 0.0, idle_class, "Idle lamp: bolted in place, and unplugged")
+  }
+}
+
+fn draw_key_item(edit sheet: Sheet, indent: F64, class: Str, meaning: Str) {
+  at = vec2(margin + indent, sheet.bottom)
+  sheet.circle(at + vec2(5.0, -4.0), 4.5, class)
+  sheet.text(at + vec2(16.0, 0.0), meaning)
 }
