@@ -2,13 +2,17 @@
 import vectors { vec2 }
 import ./beam { Aim }
 import ./choices { least_clearance, safe_clearance }
+import ./footprint { Flat }
 import ./plot { Light, Plot, beam_of }
+import ./rig { Hung }
 import ./sheet { Font, Sheet, inner_width, margin }
 import ./space { Point, Unit, in_units }
-import ./symbols { draw_empty_position, draw_lamp }
-import ./venue { Bar, Venue }
+import ./symbols { draw_empty_position, draw_idle_lamp, draw_lamp }
+import ./venue { Lamp, Venue }
+import ./work { Job, Work }
 
 const row_height = 34.0
+const job_height = 16.0
 
 // Every card has these words. Cards from earlier runs are known by them, so don't reword them.
 const counting_words = "Count and measure from its"
@@ -26,12 +30,16 @@ table Column | heading: Str   | x: F64 | width: F64 {
 
 data Cell { text: Text, detail: Text = "", is_warning: Bool = false }
 
-pub fn draw_card(plot: Plot, bar_index: Size) -> Text {
+// In a rehang, `job` is written above the cells. There's a cell for each column.
+data Row { cells: List<Cell>, job: Text? = none }
+
+// There's `work` only in a rehang.
+pub fn draw_card(plot: Plot, bar_index: Size, work: Work? = none) -> Text {
   venue = plot.venue
   bar = venue.bars[bar_index]
-  lights = plot.lights
-    .filter(light => venue.positions[light.position].bar == bar_index)
-    .sorted_by(light => light.position)
+  positions = List
+    .filled_by(venue.positions.size, position => Size(position))
+    .filter(position => venue.positions[position].bar == bar_index)
 
   var sheet = Sheet(bar.name, "Card {bar_index + 1} of {venue.bars.size}. {venue.title}")
   height = measure(in_units(bar.from.z), venue.unit)
@@ -39,14 +47,16 @@ pub fn draw_card(plot: Plot, bar_index: Size) -> Text {
     "This bar is {height} above the stage's floor. {counting_words} {end_name(bar.from, bar.to)}.",
     Font { size: 12.0 },
   )
-  draw_bar(edit sheet, venue, bar_index, lights)
+  if work is some(rehang) { write_order_of_work(edit sheet, rehang, positions) }
+  draw_bar(edit sheet, plot, bar_index, positions)
 
-  if lights.is_empty() {
+  rows = positions.flat_map(position => table_rows(plot, position, work))
+  if rows.is_empty() {
     sheet.write_line("Nothing hangs on this bar.", Font { size: 12.0, class: "bold" })
     return sheet.svg()
   }
 
-  draw_table(edit sheet, venue, bar, lights)
+  draw_table(edit sheet, rows)
   sheet.bottom += 6.0
   for note in [
     "Face the stage's back wall, as the congregation does. Pan left or right from there, and tilt down from level.",
@@ -72,8 +82,21 @@ fn end_name(end: Point, other: Point) -> Str {
   }
 }
 
+// Until the first round is done everywhere, a lamp or a circuit's watts may still be in use.
+fn write_order_of_work(edit sheet: Sheet, work: Work, positions: [Size]) {
+  font = Font { size: 12.0, class: "bold" }
+  sheet.write_line(
+    "Do all taking down and unplugging first, on every bar. Only then hang, aim and plug in.",
+    font,
+  )
+  if positions.all(position => work.jobs(position).all(job => job is :leave)) {
+    sheet.write_line("This bar needs no work.", font)
+  }
+}
+
 // Draws the bar from above, turned so that its numbers run across the page.
-fn draw_bar(edit sheet: Sheet, venue: Venue, bar_index: Size, lights: [Light]) {
+fn draw_bar(edit sheet: Sheet, plot: Plot, bar_index: Size, positions: [Size]) {
+  venue = plot.venue
   bar = venue.bars[bar_index]
   start = vec2(margin + 25.0, sheet.bottom + 36.0)
   end = start + vec2(inner_width - 50.0, 0.0)
@@ -85,8 +108,8 @@ fn draw_bar(edit sheet: Sheet, venue: Venue, bar_index: Size, lights: [Light]) {
   }
 
   along = Aim { from: bar.from, to: bar.to }.offset().xy().normalize() else vec2(1.0, 0.0)
-  positions = venue.positions.filter(position => position.bar == bar_index)
-  for position in positions {
+  for index in positions {
+    position = venue.positions[index]
     fraction = if positions.size == 1 {
       0.5
     } else {
@@ -94,10 +117,11 @@ fn draw_bar(edit sheet: Sheet, venue: Venue, bar_index: Size, lights: [Light]) {
     }
 
     center = start.mix(end, fraction)
-    if lights.first_where(light => venue.positions[light.position] == position) is some(light) {
-      toward = beam_of(venue, light).aim.offset().xy()
-      heading = vec2(along.dot(toward), -along.cross(toward))
+    if plot.lights.first_where(light => light.position == index) is some(light) {
+      heading = turned(beam_of(venue, light).aim.offset().xy(), along)
       draw_lamp(edit sheet, center, heading, light.side, position.number)
+    } else if plot.idle.first_where(idle => idle.position == index) is some(idle) {
+      draw_idle_lamp(edit sheet, center, turned(idle.direction().xy(), along), position.number)
     } else {
       draw_empty_position(edit sheet, center)
       if positions.size > 40 { continue }  // The numbers would run together.
@@ -109,21 +133,34 @@ fn draw_bar(edit sheet: Sheet, venue: Venue, bar_index: Size, lights: [Light]) {
   sheet.bottom = start.y + 44.0
 }
 
-fn draw_table(edit sheet: Sheet, venue: Venue, bar: Bar, lights: [Light]) {
+// A direction on the page, when a bar that runs `along` is drawn across it.
+fn turned(toward: Flat, along: Flat) -> Flat { vec2(along.dot(toward), -along.cross(toward)) }
+
+fn draw_table(edit sheet: Sheet, rows: [Row]) {
   sheet.bottom += 22.0
   for column in Column.all {
     sheet.text(vec2(column.x, sheet.bottom - 6.0), column.heading, Font { class: "bold" })
   }
 
-  for row, light in lights {
-    top = sheet.bottom
-    if row % 2 == 0 {
-      sheet.box(vec2(margin, top), inner_width, row_height, "band")
+  for index, row in rows {
+    above_cells = if row.job is none { 0.0 } else { job_height }
+    if index % 2 == 0 {
+      sheet.box(vec2(margin, sheet.bottom), inner_width, above_cells + row_height, "band")
     }
 
-    sheet.box(vec2(margin + 6.0, top + 11.0), 11.0, 11.0, "empty")  // To tick when it's done.
+    // To tick when it's done.
+    sheet.box(vec2(margin + 6.0, sheet.bottom + 11.0), 11.0, 11.0, "empty")
+    if row.job is some(job) {
+      x = Column.position.x
+      font = Font { size: 12.0, class: "bold", max_width: margin + inner_width - x }
+      sheet.text(vec2(x, sheet.bottom + 15.0), job, font)
+    }
+
+    top = sheet.bottom + above_cells
     for column in Column.all {
-      cell = cell_of(venue, bar, light, column)
+      cell = row.cells[Int(column)]
+      if cell.text.is_empty() { continue }
+
       class = if cell.is_warning { "bold warning" } else { "" }
       sheet.text(vec2(column.x, top + 15.0), cell.text, Font {
         size: 12.0,
@@ -136,24 +173,95 @@ fn draw_table(edit sheet: Sheet, venue: Venue, bar: Bar, lights: [Light]) {
       sheet.text(vec2(column.x, top + 28.0), cell.detail, detail_font)
     }
 
-    sheet.bottom += row_height
+    sheet.bottom = top + row_height
   }
 }
 
-fn cell_of(venue: Venue, bar: Bar, light: Light, column: Column) -> Cell {
-  position = venue.positions[light.position]
-  lamp = venue.lamps[light.lamp]
+// A position has a row for a lamp that comes down, and then one for a lamp that ends up there.
+fn table_rows(plot: Plot, position: Size, work: Work?) -> List<Row> {
+  venue = plot.venue
+  var rows = List<Row>(), job: Text? = none
+  if work is some(rehang) {
+    (before, after, jobs) = (rehang.before[position], rehang.after[position], rehang.jobs(position))
+    if jobs.has(:take_down) {
+      hung = before else panic("what comes down was up")
+      cells = Column.all.map(column => dark_cell(venue, position, hung, none, column))
+      rows.push(Row { cells, job: instruction(venue, :take_down, before, after) })
+    }
+
+    job = jobs
+      .filter(each => each is not :take_down)
+      .map(each => instruction(venue, each, before, after))
+      .join(" ")
+  }
+
+  if plot.lights.first_where(light => light.position == position) is some(light) {
+    rows.push(Row { cells: Column.all.map(column => cell_of(venue, light, column)), job })
+  }
+
+  if plot.idle.first_where(idle => idle.position == position) is some(idle) {
+    hung = Hung { lamp: idle.lamp, is_bolted: true }
+    cells = Column.all.map(column => dark_cell(venue, position, hung, idle.lamp_number, column))
+    rows.push(Row { cells, job })
+  }
+
+  rows
+}
+
+fn instruction(venue: Venue, job: Job, before: Hung?, after: Hung?) -> Text {
+  match job {
+    :take_down => "Take down."
+    :hang => "Hang, aim and plug in."
+    :re_aim => "Re-aim."
+    :leave => "Leave as it is."
+    :replug => match (circuit_name(venue, before), circuit_name(venue, after)) {
+      (some(from), some(to)) => "Replug: unplug from {from} first, and later plug into {to}."
+      (none, some(to)) => "Replug: plug into {to}."
+      (some(from), none) => "Replug: unplug from {from}, and leave unplugged."
+      (none, none) => panic("a replug changes the circuit")
+    }
+  }
+}
+
+fn circuit_name(venue: Venue, place: Hung?) -> Text? {
+  hung = try place
+  venue.circuits[try hung.circuit].name
+}
+
+// A cell for a lamp that comes down or is idle. One that comes down has no number.
+fn dark_cell(venue: Venue, position: Size, hung: Hung, lamp_number: Size?, column: Column) -> Cell {
+  match column {
+    :position => position_cell(venue, position)
+    :lamp => lamp_cell(venue.lamps[hung.lamp], lamp_number)
+    :circuit => Cell { text: circuit_name(venue, hung) else "unplugged" }
+    :spot => if hung.is_bolted {
+      Cell { text: "nobody", detail: "bolted, and idle" }
+    } else {
+      Cell { text: "" }
+    }
+    :pan | :tilt | :beam | :screen => Cell { text: "" }
+  }
+}
+
+fn position_cell(venue: Venue, index: Size) -> Cell {
+  position = venue.positions[index]
+  along = Aim { from: venue.bars[position.bar].from, to: position.at }.throw()
+  Cell { text: "{position.number}", detail: "at {measure(along, venue.unit)}" }
+}
+
+fn lamp_cell(lamp: Lamp, lamp_number: Size?) -> Cell {
+  Cell {
+    text: if lamp_number is some(number) { "{lamp.name} #{number}" } else { lamp.name },
+    detail: "{lamp.beam}°, {lamp.watts} W",
+  }
+}
+
+fn cell_of(venue: Venue, light: Light, column: Column) -> Cell {
   spot = venue.spots[light.spot]
   beam = beam_of(venue, light)
   match column {
-    :position => Cell {
-      text: "{position.number}",
-      detail: "at {measure(Aim { from: bar.from, to: position.at }.throw(), venue.unit)}",
-    }
-    :lamp => Cell {
-      text: "{lamp.name} #{light.lamp_number}",
-      detail: "{lamp.beam}°, {lamp.watts} W",
-    }
+    :position => position_cell(venue, light.position)
+    :lamp => lamp_cell(venue.lamps[light.lamp], light.lamp_number)
     :circuit => Cell { text: venue.circuits[light.circuit].name }
     :spot => Cell {
       text: spot.name,

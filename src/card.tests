@@ -1,8 +1,11 @@
+import random
 import vectors { vec3 }
 import ./drawing { Shape, number_in, shapes, texts }
 import ./optics { cone_of, place }
+import ./rig { Rig, angles_of }
+import ./rig_file { read_rig }
 import ./samples
-import ./search { plan }
+import ./search { plan, rehang }
 import ./venue_file { read_venue }
 
 test "a card says where each lamp hangs, what feeds it and how to aim it" {
@@ -64,7 +67,7 @@ fn rows_of(svg: Str) -> List<Map<Text, List<Text>>> {
     if shape.tag != "text" { continue }
 
     if rows.is_empty() {
-      if shape.class == "bold" { headings.push(shape) }
+      if shape.class == "bold" and shape.points[0].x > margin { headings.push(shape) }
     } else if headings.last_where(each => each.points[0].x == shape.points[0].x) is some(heading) {
       rows[rows.size - 1].get_or_insert(heading.text, []).push(shape.text)
     }
@@ -236,4 +239,135 @@ test "names in capitals don't print over the next column" {
     spot WOMENS CHOIR ROW AA: at 9 0
     """))
   expect drawing.overrunning_texts(draw_card(plot, 0)) == []
+}
+
+const order_of_work =
+  "Do all taking down and unplugging first, on every bar. Only then hang, aim and plug in."
+
+test "a rehang's card gives every lamp's job" {
+  venue = read_venue("""
+    units: feet
+    stage: width 30, depth 20
+    bar Front: from -10 -10, to 10 -10, height 20, positions 3
+    bar Back: from 0 9, to 0 9, height 20, positions 1
+    bar Bare: from 0 12, to 0 12, height 20, positions 1
+    lamp Par: beam 20, watts 500, count 2
+    lamp Pin: beam 2, watts 50
+    circuit A: watts 1000
+    circuit B: watts 50
+    spot Pulpit: at 0 0
+    """)
+  rig = read_rig(
+    """
+      hung Pin: bar Front, position 1, circuit B
+      hung Pin: bar Front, position 2, circuit A, bolted
+      hung Par: bar Front, position 3, circuit B
+      hung Par: bar Back, position 1
+      """,
+    venue,
+  )
+  plot = rehang(venue, rig)
+  cards = List.filled_by(3, bar => texts(draw_card(plot, bar, Work(rig, plot))))
+  expect cards[0].join("|").contains(
+    "|Take down.|1|at 0 ft|Pin|2°, 50 W|B"
+      + "|Hang, aim and plug in.|1|at 0 ft|Par #1|20°, 500 W|A|Pulpit|face 5.5 ft up|45° right"
+      + "|46° down|7.1 ft wide|20.3 ft away|none"
+      + "|Replug: unplug from A, and leave unplugged.|2|at 10 ft|Pin #1|2°, 50 W|unplugged|nobody"
+      + "|bolted, and idle"
+      + "|Re-aim. Replug: unplug from B first, and later plug into A.|3|at 20 ft|Par #2|"
+  )
+  expect cards[1].join("|").contains("|Take down.|1|at 0 ft|Par|20°, 500 W|unplugged|")
+  expect cards.map(card => card.has("This bar needs no work.")) == [false, false, true]
+  expect cards.all(card => card.has(order_of_work))
+  expect not texts(draw_card(plot, 0)).has(order_of_work)
+}
+
+// A row as the crew reads it. The job is the first thing that's written under "Position".
+data Task { job: Text, position: Size, lamp: Size, circuit: Size?, spot: Size? }
+
+fn tasks_on(svg: Str, venue: Venue, bar: Int) -> List<Task> {
+  rows_of(svg).map(row => Task {
+    job: row["Position"][0],
+    position: venue.positions.find_where(each => {
+      each.bar == bar and "{each.number}" == row["Position"][1]
+    }) else panic("no such position"),
+    lamp: venue.lamps.find_where(lamp => lamp.name == row["Lamp"][0].cut_text(" #").0)
+      else panic("no such lamp"),
+    circuit: venue.circuits.find_where(circuit => circuit.name == row["Circuit"][0]),
+    spot: venue.spots.find_where(spot => row.get("Aim at") is some(cell) and cell[0] == spot.name),
+  })
+}
+
+// Does just what the cards say, and checks that each job can be done when its turn comes.
+fn follow(tasks: [Task], venue: Venue, take start: Rig) -> Rig {
+  var rig = start
+  for task in tasks {
+    if task.job.starts_with("Hang") { continue }
+
+    edit hung = rig[task.position] else panic("no lamp is there")
+    expect hung.lamp == task.lamp
+    if task.job.contains("unplug from") {
+      from = venue.circuits[hung.circuit.take() else panic("it isn't plugged in")]
+      expect task.job.contains("unplug from {from.name}")
+    }
+
+    if task.job == "Take down." {
+      expect not hung.is_bolted
+      rig[task.position] = none
+    }
+  }
+
+  for task in tasks {
+    if task.job == "Take down." { continue }
+
+    is_new = task.job == "Hang, aim and plug in."
+    if is_new {
+      expect rig[task.position] is none
+      expect rig.count(place => place?.lamp == task.lamp) < venue.lamps[task.lamp].count
+      rig[task.position] = Hung { lamp: task.lamp }
+    }
+
+    edit hung = rig[task.position] else panic("no lamp is there")
+    if is_new or task.job.starts_with("Re-aim.") {
+      face = venue.spots[task.spot else panic("nobody is named")].face
+      hung.angles = angles_of(Aim { from: venue.positions[task.position].at, to: face })
+    }
+
+    if is_new or task.job.contains("plug into") {
+      circuit = task.circuit else panic("no circuit is named")
+      expect hung.circuit is none
+      expect is_new or task.job.ends_with("plug into {venue.circuits[circuit].name}.")
+      hung.circuit = circuit
+    }
+  }
+
+  rig
+}
+
+test "doing just what the cards say turns any rig into the one that's saved" (seed: u32) {
+  var rng = random.new(seed)
+  venue = if seed % 2 == 0 { samples.cramped(seed) } else { samples.irregular(edit rng) }
+  rig = samples.any_rig(venue, edit rng)
+  plot = rehang(venue, rig)
+  work = Work(rig, plot)
+
+  var tasks = List<Task>()
+  for bar in 0..venue.bars.size {
+    svg = draw_card(plot, bar, work)
+    on_card = tasks_on(svg, venue, bar)
+    expect texts(svg).has("This bar needs no work.")
+      == on_card.all(task => task.job == "Leave as it is.")
+    expect drawing.lamps(shapes(svg)).size == on_card.count(task => task.job != "Take down.")
+    tasks.append(on_card)
+  }
+
+  expect follow(tasks, venue, rig) == work.after
+
+  // No lamp goes without a row, and the summary counts what the cards say.
+  expect tasks.count(task => not task.job.starts_with("Hang"))
+    == rig.count(place => place is not none)
+  expect Job.all.map(job => work.count(job))
+    == ["Take down", "Hang", "Re-aim", "Replug", "Leave"].map(
+      word => Int(tasks.count(task => task.job.contains(word)))
+    )
 }
