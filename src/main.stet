@@ -1,4 +1,4 @@
-// lightplot VENUE FOLDER
+// lightplot VENUE FOLDER [--from RIG]
 import cli
 import io
 import system
@@ -6,10 +6,10 @@ import ./card { draw_card, is_card }
 import ./plan_view { draw_plan }
 import ./plot { Plot }
 import ./rig { bare_rig }
-import ./rig_file { write_rig }
-import ./search { plan }
+import ./rig_file { read_rig, write_rig }
+import ./search { plan, rehang }
 import ./side_view { draw_side_view }
-import ./summary { summary }
+import ./summary { summary, work_line }
 import ./venue_file { read_venue }
 import ./work { Work }
 
@@ -17,22 +17,23 @@ import ./work { Work }
 data Options {
   venue: cli.File,   // the bars, lamps, circuits, screens and spots
   folder: cli.File,  // where to save the drawings
+  from: cli.File?,   // what's hanging now, to rehang from it with the least work
 }
 
-Options is cli.Cli { venue as "VENUE", folder as "FOLDER" }
+Options is cli.Cli { venue as "VENUE", folder as "FOLDER", from as "--from RIG" }
 
 data Page { file_name: Text, contents: Text }
 
 fn card_name(number: Int) -> Text { "card-{number}.svg" }
 
-fn draw_pages(plot: Plot) -> List<Page> {
+fn draw_pages(plot: Plot, work: Work? = none) -> List<Page> {
   var pages: List<Page> = [
     Page { file_name: "plan.svg", contents: draw_plan(plot) },
     Page { file_name: "side.svg", contents: draw_side_view(plot) },
   ]
 
   for bar in 0..plot.venue.bars.size {
-    pages.push(Page { file_name: card_name(bar + 1), contents: draw_card(plot, bar) })
+    pages.push(Page { file_name: card_name(bar + 1), contents: draw_card(plot, bar, work) })
   }
 
   pages
@@ -50,7 +51,7 @@ fn is_old_card(folder: Path, name: Str) -> Bool {
   is_card_name(name) and io.stat(path)?.kind == :file and is_card(io.read(path))
 }
 
-fn save_pages(folder: Path, pages: [Page], venue_file: Path) {
+fn save_pages(folder: Path, pages: [Page], inputs: [Path]) {
   io.make_folders(folder)
   _lock = io.lock("{folder}/")  // Cards from two runs could hang one lamp twice.
 
@@ -58,7 +59,9 @@ fn save_pages(folder: Path, pages: [Page], venue_file: Path) {
   replaced = old_cards + pages.map(page => page.file_name)
   for name in replaced {
     path: Path = "{folder}/{name}"
-    if io.is_same_file(path, venue_file) { fail io.error(path, :exists) }
+    for input in inputs {
+      if io.is_same_file(path, input) { fail io.error(path, :exists) }
+    }
   }
 
   // The old drawings all go first, so that a run that stops partway doesn't leave a mix of plots.
@@ -75,13 +78,23 @@ fn main() -> u8 {
   text = io.read_text(options.venue.path()) catch e { return report_error(2, "{e}") }
   venue = read_venue(text) catch e { return report_error(1, "{e}") }
 
-  plot = plan(venue)
-  work = Work(bare_rig(venue), plot)
+  var rig = bare_rig(venue), inputs: List<Path> = [options.venue.path()]
+  if options.from is some(file) {
+    rig_text = io.read_text(file.path()) catch e { return report_error(2, "{e}") }
+    rig = read_rig(rig_text, venue) catch e { return report_error(1, "rig {e}") }
+    inputs.push(file.path())
+  }
+
+  is_rehang = options.from is not none
+  plot = if is_rehang { rehang(venue, rig) } else { plan(venue) }
+  work = Work(rig, plot)
+  drawings = draw_pages(plot, if is_rehang { work } else { none })
   rig_page = Page { file_name: "rig.txt", contents: write_rig(venue, work.after) }
-  save_pages(options.folder.path(), draw_pages(plot) + [rig_page], options.venue.path()) catch e {
+  save_pages(options.folder.path(), drawings + [rig_page], inputs) catch e {
     return report_error(3, "the drawings weren't all saved: {e}")
   }
 
-  io.write_stdout(summary(plot)) catch e { return report_error(3, "{e}") }
+  report = summary(plot) + if is_rehang { work_line(work) } else { "" }
+  io.write_stdout(report) catch e { return report_error(3, "{e}") }
   0
 }

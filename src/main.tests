@@ -148,18 +148,23 @@ test "whatever things are named, no text runs into the next or off its page" (se
   for edit circuit in venue.circuits { circuit.name = any_name(edit rng, 30) }
   for edit screen in venue.screens { screen.name = any_name(edit rng, 60) }
   for edit spot in venue.spots { spot.name = any_name(edit rng, 30) }
-  for page in draw_pages(plan(venue)) { expect drawing.overrunning_texts(page.contents) == [] }
+
+  rig = samples.any_rig(venue, edit rng)
+  rehung = rehang(venue, rig)
+  for page in draw_pages(plan(venue)) + draw_pages(rehung, Work(rig, rehung)) {
+    expect drawing.overrunning_texts(page.contents) == []
+  }
 }
 
 // Cards from two plots could hang one lamp twice, or overload a circuit. So the tests below use
 // two venues, whose drawings can be told apart by their titles, and their rigs by their lamps.
 fn with_two_venues(scene: fn()) {
-  room = "units: feet\nstage: width 30, depth 20\n"
+  hall = "units: feet\nstage: width 30, depth 20\n"
     + "bar Front: from -9 -9, to 9 -9, height 20, positions 2\n"
     + "bar Back: from -9 5, to 9 5, height 20, positions 2\n"
     + "circuit A: watts 500\nspot Pulpit: at 0 0\n"
-  with_venue(room + "title: Advent\nlamp Advent: beam 20, watts 500", () => {
-    write_file("easter.txt", room + "title: Easter\nlamp Easter: beam 20, watts 500")
+  with_venue(hall + "title: Advent\nlamp Advent: beam 20, watts 500", () => {
+    write_file("easter.txt", hall + "title: Easter\nlamp Easter: beam 20, watts 500")
     scene()
   })
 }
@@ -195,4 +200,78 @@ test "a new plan isn't left beside an old side view when a write fails" with sce
 
 test "two runs that save in one folder at once don't mix their drawings" with scenarios {
   with_two_venues(() => check_concurrent("venue.txt plot", "easter.txt plot"))
+}
+
+const room = """
+  units: feet
+  stage: width 30, depth 20
+  bar Front: from -15 -10, to 15 -10, height 18, positions 7
+
+  """
+
+const two_readers = """
+  lamp Profile: beam 26, watts 575, count 6
+  circuit A, stage left: watts 2400
+  spot Pulpit: at 0 0
+  spot Reader: at -6 4
+  """
+
+test "an unchanged venue's own rig needs no work, and can't be saved over" with scenarios {
+  with_venue(room + two_readers, () => {
+    lit = "2 of 2 spots lit from both sides, with 4 lamps.\nCircuit A, stage left: 2300 of 2400 W\n"
+    expect run_command("venue.txt advent") == CommandResult { stdout: lit }
+    expect run_command("venue.txt easter --from advent/rig.txt") == CommandResult {
+      stdout: lit + "Work: 0 to take down, 0 to hang, 0 to re-aim, 0 to replug, 4 to leave.\n",
+    }
+
+    expect read_file("easter/rig.txt") == read_file("advent/rig.txt")
+    expect (read_file("easter/card-1.svg") else "").contains(">This bar needs no work.<")
+
+    card = read_file("advent/card-1.svg")
+    refused = run_command("venue.txt advent --from advent/rig.txt")
+    expect refused.exit_code == 3 and refused.stdout == "" and refused.stderr.contains("rig.txt")
+    expect read_file("advent/card-1.svg") == card
+  })
+}
+
+test "RIG is never replaced or removed, whatever it's called" with scenarios {
+  name = each("rig.txt", "plan.svg", "side.svg", "card-1.svg", "card-9.svg")
+  rig = "# Count and measure from its left end.\nhung Profile: bar Front, position 4\n"
+  with_venue(room + two_readers, () => {
+    write_file("plot/{name}", rig)
+    expect run_command("venue.txt plot --from ./plot/{name}").exit_code == 3
+    for saved in ["rig.txt", "plan.svg", "side.svg", "card-1.svg", "card-9.svg"] {
+      expect read_file("plot/{saved}") == if saved == name { some(rig) } else { none }
+    }
+  })
+}
+
+test "RIG may be empty, and may be in the folder under another name" with scenarios {
+  with_venue(room + two_readers, () => {
+    write_file("plot/up.txt", "")
+    expect run_command("venue.txt plot --from plot/up.txt").stdout
+      .ends_with("W\nWork: 0 to take down, 4 to hang, 0 to re-aim, 0 to replug, 0 to leave.\n")
+    expect read_file("plot/up.txt") == ""
+  })
+}
+
+test "a mistake in RIG gives 1, an unreadable RIG gives 2, and nothing is saved" with scenarios {
+  with_venue(room + "lamp Profile: beam 26, watts 575, count 6\ncircuit A: watts 2400", () => {
+    write_file(
+      "up.txt",
+      """
+        # Two lamps in one place.
+        hung Profile: bar Front, position 2, circuit A
+        hung Profile: bar Front, position 2
+        """,
+    )
+    expect run_command("venue.txt out --from up.txt") == CommandResult {
+      exit_code: 1,
+      stderr: "lightplot: rig line 3: line 2 already has a lamp at this position\n",
+    }
+
+    expect run_command("venue.txt out --from x")
+      == CommandResult { exit_code: 2, stderr: "lightplot: \"x\": no such file or folder\n" }
+    expect read_file("out/plan.svg") is none and read_file("out/rig.txt") is none
+  })
 }
