@@ -5,6 +5,7 @@ import ./glare
 import ./rig { Rig, bolted_kind, unbolted_counts }
 import ./space { in_units }
 import ./venue { Position, Side, Spot, Venue, Watts }
+import ./work { is_aimed }
 
 // The usual advice for faces is a lamp on each side, 45° round and a little less than 45° up.
 const ideal_pan = 45.0
@@ -18,7 +19,9 @@ pub data Choice {
   position: Size,
   lamp: Size,
   cost: Int,
-  is_bolted: Bool = false,  // It uses the lamp that's bolted there, and not one from the stock.
+  is_up: Bool = false,      // A lamp of this kind hangs there already.
+  is_aimed: Bool = false,   // That lamp points at the face.
+  is_bolted: Bool = false,  // That lamp is bolted, so this takes none from the stock.
 }
 
 // This also records how far the rejected ones got, to explain why there are no choices.
@@ -62,15 +65,21 @@ pub fn choices_from(venue: Venue, rig: Rig) -> List<List<Choice>> {
     for side in Side.all {
       var list = List<Choice>()
       for choice in survey(venue, spot, side).choices {
-        bolted = bolted_kind(rig[choice.position])
-        is_possible = if bolted is some(lamp) {
-          lamp == choice.lamp
-        } else {
-          unbolted[choice.lamp] > 0
-        }
+        place = rig[choice.position]
+        bolted = bolted_kind(place)
+        if bolted != choice.lamp and (bolted is not none or unbolted[choice.lamp] == 0) { continue }
 
-        if is_possible {
-          list.push(Choice { ..choice, is_bolted: bolted is not none })
+        if place is some(hung) and hung.lamp == choice.lamp {
+          aim = Aim { from: venue.positions[choice.position].at, to: spot.face }
+          beam = Beam { aim, degrees: venue.lamps[choice.lamp].beam }
+          list.push(Choice {
+            ..choice,
+            is_up: true,
+            is_aimed: is_aimed(hung, beam),
+            is_bolted: hung.is_bolted,
+          })
+        } else {
+          list.push(choice)
         }
       }
 

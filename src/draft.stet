@@ -12,7 +12,7 @@ pub fn slot_of(spot: Size, side: Side) -> Slot { 2 * spot + Int(side) }
 
 pub fn spot_of(slot: Slot) -> Size { slot / 2 }
 
-data Pick { choice: Choice, circuit: Size }
+pub data Pick { choice: Choice, circuit: Size }
 
 // Which circuit to use when several have room. The tightest leaves the most room for big lamps.
 pub type Packing = tightest | roomiest
@@ -33,7 +33,7 @@ pub fn Draft.new(venue: Venue, rig: Rig) -> Draft {
   }
 }
 
-pub fn Draft.choice(self, slot: Slot) -> Choice? { @picks[slot]?.choice }
+pub fn Draft.pick(self, slot: Slot) -> Pick? { @picks[slot] }
 
 pub fn Draft.is_lit(self, slot: Slot) -> Bool { @picks[slot] is not none }
 
@@ -54,18 +54,24 @@ pub fn Draft.clear(edit self, venue: Venue, slot: Slot) {
   @watts_left[pick.circuit] += venue.lamps[pick.choice.lamp].watts
 }
 
-// Lights a dark slot with this choice, or returns false if something that it needs is in use.
+// Lights a dark slot with this choice, or returns false if something that it needs is in use. It
+// goes on the `preferred` circuit if it can.
 pub fn Draft.try_hang(
   edit self,
   venue: Venue,
   slot: Slot,
   choice: Choice,
   packing: Packing,
+  preferred: Size? = none,
 ) -> Bool {
   require not @is_lit(slot)
 
   if @holders[choice.position] is not none or @lacks_lamp(choice) { return false }
-  circuit = @circuit_with_room(venue, choice, packing) else return false
+  circuit = if preferred is some(wanted) and @can_feed(venue, wanted, choice) {
+    wanted
+  } else {
+    @circuit_with_room(venue, choice, packing) else return false
+  }
 
   @picks[slot] = Pick { choice, circuit }
   @holders[choice.position] = slot
@@ -76,6 +82,11 @@ pub fn Draft.try_hang(
 
 fn Draft.lacks_lamp(self, choice: Choice) -> Bool {
   not choice.is_bolted and @lamps_left[choice.lamp] == 0
+}
+
+pub fn Draft.can_feed(self, venue: Venue, circuit: Size, choice: Choice) -> Bool {
+  @watts_left[circuit] >= venue.lamps[choice.lamp].watts
+    and venue.circuits[circuit].bars.has(venue.positions[choice.position].bar)
 }
 
 fn Draft.circuit_with_room(self, venue: Venue, choice: Choice, packing: Packing) -> Size? {
@@ -97,8 +108,15 @@ fn Draft.circuit_with_room(self, venue: Venue, choice: Choice, packing: Packing)
   best
 }
 
-// Takes down whatever stands in the way of this choice, and returns the slots that went dark.
-pub fn Draft.make_room(edit self, venue: Venue, choice: Choice, edit rng: Rng) -> List<Slot> {
+// Takes down whatever stands in the way of this choice, and returns the slots that went dark. If
+// it's to go `on` a certain circuit, that has to be one that could feed it.
+pub fn Draft.make_room(
+  edit self,
+  venue: Venue,
+  choice: Choice,
+  edit rng: Rng,
+  on: Size? = none,
+) -> List<Slot> {
   var cleared = List<Slot>()
   if @holders[choice.position] is some(holder) {
     cleared.push(@clear_one_of(venue, [holder], edit rng))
@@ -109,12 +127,15 @@ pub fn Draft.make_room(edit self, venue: Venue, choice: Choice, edit rng: Rng) -
     cleared.push(@clear_one_of(venue, users, edit rng))
   }
 
-  if @circuit_with_room(venue, choice, :tightest) is not none { return cleared }
-  if rng.chance(0.25) and @replug_for(venue, choice) { return cleared }
+  if on is none {
+    if @circuit_with_room(venue, choice, :tightest) is not none { return cleared }
+    if rng.chance(0.25) and @replug_for(venue, choice) { return cleared }
+  }
 
   // Only one circuit is emptied, since room that's spread over several is of no use.
   watts = venue.lamps[choice.lamp].watts
-  circuit = rng.choice(circuits_for(venue, venue.positions[choice.position], watts))
+  circuit = on
+    else rng.choice(circuits_for(venue, venue.positions[choice.position], watts))
     else panic("every choice has a circuit")
   while @watts_left[circuit] < watts {
     cleared.push(@clear_one_of(venue, @slots_where(pick => pick.circuit == circuit), edit rng))

@@ -275,3 +275,93 @@ test "a mistake in RIG gives 1, an unreadable RIG gives 2, and nothing is saved"
     expect read_file("out/plan.svg") is none and read_file("out/rig.txt") is none
   })
 }
+
+fn expect_rehang(venue: Str, rig: Str, summary: Str) {
+  with_venue(room + venue, () => {
+    write_file("up.txt", rig)
+    expect run_command("venue.txt out --from up.txt") == CommandResult { stdout: "{summary}\n" }
+  })
+}
+
+test "bolted lamps that light nobody are idle, and take their positions" with scenarios {
+  venue = """
+    lamp Profile: beam 26, watts 575, count 3
+    lamp Pin: beam 5, watts 50, count 2
+    circuit A: watts 2400
+    spot Piano: at -10 0
+    """
+  rig = """
+    hung Pin: bar Front, position 1, circuit A, pan 56.31, tilt 34.74, bolted
+    hung Pin: bar Front, position 7, bolted
+    hung Profile: bar Front, position 4, pan 0.00, tilt 51.34, bolted
+    hung Profile: bar Front, position 6, circuit A, pan -45.00, tilt 41.47
+    """
+  expect_rehang(venue, rig, """
+    0 of 1 spot lit from both sides, with 1 lamp.
+    Piano: No light from the left: the positions that would do are taken.
+    Circuit A: 575 of 2400 W
+    Work: 0 to take down, 0 to hang, 1 to re-aim, 1 to replug, 2 to leave.
+    """)
+}
+
+test "a lamp that's up is used, even if it has to be re-aimed" with scenarios {
+  venue = """
+    lamp Profile: beam 26, watts 575, count 6
+    circuit A: watts 2400
+    spot Pulpit: at 0 0
+    spot Reader: at -6 4
+    """
+  rig = """
+    # As we found it.
+    hung Profile: bar Front, position 1, circuit A, pan 56.31, tilt 34.74
+    hung profile: bar Front, position 5, circuit a
+    """
+  expect_rehang(venue, rig, """
+    2 of 2 spots lit from both sides, with 4 lamps.
+    Circuit A: 2300 of 2400 W
+    Work: 0 to take down, 2 to hang, 1 to re-aim, 0 to replug, 1 to leave.
+    """)
+}
+
+test "a rig that hits a screen and overloads a circuit is mended" with scenarios {
+  venue = """
+    lamp Profile: beam 26, watts 575, count 2
+    circuit A: watts 1000
+    circuit B: watts 600
+    screen Lyrics: from 9 3, to 14 3, bottom 0, top 6
+    spot Pulpit: at 0 0
+    """
+  rig = """
+    hung Profile: bar Front, position 1, circuit A, pan 56.31, tilt 34.74
+    hung Profile: bar Front, position 7, circuit A, pan -56.31, tilt 34.74
+    """
+  expect_rehang(venue, rig, """
+    1 of 1 spot lit from both sides, with 2 lamps.
+    Circuit A: 575 of 1000 W
+    Circuit B: 575 of 600 W
+    Work: 1 to take down, 1 to hang, 0 to re-aim, 0 to replug, 1 to leave.
+    """)
+}
+
+test "a rig that exceeds a count is mended" with scenarios {
+  venue = """
+    lamp Profile: beam 26, watts 575, count 3
+    lamp LED: beam 26, watts 150, count 1
+    circuit A: watts 1200
+    circuit B: watts 750
+    spot Pulpit: at 0 0
+    spot Reader: at -6 4
+    """
+  rig = """
+    hung Profile: bar Front, position 1, circuit A, pan 32.74, tilt 36.91
+    hung Profile: bar Front, position 2, circuit A, pan 45.00, tilt 41.47
+    hung Profile: bar Front, position 5, circuit A, pan -38.16, tilt 35.07
+    hung Profile: bar Front, position 6, circuit A, pan -45.00, tilt 41.47
+    """
+  expect_rehang(venue, rig, """
+    2 of 2 spots lit from both sides, with 4 lamps.
+    Circuit A: 1150 of 1200 W
+    Circuit B: 725 of 750 W
+    Work: 1 to take down, 1 to hang, 0 to re-aim, 1 to replug, 2 to leave.
+    """)
+}

@@ -1,9 +1,12 @@
 import random
+import ./optics { Cone, cone_of }
 import ./plot { Light, Plot }
+import ./rig { Hung, Rig }
 import ./rig_file { read_rig }
 import ./samples
 import ./search { plan, rehang }
 import ./shortfall { shortfalls }
+import ./venue { Side, Venue }
 import ./venue_file { read_venue }
 
 const room = """
@@ -55,5 +58,93 @@ test "every bolted lamp stays, and only those can be idle" (seed: u32) {
     } else {
       expect idle == []
     }
+  }
+}
+
+// How good a plot is, by the ticket's order. Higher is better.
+type Merit = (Int, List<Int>, Int, List<Int>, Int, Int)
+
+// This counts the work from the ticket's words, and shares nothing with the search or the cards.
+fn merit(venue: Venue, rig: Rig, lights: [Light]) -> Merit {
+  var moves = 0, adjustments = 0
+  for position, place in rig {
+    light = lights.first_where(each => each.position == position)
+    if place is some(hung) and light is some(wanted) and wanted.lamp == hung.lamp {
+      if not points_at_face(hung, cone_of(venue, wanted)) { adjustments += 1 }
+      if hung.circuit != wanted.circuit { adjustments += 1 }
+    } else if place is some(hung) and hung.is_bolted {
+      if hung.circuit is not none { adjustments += 1 }
+    } else {
+      if place is not none { moves += 1 }
+      if light is not none { moves += 1 }
+    }
+  }
+
+  spots = List.filled_by(venue.spots.size, spot => spot)
+  short = spots.filter(spot => lights.count(light => light.spot == spot) < 2)
+  dark = spots.filter(spot => lights.all(light => light.spot != spot))
+  (-short.size, short, -dark.size, dark, -moves, -adjustments)
+}
+
+fn points_at_face(hung: Hung, cone: Cone) -> Bool {
+  angles = hung.angles else return false
+  toward = (cone.face - cone.lamp).normalize_or_zero()
+  pan = (toward.x / toward.xy().length()).asin().to_degrees()
+  tilt = (-toward.z).asin().to_degrees()
+  (F64(angles.pan) - 100.0 * pan).abs() < 1.001 and (F64(angles.tilt) - 100.0 * tilt).abs() < 1.001
+}
+
+// The best of all the plots that keep the bolted lamps, found by trying each.
+fn best_merit(venue: Venue, rig: Rig) -> Merit {
+  var allowed = List<List<Light>>()
+  for spot in 0..venue.spots.size {
+    for side in Side.all { allowed.push(samples.allowed_alone(venue, spot, side)) }
+  }
+
+  var hung = List<Light>(), best = merit(venue, rig, [])
+  try_all(venue, rig, allowed, edit hung, edit best)
+  best
+}
+
+fn try_all(venue: Venue, rig: Rig, rest: [List<Light>], edit hung: List<Light>, edit best: Merit) {
+  if rest.is_empty() {
+    best = max(best, merit(venue, rig, hung))
+    return
+  }
+
+  for light in rest[0] {
+    if hung.any(other => other.position == light.position) { continue }
+
+    hung.push(light)
+    if last_fits(venue, rig, hung) { try_all(venue, rig, rest[1..], edit hung, edit best) }
+    _ = hung.pop()
+  }
+
+  try_all(venue, rig, rest[1..], edit hung, edit best)
+}
+
+fn last_fits(venue: Venue, rig: Rig, lights: [Light]) -> Bool {
+  last = lights[lights.size - 1]
+  if rig[last.position] is some(hung) and hung.is_bolted and hung.lamp != last.lamp { return false }
+
+  bolted = rig.count(place => place is some(hung) and hung.is_bolted and hung.lamp == last.lamp)
+  others = lights.count(light => light.lamp == last.lamp and rig[light.position]?.is_bolted != true)
+  load = lights.sum(light => if light.circuit == last.circuit {
+    venue.lamps[light.lamp].watts
+  } else {
+    0
+  })
+
+  bolted + others <= venue.lamps[last.lamp].count and load <= venue.circuits[last.circuit].watts
+}
+
+// The search doesn't promise the best plot for every venue, so the seeds are fixed.
+test "small venues get the most light and then the least work that there is" {
+  set_time_limit(120s)
+  for seed in 0..300 {
+    var rng = random.new(seed + 1_000_000)
+    venue = samples.cramped(seed)
+    rig = samples.any_rig(venue, edit rng, bolt_chance: 0.3 * F64(seed % 2))
+    expect (seed, merit(venue, rig, rehang(venue, rig).lights)) == (seed, best_merit(venue, rig))
   }
 }

@@ -156,6 +156,22 @@ pub fn with_idle_lamps() -> Plot {
   rehang(venue, read_rig(rig, venue))
 }
 
+// The lights for one side of a spot that a Plot would accept if it had no others.
+pub fn allowed_alone(venue: Venue, spot: Size, side: Side) -> List<Light> {
+  var lights = List<Light>()
+  for position in 0..venue.positions.size {
+    for lamp in 0..venue.lamps.size {
+      for circuit in 0..venue.circuits.size {
+        light = Light { spot, side, position, lamp, lamp_number: 1, circuit }
+        var plot = Plot(venue)
+        if plot.hang(light) { lights.push(light) }
+      }
+    }
+  }
+
+  lights
+}
+
 // Two faces that are 2 m apart across the stage, 3 m apart in depth and 1 m apart in height.
 pub fn two_faces() -> Venue {
   read_venue("""

@@ -3,12 +3,14 @@
 // Fitting lamps onto circuits is bin packing, so there's no quick way to the best plot. This search
 // keeps forcing one spot's lights into a draft, rehangs whatever that displaced, and keeps the
 // change unless it's worse. Its seed is fixed, so the same venue always gives the same plot.
+import graph
 import random { Rng }
-import ./choices { Choice, choices_from }
+import ./choices { Choice, choices_from, circuits_for }
 import ./draft { Draft, Packing, Slot, slot_of, spot_of }
 import ./plot { Plot }
 import ./rig { Rig, bare_rig }
 import ./venue { Side, Venue }
+import ./work { Work }
 
 part rehang
 
@@ -20,12 +22,15 @@ const rounds_per_spot = 400
 //
 // Spare watts are only of use together, so a change that scatters them and gains nothing is kept
 // only by `scatter_chance`.
-table Goal   | packing: Packing | scatter_chance: F64 {
+table Goal           | packing: Packing | scatter_chance: F64 {
   // The most spots with both sides.
-  most_pairs | :tightest        | 0.03
+  most_pairs         | :tightest        | 0.03
   // Both sides for those that are listed first, and then one side for the others, in that order.
-  most_sides | :tightest        | 0.3
-  best_looks | :roomiest        | 1.0
+  most_sides         | :tightest        | 0.3
+  // Only a rehang has these two.
+  fewest_moves       | :tightest        | 0.1
+  fewest_adjustments | :tightest        | 0.1
+  best_looks         | :roomiest        | 1.0
 }
 
 // These compare from top to bottom, and higher is better. The lists go by spot, so one that's
@@ -35,6 +40,8 @@ data Score {
   has_pair: List<Bool> = [],
   sides: Int = 0,
   has_light: List<Bool> = [],
+  moves: Int = 0,
+  adjustments: Int = 0,
   looks: Int = 0,
 }
 
@@ -45,6 +52,7 @@ type Search {
   rig: read Rig,
   choices: List<List<Choice>>,  // For each slot, in the order that the goal prefers.
   goal: Goal = :most_pairs,
+  saves_work: Bool = false,
 }
 
 pub fn plan(venue: Venue) -> Plot {
@@ -59,7 +67,7 @@ pub fn plan(venue: Venue) -> Plot {
 // Finds a plot that keeps the rig's bolted lamps, and takes no notice of its others.
 fn Search.start_afresh(edit self) -> Draft {
   var draft = Draft(@venue, @rig), rng = random.new(1)
-  for goal in Goal.all {
+  for goal in [Goal.most_pairs, :most_sides, :best_looks] {
     @pursue(goal)
     @fill(edit draft, @every_spot())
     draft = @improve(draft, edit rng)
@@ -77,18 +85,21 @@ fn Search.pursue(edit self, goal: Goal) {
   @goal = goal
   for edit list in @choices {
     list.sort_by_int(choice => choice.cost)
-    if goal is not :best_looks { list.sort_by_int(choice => @venue.lamps[choice.lamp].watts) }
+    if @saves_work { list.sort_by(choice => least_effort(@venue, @rig, choice)) }
+    if goal is :most_pairs | :most_sides {
+      list.sort_by_int(choice => @venue.lamps[choice.lamp].watts)
+    }
   }
 }
 
 fn Search.improve(self, take start: Draft, edit rng: Rng) -> Draft {
-  var best = start, best_score = @score(best)
+  var best = start, best_score = @score(best, @goal)
   for _ in 0..base_rounds + rounds_per_spot * @venue.spots.size {
     target = rng.choice(@targets(best)) else break
     var trial = copy best
     @disturb(edit trial, target, edit rng)
 
-    score = @score(trial)
+    score = @score(trial, @goal)
     if score > best_score or (score == best_score and @takes_tie(trial, best, edit rng)) {
       best = trial
       best_score = score
@@ -102,17 +113,23 @@ fn Search.takes_tie(self, trial: Draft, best: Draft, edit rng: Rng) -> Bool {
   trial.spare_power() >= best.spare_power() or rng.chance(@goal.scatter_chance)
 }
 
-fn Search.score(self, draft: Draft) -> Score {
+// It leaves out what only matters to later goals.
+fn Search.score(self, draft: Draft, goal: Goal) -> Score {
   var score = Score {}
   for spot in 0..@venue.spots.size {
     if draft.has_both_sides(spot) { score.pairs += 1 }
-    if @goal is :most_pairs { continue }
+    if goal is :most_pairs { continue }
 
     var sides = 0
     for side in Side.all {
-      choice = draft.choice(slot_of(spot, side)) else continue
+      pick = draft.pick(slot_of(spot, side)) else continue
       sides += 1
-      if @goal is :best_looks { score.looks -= choice.cost }
+      if goal is :best_looks { score.looks -= pick.choice.cost }
+      if goal is :most_sides or not @saves_work { continue }
+
+      effort = effort_of(@rig, pick.choice, pick.circuit)
+      score.moves -= effort.moves
+      if goal is not :fewest_moves { score.adjustments -= effort.adjustments }
     }
 
     score.sides += sides
@@ -131,6 +148,7 @@ fn Search.targets(self, draft: Draft) -> List<Size> {
     is_target = match @goal {
       :most_pairs => not draft.has_both_sides(spot) and slots.all(slot => @is_possible(slot))
       :most_sides => slots.any(slot => @is_possible(slot) and not draft.is_lit(slot))
+      :fewest_moves | :fewest_adjustments => @could_take_less_work(draft, slots)
       :best_looks => slots.any(slot => @is_possible(slot))
     }
 
@@ -168,16 +186,18 @@ fn Search.force(self, edit draft: Draft, slot: Slot, edit rng: Rng) -> List<Slot
 
   // For looks, the better choices are likelier. For coverage, an unlikely one may be the key.
   choices = @choices[slot]
-  reach = if @goal is :best_looks {
+  reach = if @goal is :best_looks | :fewest_moves | :fewest_adjustments {
     1 + rng.below(1 + rng.below(choices.size))
   } else {
     choices.size
   }
 
   choice = choices[rng.below(reach)]
+  home = @home_circuit(choice)
   draft.clear(@venue, slot)
-  cleared = draft.make_room(@venue, choice, edit rng)
-  if not draft.try_hang(@venue, slot, choice, @goal.packing) { panic("room was just made") }
+  on = if home is not none and rng.chance(0.5) { home } else { none }
+  cleared = draft.make_room(@venue, choice, edit rng, on)
+  if not draft.try_hang(@venue, slot, choice, @goal.packing, home) { panic("room was just made") }
   cleared
 }
 
@@ -208,6 +228,6 @@ fn Search.hang_first_free(self, edit draft: Draft, slot: Slot) {
   most_room = draft.most_room()
   for choice in @choices[slot] {
     if @venue.lamps[choice.lamp].watts > most_room { continue }
-    if draft.try_hang(@venue, slot, choice, @goal.packing) { return }
+    if draft.try_hang(@venue, slot, choice, @goal.packing, @home_circuit(choice)) { return }
   }
 }

@@ -25,27 +25,12 @@ fn coverage(venue: Venue, lights: [Light]) -> Coverage {
 fn best_coverage(venue: Venue) -> Coverage {
   var allowed = List<List<Light>>()
   for spot in 0..venue.spots.size {
-    for side in Side.all { allowed.push(allowed_alone(venue, spot, side)) }
+    for side in Side.all { allowed.push(samples.allowed_alone(venue, spot, side)) }
   }
 
   var hung = List<Light>(), best = coverage(venue, [])
   try_all(venue, allowed, edit hung, edit best)
   best
-}
-
-fn allowed_alone(venue: Venue, spot: Size, side: Side) -> List<Light> {
-  var lights = List<Light>()
-  for position in 0..venue.positions.size {
-    for lamp in 0..venue.lamps.size {
-      for circuit in 0..venue.circuits.size {
-        light = Light { spot, side, position, lamp, lamp_number: 1, circuit }
-        var plot = Plot(venue)
-        if plot.hang(light) { lights.push(light) }
-      }
-    }
-  }
-
-  lights
 }
 
 fn try_all(venue: Venue, rest: [List<Light>], edit hung: List<Light>, edit best: Coverage) {
