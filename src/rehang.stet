@@ -20,12 +20,11 @@ fn Search.save_work(edit self, fresh: Draft) -> Draft {
   var draft = @reuse_lamps(_ => true), rng = random.new(1)
   draft = @better(draft, @reuse_lamps(slot => fresh.is_lit(slot)))
   for goal in [Goal.most_pairs, :most_sides] {
-    enough = @score(fresh, goal)
-    if @score(draft, goal) >= enough { continue }
+    if @score(draft, goal) >= @score(fresh, goal) { continue }
 
     @pursue(goal)
     @fill(edit draft, @every_spot())
-    draft = @refine(draft, enough, edit rng)
+    draft = @refine(draft, fresh, edit rng)
   }
 
   draft = @better(draft, fresh)
@@ -34,7 +33,7 @@ fn Search.save_work(edit self, fresh: Draft) -> Draft {
     draft = @better(draft, @reuse_lamps(slot => draft.is_lit(slot)))
     if @needs_no_work(draft) { break }
 
-    draft = @refine(draft, none, edit rng)
+    draft = @refine(draft, fresh, edit rng)
   }
 
   @fill(edit draft, @every_spot())
@@ -142,36 +141,46 @@ fn Search.reuse_lamps(self, is_wanted: fn(Slot) -> Bool) -> Draft {
   draft
 }
 
-// Like `improve`, but it seldom takes a tie that adds work, and it returns the best that it saw.
-fn Search.refine(self, take start: Draft, enough: Score?, edit rng: Rng) -> Draft {
-  var draft = start, score = @score(draft, @goal), full_score = @score(draft, :best_looks)
-  var best = copy draft, best_score = copy full_score
-  for _ in 0..(base_rounds + rounds_per_spot * @venue.spots.size) * 2 / 3 {
-    if enough is some(needed) and score >= needed { break }
+// Like `improve`, but it seldom takes a tie that adds work, and it returns the best that it saw. It
+// seeks no more light than `fresh` has.
+fn Search.refine(self, take start: Draft, fresh: Draft, edit rng: Rng) -> Draft {
+  enough_light = @score(fresh, @goal)
+  var best = copy start, best_score = @score(start, :best_looks)
+  var draft = start, score = @score(draft, @goal), work = (best_score.moves, best_score.adjustments)
 
-    target = rng.choice(@targets(draft)) else break
+  // With fewer rounds for each goal, a whole rehang takes at most about three plain runs.
+  for _ in 0..@rounds() * 2 / 3 {
+    if @goal.is_about_light() and score >= enough_light { break }
+
+    target = @pick_target(draft, fresh, edit rng) else break
     var trial = copy draft
     @disturb(edit trial, target, edit rng)
 
     trial_score = @score(trial, @goal)
     if trial_score < score { continue }
 
-    trial_full_score = @score(trial, :best_looks)
+    full_score = @score(trial, :best_looks)
+    trial_work = (full_score.moves, full_score.adjustments)
     if trial_score == score {
-      adds_work = (trial_full_score.moves, trial_full_score.adjustments)
-        < (full_score.moves, full_score.adjustments)
-      if adds_work and not rng.chance(0.1) { continue }
-      if @goal is :most_pairs | :most_sides and not @takes_tie(trial, draft, edit rng) { continue }
+      if trial_work < work and not rng.chance(@goal.detour_chance) { continue }
+      if not @takes_tie(trial, draft, edit rng) { continue }
     }
 
     draft = trial
     score = trial_score
-    full_score = trial_full_score
+    work = trial_work
     if full_score > best_score {
       best = copy draft
-      best_score = copy full_score
+      best_score = full_score
     }
   }
 
   best
+}
+
+// While light is short, the spots that `fresh` manages to light are the likeliest to pay off.
+fn Search.pick_target(self, draft: Draft, fresh: Draft, edit rng: Rng) -> Size? {
+  targets = @targets(draft)
+  if not (@goal.is_about_light() and rng.chance(0.75)) { return rng.choice(targets) }
+  rng.choice(targets.filter(spot => fresh.has_both_sides(spot))) else rng.choice(targets)
 }

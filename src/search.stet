@@ -5,7 +5,7 @@
 // change unless it's worse. Its seed is fixed, so the same venue always gives the same plot.
 import graph
 import random { Rng }
-import ./choices { Choice, choices_from, circuits_for }
+import ./choices { Choice, choices_from }
 import ./draft { Draft, Packing, Slot, slot_of, spot_of }
 import ./plot { Plot }
 import ./rig { Rig, bare_rig }
@@ -21,17 +21,20 @@ const rounds_per_spot = 400
 // otherwise block changes that only pay off a few rounds later.
 //
 // Spare watts are only of use together, so a change that scatters them and gains nothing is kept
-// only by `scatter_chance`.
-table Goal           | packing: Packing | scatter_chance: F64 {
+// only by `scatter_chance`. In a rehang, one that adds work and gains nothing is kept only by
+// `detour_chance`.
+table Goal           | packing: Packing | scatter_chance: F64 | detour_chance: F64 {
   // The most spots with both sides.
-  most_pairs         | :tightest        | 0.03
+  most_pairs         | :tightest        | 0.03                | 0.01
   // Both sides for those that are listed first, and then one side for the others, in that order.
-  most_sides         | :tightest        | 0.3
-  // Only a rehang has these two.
-  fewest_moves       | :tightest        | 0.1
-  fewest_adjustments | :tightest        | 0.1
-  best_looks         | :roomiest        | 1.0
+  most_sides         | :tightest        | 0.3                 | 0.01
+  // Take-downs plus hangs, and then re-aims plus replugs. Only a rehang has these two.
+  fewest_moves       | :tightest        | 1.0                 | 0.2
+  fewest_adjustments | :tightest        | 1.0                 | 0.0
+  best_looks         | :roomiest        | 1.0                 | 0.0
 }
+
+fn Goal.is_about_light(self) -> Bool { self is :most_pairs | :most_sides }
 
 // These compare from top to bottom, and higher is better. The lists go by spot, so one that's
 // listed earlier outweighs all the later ones together.
@@ -52,7 +55,7 @@ type Search {
   rig: read Rig,
   choices: List<List<Choice>>,  // For each slot, in the order that the goal prefers.
   goal: Goal = :most_pairs,
-  saves_work: Bool = false,
+  saves_work: Bool = false,  // Until this is set, only the rig's bolts count.
 }
 
 pub fn plan(venue: Venue) -> Plot {
@@ -80,21 +83,22 @@ fn Search.start_afresh(edit self) -> Draft {
 
 fn Search.every_spot(self) -> List<Size> { List.filled_by(@venue.spots.size, spot => spot) }
 
-// Until it's time for looks, the lamps that draw the least come first.
+// While the goal is light, the lamps that draw the least come first. Then come the choices that
+// take the least work, if that counts, and then those that look best.
 fn Search.pursue(edit self, goal: Goal) {
   @goal = goal
   for edit list in @choices {
     list.sort_by_int(choice => choice.cost)
     if @saves_work { list.sort_by(choice => least_effort(@venue, @rig, choice)) }
-    if goal is :most_pairs | :most_sides {
-      list.sort_by_int(choice => @venue.lamps[choice.lamp].watts)
-    }
+    if goal.is_about_light() { list.sort_by_int(choice => @venue.lamps[choice.lamp].watts) }
   }
 }
 
+fn Search.rounds(self) -> Int { base_rounds + rounds_per_spot * @venue.spots.size }
+
 fn Search.improve(self, take start: Draft, edit rng: Rng) -> Draft {
   var best = start, best_score = @score(best, @goal)
-  for _ in 0..base_rounds + rounds_per_spot * @venue.spots.size {
+  for _ in 0..@rounds() {
     target = rng.choice(@targets(best)) else break
     var trial = copy best
     @disturb(edit trial, target, edit rng)
@@ -184,17 +188,20 @@ fn Search.disturb(self, edit draft: Draft, target: Size, edit rng: Rng) {
 fn Search.force(self, edit draft: Draft, slot: Slot, edit rng: Rng) -> List<Slot> {
   if not @is_possible(slot) { return [] }
 
-  // For looks, the better choices are likelier. For coverage, an unlikely one may be the key.
+  // For work and looks, the better choices are likelier. For coverage, an unlikely one may be the
+  // key.
   choices = @choices[slot]
-  reach = if @goal is :best_looks | :fewest_moves | :fewest_adjustments {
-    1 + rng.below(1 + rng.below(choices.size))
-  } else {
+  reach = if @goal.is_about_light() {
     choices.size
+  } else {
+    1 + rng.below(1 + rng.below(choices.size))
   }
 
   choice = choices[rng.below(reach)]
-  home = @home_circuit(choice)
   draft.clear(@venue, slot)
+
+  // If a lamp's own circuit is full, it's an even chance whether that lamp or another gives way.
+  home = @home_circuit(choice)
   on = if home is not none and rng.chance(0.5) { home } else { none }
   cleared = draft.make_room(@venue, choice, edit rng, on)
   if not draft.try_hang(@venue, slot, choice, @goal.packing, home) { panic("room was just made") }
