@@ -1,7 +1,8 @@
 // Finds a plot that takes little work to reach from the rig that's up.
 //
-// A fresh search shows how much can be lit. Then the lamps that are up are shared among the sides,
-// and the usual rounds mend that draft until it lights as much, and go on to cut down its work.
+// A fresh search shows how much can be lit. If the rig is sound and lights as much, it's left
+// alone. Otherwise its lamps are shared among the sides, and the usual rounds mend that draft until
+// it lights as much, and go on to cut down its work.
 part of search
 
 pub fn rehang(venue: Venue, rig: Rig) -> Plot {
@@ -17,8 +18,12 @@ pub fn rehang(venue: Venue, rig: Rig) -> Plot {
 fn Search.save_work(edit self, fresh: Draft) -> Draft {
   @saves_work = true
   @pursue(:fewest_moves)
-  var draft = @reuse_lamps(_ => true), rng = random.new(1)
-  draft = @better(draft, @reuse_lamps(slot => fresh.is_lit(slot)))
+  present = @as_it_hangs()
+  lights_enough = @score(present, :most_sides) >= @score(fresh, :most_sides)
+  if lights_enough and Work(@rig, present.to_plot(@venue, @rig)).after == @rig { return present }
+
+  var draft = @better(@reuse_lamps(_ => true), @reuse_lamps(slot => fresh.is_lit(slot)))
+  var rng = random.new(1)
   for goal in [Goal.most_pairs, :most_sides] {
     if @score(draft, goal) >= @score(fresh, goal) { continue }
 
@@ -27,21 +32,16 @@ fn Search.save_work(edit self, fresh: Draft) -> Draft {
     draft = @refine(draft, fresh, edit rng)
   }
 
-  draft = @better(draft, fresh)
+  // This is why a rehang never lights less than a plain run, even if the mending fell short.
+  draft = @better(@better(draft, present), fresh)
   for goal in [Goal.fewest_moves, :fewest_adjustments, :best_looks] {
     @pursue(goal)
     draft = @better(draft, @reuse_lamps(slot => draft.is_lit(slot)))
-    if @needs_no_work(draft) { break }
-
     draft = @refine(draft, fresh, edit rng)
   }
 
   @fill(edit draft, @every_spot())
   draft
-}
-
-fn Search.needs_no_work(self, draft: Draft) -> Bool {
-  Work(@rig, draft.to_plot(@venue, @rig)).after == @rig
 }
 
 fn Search.better(self, take first: Draft, take second: Draft) -> Draft {
@@ -54,8 +54,10 @@ data Effort { moves: Int, adjustments: Int }
 
 Effort is Ordered
 
+const new_lamp = Effort { moves: 1, adjustments: 0 }
+
 fn effort_of(rig: Rig, choice: Choice, circuit: Size?) -> Effort {
-  if not choice.is_up { return Effort { moves: 1, adjustments: 0 } }
+  if not choice.is_up { return new_lamp }
 
   plugged = rig[choice.position]?.circuit
   var adjustments = if choice.is_aimed { 0 } else { 1 }
@@ -91,23 +93,57 @@ fn Search.could_take_less_work(self, draft: Draft, slots: [Slot]) -> Bool {
   })
 }
 
-const move_weight = 1 << 29
-const adjustment_weight = 1 << 16
+// Works out whom the lamps that are up already light, and fills the gaps. A lamp can point at two
+// people who share a place or stand in line, so pairs get the first chance, in the list's order.
+fn Search.as_it_hangs(self) -> Draft {
+  var holders: List<Slot?> = List.filled(@rig.size, none)
+  for spot in @every_spot() {
+    var trial = copy holders, tried = Set<Size>()
+    has_left = @find_aimed_lamp(slot_of(spot, :left), edit trial, edit tried)
+    if has_left and @find_aimed_lamp(slot_of(spot, :right), edit trial, edit tried) {
+      holders = trial
+    }
+  }
 
-fn weight(effort: Effort, looks: Int) -> u32 {
-  u32(
-    (effort.moves + 1) * move_weight
-      + (effort.adjustments + 1) * adjustment_weight
-      + min(looks, adjustment_weight - 1)
-  )
+  for slot in 0..@choices.size {
+    var tried = Set<Size>()
+    if not holders.has(slot) { _ = @find_aimed_lamp(slot, edit holders, edit tried) }
+  }
+
+  var draft = @keep_lamps(holders)
+  @fill(edit draft, @every_spot())
+  draft
 }
 
-// Shares the lamps that are up among these slots in the way that leaves the least work, as if
-// there were power and stock for them all. What doesn't fit is left out, and the gaps are filled.
+// Gives a slot a lamp that needs no work. It can take another slot's, if that finds one in turn.
+fn Search.find_aimed_lamp(
+  self,
+  slot: Slot,
+  edit holders: List<Slot?>,
+  edit tried: Set<Size>,
+) -> Bool {
+  for choice in @choices[slot] {
+    if not choice.is_aimed or @home_circuit(choice) is none or tried.has(choice.position) {
+      continue
+    }
+
+    tried.add(choice.position)
+    holder = holders[choice.position]
+    if holder is some(other) and not @find_aimed_lamp(other, edit holders, edit tried) { continue }
+
+    holders[choice.position] = slot
+    return true
+  }
+
+  false
+}
+
+// Shares the lamps that are up among these slots in the way that leaves the least work, as if there
+// were power and stock for them all, and fills the gaps.
 fn Search.reuse_lamps(self, is_wanted: fn(Slot) -> Bool) -> Draft {
   slots = List.filled_by(@choices.size, slot => Size(slot)).filter(slot => is_wanted(slot))
   positions = @rig.size
-  var weights = List.filled(slots.size * positions, weight(Effort { moves: 1, adjustments: 0 }, 0))
+  var weights = List.filled(slots.size * positions, weight(new_lamp, 0))
   for row, slot in slots {
     for choice in @choices[slot] {
       if not choice.is_up { continue }
@@ -116,12 +152,31 @@ fn Search.reuse_lamps(self, is_wanted: fn(Slot) -> Bool) -> Draft {
     }
   }
 
-  var staying = List<(Slot, Choice)>()
+  var holders: List<Slot?> = List.filled(positions, none)
   for row, column in graph.min_cost_assignment(slots.size, positions, weights) {
-    position = column else continue
-    choice = @choices[slots[row]].first_where(each => each.is_up and each.position == position)
-      else continue
-    staying.push((slots[row], choice))
+    if column is some(position) { holders[position] = slots[row] }
+  }
+
+  var draft = @keep_lamps(holders)
+  @fill(edit draft, slots.map(spot_of))
+  @fill(edit draft, @every_spot())
+  draft
+}
+
+// One number that ranks as the search does: a move outweighs thousands of adjustments, and an
+// adjustment outweighs one lamp's looks.
+fn weight(effort: Effort, looks: Int) -> u32 {
+  u32(((effort.moves + 1) << 29) + ((effort.adjustments + 1) << 16) + min(looks, 0xffff))
+}
+
+// Gives each position's holder the lamp that hangs there, where that would do and it fits.
+fn Search.keep_lamps(self, holders: [Slot?]) -> Draft {
+  var staying = List<(Slot, Choice)>()
+  for position, holder in holders {
+    slot = holder else continue
+    choice =
+      @choices[slot].first_where(each => each.is_up and each.position == position) else continue
+    staying.push((slot, choice))
   }
 
   // A lamp that has to be replugged mustn't take the room of one that doesn't.
@@ -136,8 +191,6 @@ fn Search.reuse_lamps(self, is_wanted: fn(Slot) -> Bool) -> Draft {
     if not draft.is_lit(slot) { _ = draft.try_hang(@venue, slot, choice, @goal.packing) }
   }
 
-  @fill(edit draft, slots.map(spot_of))
-  @fill(edit draft, @every_spot())
   draft
 }
 

@@ -1,13 +1,15 @@
 import random
 import ./optics { Cone, cone_of }
 import ./plot { Light, Plot }
-import ./rig { Hung, Rig }
+import ./rig { Hung, Rig, bare_rig }
 import ./rig_file { read_rig }
 import ./samples
 import ./search { plan, rehang }
 import ./shortfall { shortfalls }
+import ./summary { work_line }
 import ./venue { Side, Venue }
 import ./venue_file { read_venue }
+import ./work { Work }
 
 const room = """
   units: feet
@@ -147,4 +149,90 @@ test "small venues get the most light and then the least work that there is" {
     rig = samples.any_rig(venue, edit rng, bolt_chance: 0.3 * F64(seed % 2))
     expect (seed, merit(venue, rig, rehang(venue, rig).lights)) == (seed, best_merit(venue, rig))
   }
+}
+
+fn light_of(venue: Venue, plot: Plot) -> (Int, List<Int>, Int, List<Int>) {
+  (pairs, short, singles, dark, _, _) = merit(venue, bare_rig(venue), plot.lights)
+  (pairs, short, singles, dark)
+}
+
+// In a third of these, everyone stands in one of two places, so a lamp's aim doesn't say whose it
+// is.
+fn any_venue(seed: u32, edit rng: random.Rng) -> Venue {
+  var venue = if seed % 2 == 0 { samples.cramped(seed) } else { samples.irregular(edit rng) }
+  if seed % 3 == 0 {
+    for index in 1..venue.spots.size { venue.spots[index].face = venue.spots[rng.below(2)].face }
+  }
+
+  venue
+}
+
+test "with nothing bolted, a rehang lights as much as a plain run" (seed: u32) {
+  var rng = random.new(seed)
+  venue = any_venue(seed, edit rng)
+  rig = samples.any_rig(venue, edit rng, bolt_chance: 0.0)
+  expect light_of(venue, rehang(venue, rig)) >= light_of(venue, plan(venue))
+}
+
+test "an unchanged venue's own rig needs no work" (seed: u32) {
+  var rng = random.new(seed)
+  venue = any_venue(seed, edit rng)
+  first = if rng.chance(0.3) { bare_rig(venue) } else { samples.any_rig(venue, edit rng) }
+  check_own_rig(venue, first)
+}
+
+fn check_own_rig(venue: Venue, first: Rig) {
+  own = Work(first, rehang(venue, first)).after
+  expect Work(own, rehang(venue, own)).after == own
+}
+
+// A venue that's too large to settle by luck, and short of power. Some people share a place.
+fn crowded(edit rng: random.Rng) -> Venue {
+  var text = "units: feet\nstage: width 120, depth 60\n"
+  for bar in 0..4 {
+    text += "bar {bar}: from -70 {15 * bar - 30}, to 70 {15 * bar - 30}, height 30, positions 20\n"
+    text += "lamp {bar}: beam {8 + 8 * bar}, watts {150 + 200 * bar}, count 16\n"
+  }
+
+  for circuit in 0..8 {
+    text += "circuit {circuit}: watts 1500, bar {circuit % 4}, bar {(circuit + 1) % 4}\n"
+  }
+
+  places = List.filled_by(20, _ => "{rng.between(-55, 55)} {rng.between(0, 40)}")
+  for spot in 0..30 {
+    text += "spot {spot}: at {places[rng.below(20)]}, width {[3, 3, 8, 14][rng.below(4)]}\n"
+  }
+
+  read_venue(text)
+}
+
+// For these seeds, the rounds alone don't find their way back to the rig.
+test "a crowded venue's own rig needs no work either" {
+  set_time_limit(120s)
+  seed = each(37, 87, 206)
+  var rng = random.new(seed)
+  venue = crowded(edit rng)
+  check_own_rig(venue, samples.any_rig(venue, edit rng, bolt_chance: 0.5))
+}
+
+test "between plots that take the same work, the one that looks best wins" {
+  venue = """
+    lamp Wide: beam 40, watts 100, count 2
+    lamp Snug: beam 12, watts 500, count 2
+    circuit A: watts 2000
+    spot Pulpit: at 0 0
+    """
+  rig = """
+    hung Wide: bar Front, position 2, circuit A
+    hung Wide: bar Front, position 3, circuit A
+    """
+  expect rehung(venue, rig).lights.map(light => (light.position, light.lamp)) == [(1, 0), (5, 1)]
+}
+
+test "moving one person a foot re-aims two lamps, and touches no others" {
+  before = samples.christmas()
+  venue = read_venue(samples.christmas_text().replace("at -9 4", "at -8 4"))
+  rig = Work(bare_rig(before), plan(before)).after
+  expect work_line(Work(rig, rehang(venue, rig)))
+    == "Work: 0 to take down, 0 to hang, 2 to re-aim, 0 to replug, 12 to leave.\n"
 }
