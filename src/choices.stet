@@ -75,7 +75,7 @@ pub fn choices_from(venue: Venue, rig: Rig) -> List<List<Choice>> {
           list.push(Choice {
             ..choice,
             is_up: true,
-            is_aimed: is_aimed(hung, beam),
+            is_aimed: is_aimed(hung, beam, venue.screens),
             is_bolted: hung.is_bolted,
           })
         } else {

@@ -52,9 +52,13 @@ pub fn misses(beam: Beam, screen: Screen) -> Bool {
 
 // The angle between the beam's edge and the screen, in degrees. It's negative if they overlap.
 pub fn clearance(beam: Beam, screen: Screen) -> F64 {
-  (
-    angle_between(beam.aim.offset(), nearest_direction(beam.aim, screen)) - beam.half_angle()
-  ).to_degrees()
+  clearance_along(beam.aim.offset(), beam, screen)
+}
+
+// The same, if the lamp is turned to point along `axis`.
+pub fn clearance_along(axis: Vec3<F64>, beam: Beam, screen: Screen) -> F64 {
+  nearest = nearest_direction(beam.aim.from, axis, screen)
+  (angle_between(axis, nearest) - beam.half_angle()).to_degrees()
 }
 
 fn separates(normal: Vector, aim: Aim, sine_squared: Billionths, screen: Screen) -> Bool {
@@ -90,7 +94,7 @@ fn dot(a: Vector, b: Vector) -> i128 { i128(a.x * b.x + a.y * b.y + a.z * b.z) }
 // the lamp points straight at the screen.
 fn propose_plane(aim: Aim, screen: Screen) -> Vector? {
   axis = try aim.offset().normalize()
-  nearest = nearest_direction(aim, screen)
+  nearest = nearest_direction(aim.from, aim.offset(), screen)
   var touching = axis
   if nearest.dot(axis) > 0.0 {
     outward = try (nearest - axis.scale(nearest.dot(axis))).normalize()
@@ -127,10 +131,9 @@ fn round_normal(unit: Vec3<F64>) -> Vector? {
 
 fn angle_between(a: Vec3<F64>, b: Vec3<F64>) -> F64 { a.cross(b).length().atan2(a.dot(b)) }
 
-// Of the directions from the lamp to the screen, returns the one that's closest to the aim.
-fn nearest_direction(aim: Aim, screen: Screen) -> Vec3<F64> {
-  axis = aim.offset()
-  corners = screen.corners().map(corner => corner.in_units() - aim.from.in_units())
+// Of the directions from the lamp to the screen, returns the one that's closest to its axis.
+fn nearest_direction(lamp: Point, axis: Vec3<F64>, screen: Screen) -> Vec3<F64> {
+  corners = screen.corners().map(corner => corner.in_units() - lamp.in_units())
 
   // The axis goes through the screen if it's on the inner side of all four edges.
   winding = corners[0].cross(corners[1]).dot(corners[2])

@@ -1,7 +1,9 @@
 // What the crew has to do to get from the rig that's up to a plot.
 import ./beam { Beam }
+import ./glare
 import ./plot { Light, Plot, beam_of }
 import ./rig { Angles, Hung, Rig, angles_of, bolted_kind, in_degrees }
+import ./venue { Screen }
 
 // In degrees. The extra billionth is for rounding, so that 45.01 is within 0.01 of 45.
 const aim_tolerance = 0.01 + 1e-9
@@ -65,17 +67,21 @@ fn outcome(before: Hung?, plot: Plot, position: Int) -> Hung? {
     hung.is_bolted = staying.is_bolted
 
     // Nobody turns this lamp, so it keeps its own angles and not the ideal ones.
-    if is_aimed(staying, beam) { hung.angles = staying.angles }
+    if is_aimed(staying, beam, plot.venue.screens) { hung.angles = staying.angles }
   }
 
   hung
 }
 
 // Whether a lamp casts this beam without being re-aimed.
-pub fn is_aimed(hung: Hung, beam: Beam) -> Bool {
+pub fn is_aimed(hung: Hung, beam: Beam, screens: [Screen]) -> Bool {
   angles = hung.angles else return false
-  (in_degrees(angles.pan) - beam.aim.pan()).abs() <= aim_tolerance
-    and (in_degrees(angles.tilt) - beam.aim.tilt()).abs() <= aim_tolerance
+  if (in_degrees(angles.pan) - beam.aim.pan()).abs() > aim_tolerance { return false }
+  if (in_degrees(angles.tilt) - beam.aim.tilt()).abs() > aim_tolerance { return false }
+
+  // The first is how a centered beam is saved. One that's a little off could touch a screen.
+  angles == angles_of(beam.aim)
+    or screens.all(screen => glare.clearance_along(angles.direction(), beam, screen) > 0.0)
 }
 
 // The jobs at one position, in the order that they're done.

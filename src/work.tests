@@ -69,3 +69,19 @@ test "bolts are saved again, and an idle lamp keeps its aim but is unplugged" {
     == "Work: 0 to take down, 0 to hang, 1 to re-aim, 2 to replug, 0 to leave.\n"
   expect work_to(plot, "{pin}, pan 1, tilt 2, bolted").jobs(1) == [:leave]
 }
+
+test "a lamp that's within 0.01° is still re-aimed if its beam would touch a screen" {
+  // The beam's top edge is 35° down, and the screen ends 34.992° down.
+  var plot = Plot(read_venue("""
+    units: feet
+    stage: width 40, depth 20
+    bar Front: from -10 5, to -10 5, height 15, positions 1
+    lamp Par: beam 20, watts 500
+    circuit A: watts 500
+    screen Near: from 8 0, to 8 10, bottom 2.4, top 9
+    spot Pulpit: at 0 5, face 5
+    """))
+  expect plot.hang(Light { spot: 0, side: :left, position: 0, lamp: 0, lamp_number: 1, circuit: 0 })
+  expect work_to(plot, "{par}, circuit A, pan 90, tilt {each("45", "45.01")}").jobs(0) == [:leave]
+  expect work_to(plot, "{par}, circuit A, pan 90, tilt 44.99").jobs(0) == [:re_aim]
+}
