@@ -51,22 +51,39 @@ fn is_old_card(folder: Path, name: Str) -> Bool {
   is_card_name(name) and io.stat(path)?.kind == :file and is_card(io.read(path))
 }
 
+fn path_in(folder: Path, name: Str) -> Path { "{folder}/{name}" }
+
+fn refuse_inputs(path: Path, inputs: [Path]) {
+  claim if succeeds {
+    every input in inputs { io.is_same_file(path, input) returned false }
+  }
+
+  for input in inputs {
+    if io.is_same_file(path, input) { fail io.error(path, :exists) }
+  }
+}
+
 fn save_pages(folder: Path, pages: [Page], inputs: [Path]) {
+  // Nothing is removed or replaced until it has been told apart from the venue and RIG.
+  claim before io.remove(removed, _) { refuse_inputs(removed, inputs) returned _ }
+  claim before io.save(saved, _, _) { refuse_inputs(saved, inputs) returned _ }
+
   io.make_folders(folder)
   _lock = io.lock("{folder}/")  // Cards from two runs could hang one lamp twice.
 
   old_cards = io.list_names(folder).filter(name => is_old_card(folder, name))
   replaced = old_cards + pages.map(page => page.file_name)
-  for name in replaced {
-    path: Path = "{folder}/{name}"
-    for input in inputs {
-      if io.is_same_file(path, input) { fail io.error(path, :exists) }
+  for at, name in replaced {
+    invariant every passed in replaced[..at] {
+      refuse_inputs(path_in(folder, passed), inputs) returned _
     }
+
+    refuse_inputs(path_in(folder, name), inputs)
   }
 
   // The old drawings all go first, so that a run that stops partway doesn't leave a mix of plots.
-  for name in replaced { io.remove("{folder}/{name}") }
-  for page in pages { io.save("{folder}/{page.file_name}", page.contents) }
+  for name in replaced { io.remove(path_in(folder, name)) }
+  for page in pages { io.save(path_in(folder, page.file_name), page.contents) }
 }
 
 fn report_error(exit_code: u8, message: Str) -> u8 {

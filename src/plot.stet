@@ -99,21 +99,34 @@ spec fn is_allowed(venue: Venue, lights: [Light], idle: [Idle], light: Light) ->
   is_well_placed(beam.aim, light.side)
     and coverage.is_wide_enough(beam.aim, venue.spots[light.spot].width, cone.inner_opening(beam))
     and (every screen in venue.screens { glare.misses(beam, screen) })
-    and (every other in lights { not clash(venue, other, light) })
-    and (every other in idle {
-      not blocks(venue, other, light.position, light.lamp, light.lamp_number)
-    })
+    and is_unused(venue, lights, idle, light.position, light.lamp, light.lamp_number)
     and circuit.bars.has(position.bar)
     and load + venue.lamps[light.lamp].watts <= circuit.watts
 }
 
-// Whether two lights need the same lamp or the same place.
-spec fn clash(venue: Venue, a: Light, b: Light) -> Bool {
-  (a.lamp, a.lamp_number) == (b.lamp, b.lamp_number)
-    or venue.positions.get(a.position)?.at == venue.positions.get(b.position)?.at
+// Whether the church has this position and this lamp, and nothing else needs that place or lamp.
+spec fn is_unused(
+  venue: Venue,
+  lights: [Light],
+  idle: [Idle],
+  position: Size,
+  lamp: Size,
+  lamp_number: Size,
+) -> Bool {
+  position < venue.positions.size
+    and lamp < venue.lamps.size
+    and 1 <= lamp_number <= venue.lamps[lamp].count
+    and (every other in lights { not clash(venue, other, position, lamp, lamp_number) })
+    and (every other in idle { not blocks(venue, other, position, lamp, lamp_number) })
 }
 
-// Whether an idle lamp is this very lamp, or hangs in this place.
+// Whether a light has this very lamp, or hangs in this place.
+spec fn clash(venue: Venue, light: Light, position: Int, lamp: Int, lamp_number: Int) -> Bool {
+  (light.lamp == lamp and light.lamp_number == lamp_number)
+    or venue.positions.get(light.position)?.at == venue.positions.get(position)?.at
+}
+
+// The same for an idle lamp.
 spec fn blocks(venue: Venue, idle: Idle, position: Int, lamp: Int, lamp_number: Int) -> Bool {
   (idle.lamp == lamp and idle.lamp_number == lamp_number)
     or venue.positions.get(idle.position)?.at == venue.positions.get(position)?.at
@@ -188,6 +201,7 @@ pub fn Plot.hang(edit self, light: Light) -> Bool {
 
 // Adds an idle lamp, or returns false if it would break a rule.
 pub fn Plot.leave_idle(edit self, idle: Idle) -> Bool {
+  claim result == is_unused(@venue, @lights, old @idle, idle.position, idle.lamp, idle.lamp_number)
   claim @idle == if result { old @idle + [idle] } else { old @idle }
   claim identical(@venue, old @venue) and @lights == old @lights
 
@@ -196,8 +210,9 @@ pub fn Plot.leave_idle(edit self, idle: Idle) -> Bool {
   true
 }
 
-// Whether the church has this position and this lamp, and neither is in use.
 fn Plot.is_free(self, position: Size, lamp: Size, lamp_number: Size) -> Bool {
+  claim result == is_unused(@venue, @lights, @idle, position, lamp, lamp_number)
+
   if position >= @venue.positions.size or lamp >= @venue.lamps.size { return false }
   if lamp_number == 0 or lamp_number > @venue.lamps[lamp].count { return false }
 
