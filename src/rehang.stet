@@ -201,8 +201,10 @@ fn Search.refine(self, take start: Draft, fresh: Draft, edit rng: Rng) -> Draft 
   var best = copy start, best_score = @score(start, :best_looks)
   var draft = start, score = @score(draft, @goal), work = (best_score.moves, best_score.adjustments)
 
-  // With fewer rounds for each goal, a whole rehang takes at most about three plain runs.
-  for _ in 0..@rounds() * 2 / 3 {
+  // This keeps a whole rehang within about three plain runs. A plain run that's short of a pair
+  // uses all three of its goals' rounds, and one that isn't may use only the last's.
+  is_tight = @every_spot().any(spot => @could_gain_pair(fresh, spot))
+  for _ in 0..@rounds() * (if is_tight { 4 } else { 2 }) / 3 {
     if @goal.is_about_light() and score >= enough_light { break }
 
     target = @pick_target(draft, fresh, edit rng) else break

@@ -150,7 +150,7 @@ fn Search.targets(self, draft: Draft) -> List<Size> {
   for spot in 0..@venue.spots.size {
     slots = [slot_of(spot, :left), slot_of(spot, :right)]
     is_target = match @goal {
-      :most_pairs => not draft.has_both_sides(spot) and slots.all(slot => @is_possible(slot))
+      :most_pairs => @could_gain_pair(draft, spot)
       :most_sides => slots.any(slot => @is_possible(slot) and not draft.is_lit(slot))
       :fewest_moves | :fewest_adjustments => @could_take_less_work(draft, slots)
       :best_looks => slots.any(slot => @is_possible(slot))
@@ -160,6 +160,12 @@ fn Search.targets(self, draft: Draft) -> List<Size> {
   }
 
   spots
+}
+
+fn Search.could_gain_pair(self, draft: Draft, spot: Size) -> Bool {
+  not draft.has_both_sides(spot)
+    and @is_possible(slot_of(spot, :left))
+    and @is_possible(slot_of(spot, :right))
 }
 
 fn Search.is_possible(self, slot: Slot) -> Bool { not @choices[slot].is_empty() }
