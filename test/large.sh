@@ -29,3 +29,8 @@ awk '/^Circuit/ && $4 > $6 { exit 1 }' out
 # Every other spot is named in the plan's warning, which comes before the stage.
 named=$(sed '/class="stage"/q' plot/plan.svg | grep -c '>Spot [0-9]*<')
 test $((lit + named)) -eq "$spots"
+
+# Its own rig needs no work.
+"$PROGRAM" venue.txt again --from plot/rig.txt > out
+test "$(tail -n 1 out)" = 'Work: 0 to take down, 0 to hang, 0 to re-aim, 0 to replug, 226 to leave.'
+cmp plot/rig.txt again/rig.txt

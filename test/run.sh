@@ -38,6 +38,22 @@ expect_text plot/plan.svg 'Mary &amp; Joseph'
 expect_text plot/side.svg 'Side view'
 expect_text plot/card-1.svg '45° right'
 
+expect_exit 0 "$PROGRAM" venue.txt again --from plot/rig.txt
+expect_text out 'Work: 0 to take down, 0 to hang, 0 to re-aim, 0 to replug, 2 to leave.'
+expect_text again/card-1.svg 'This bar needs no work.'
+
+# RIG isn't replaced, even when it's named through a link.
+echo '# Mine.' >> plot/rig.txt
+ln -s plot/rig.txt current.txt
+expect_exit 3 "$PROGRAM" venue.txt plot --from current.txt
+expect_text plot/rig.txt '# Mine.'
+expect_exit 0 "$PROGRAM" venue.txt again --from current.txt
+
+echo 'hung Par: bar Back, position 1' > up.txt
+expect_exit 1 "$PROGRAM" venue.txt never --from up.txt
+expect_text err 'rig line 1: the venue has no bar named `Back`'
+test ! -e never
+
 echo 'spot Manger: at 0' >> venue.txt
 expect_exit 1 "$PROGRAM" venue.txt plot
 expect_text err 'line 8: `at` has to be two numbers'
