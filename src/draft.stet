@@ -22,6 +22,7 @@ pub type Draft {
   holders: List<Slot?>,   // For each position.
   lamps_left: List<Int>,  // Bolted lamps are never among these.
   watts_left: List<Int>,
+  has_bolts: Bool,
 }
 
 pub fn Draft.new(venue: Venue, rig: Rig) -> Draft {
@@ -30,6 +31,7 @@ pub fn Draft.new(venue: Venue, rig: Rig) -> Draft {
     holders: List.filled(venue.positions.size, none),
     lamps_left: unbolted_counts(venue, rig),
     watts_left: venue.circuits.map(circuit => circuit.watts),
+    has_bolts: rig.any(place => place?.is_bolted == true),
   }
 }
 
@@ -46,6 +48,16 @@ pub fn Draft.spare_power(self) -> i128 { @watts_left.sum(watts => i128(watts * w
 
 // The spare watts on the emptiest circuit.
 pub fn Draft.most_room(self) -> Int { @watts_left.max() else 0 }
+
+// Whether no circuit has room for any lamp that's left. Any kind might have a bolted one idle.
+pub fn Draft.is_exhausted(self, venue: Venue) -> Bool {
+  most_room = @most_room()
+  for lamp, left in @lamps_left {
+    if (left > 0 or @has_bolts) and venue.lamps[lamp].watts <= most_room { return false }
+  }
+
+  true
+}
 
 pub fn Draft.clear(edit self, venue: Venue, slot: Slot) {
   pick = @picks[slot].take() else return

@@ -235,7 +235,7 @@ fn Search.fill(self, edit draft: Draft, spots: [Size]) {
 }
 
 fn Search.hang_first_free(self, edit draft: Draft, slot: Slot) {
-  if draft.is_lit(slot) { return }
+  if draft.is_lit(slot) or draft.is_exhausted(@venue) { return }
 
   // When power is short, this saves looking for a circuit for each choice.
   most_room = draft.most_room()
