@@ -56,12 +56,18 @@
 ### Rehanging
 - Light comes first, in the order above. Then come the fewest take-downs plus hangs, then the fewest
   re-aims plus replugs, and then looks.
-- An unchanged venue's own rig needs no work, unless that lights more.
+- A sound rig that lights as much as a fresh search does is left alone, and so is an unchanged
+  venue's own.
 - A lamp stays if the plot has the same kind at its position. It's re-aimed unless both angles are
   within 0.01° of those wanted, and replugged if its circuit changes. Any other is taken down.
+- A lamp that isn't re-aimed is saved with the angles that it had. Finer angles in RIG are rounded
+  to hundredths as they're read, and a pan isn't wrapped, so 315 isn't taken for -45.
 - A bolted lamp uses one of its kind's `count`. If it lights no spot, it's idle: it keeps its aim
   and ends up unplugged, which counts as a replug if it was plugged in.
 - In a short spot's reason, a position that's bolted to another kind is "taken", and a lamp that's
   bolted somewhere else is "in use".
+- Idle lamps are gray on the side view and the cards too, and count in the plan's "3 of 4 hung".
+- A rehang's cards number the lamps afresh along the bars, so one that's left can have a new number.
+  One that comes down has none.
 - RIG may hit a screen, overload a circuit, use one that doesn't reach, or exceed a `count`.
 - A rehang may take about three times as long as a plain run.

@@ -7,8 +7,9 @@ and a hanging and aiming card for each bar.
     stet build
     tmp/main examples/christmas.txt tmp/christmas
 
-That saves plan.svg, side.svg, card-1.svg, card-2.svg and so on in tmp/christmas, replacing any
-earlier ones. Open them in a browser, and print them at 100% to keep their scale. It also prints:
+That saves plan.svg, side.svg, card-1.svg, card-2.svg and so on in tmp/christmas, with the rig in
+rig.txt, replacing any earlier ones. Open the drawings in a browser, and print them at 100% to keep
+their scale. It also prints:
 
     7 of 8 spots lit from both sides, with 14 lamps.
     Angel: No light from either side: every beam that covers it would hit Right screen.
@@ -19,7 +20,8 @@ earlier ones. Open them in a browser, and print them at 100% to keep their scale
     Circuit E: 1150 of 1200 W
 
 It exits with 0 once the drawings are saved, even if some spots are short of light. It exits with 1
-for a mistake in the venue, 2 for a wrong command or an unreadable file, and 3 if output is lost.
+for a mistake in the venue or the rig, 2 for a wrong command or an unreadable file, and 3 if output
+is lost or would replace the venue or the rig.
 
 ## Describing the venue
 
@@ -47,12 +49,38 @@ stage's center line, and how far back from its front edge. Heights are above the
 | `screen` | An upright rectangle between two places. |
 | `spot` | `face` is the face's height (5.5 ft or 1.65 m if it's left out), and `width` is how wide the beam has to be there (3 ft or 0.9 m). List the spots that matter most first. |
 
+## Rehanging from what's up
+
+    tmp/main easter.txt tmp/easter --from tmp/christmas/rig.txt
+
+That lights as much as it can, and then looks for the fewest lamps to take down and hang, then the
+fewest to re-aim and replug, and only then for looks. It mends a rig that hits a screen, overloads a
+circuit, uses one that doesn't reach or exceeds a `count`. Save in another folder than the rig's,
+since the rig that you start from is never replaced. Each card gives every lamp's job, and the
+summary ends with:
+
+    Work: 1 to take down, 2 to hang, 1 to re-aim, 0 to replug, 3 to leave.
+
+You can also write a rig by hand, with a line for each lamp. An empty file means bare bars.
+
+    # Comments and names are as in a venue.
+    hung Profile 26: bar Front pipe, position 4, circuit A, pan -43.27, tilt 41.02
+    hung Profile 26: bar Front pipe, position 9, bolted
+
+Leave out `circuit` if the lamp is unplugged, and both angles if its aim is unknown. A negative pan
+is leftward, and tilt is down from level. A `bolted` lamp never comes down. If it lights nobody,
+it's idle: it's unplugged, drawn in gray and not counted in the first line.
+
+A name can have commas, as in `circuit A, stage left`. Where one would seem to end the name, rig.txt
+has a colon in its place, so the circuit `A, bar 2` is saved as `circuit A: bar 2`.
+
 ## What's proved and what's tested
 
 A search proposes the lights, and each is checked as it's added to the plot, on every run. It's
 proved that every plot which passes that check follows these rules:
 
-- No lamp is hung twice, no more are hung than the church has, and no two hang in one place.
+- No lamp is hung twice, no more are hung than the church has, and no two hang in one place. That
+  includes idle lamps.
 - No circuit carries more than its stated wattage, or feeds a bar that it doesn't reach.
 - No point of any screen is inside any beam's cone.
 - Each beam covers its face: it lights all of a disc that's as wide as the spot, centered on the
@@ -69,6 +97,12 @@ It's also proved that:
   rounds a place alike on every bar.
 - The list of short spots has every spot that lacks a side, and no spot that has both. The plan's
   warning writes the name of each.
+- The rig that's to be saved has just the plot's lamps, on the plot's circuits.
+- At each position, the jobs can be done, and turn what was there into just what that rig has. A
+  lamp of the right kind isn't taken down, and is re-aimed or replugged only if that rig differs.
+- No job takes down a bolted lamp. That the plot keeps every bolted lamp is checked on every run.
+- Saving removes or replaces a file only after finding that it isn't one of the inputs. That those
+  are the venue and RIG is only tested.
 
 The proofs stop at these places, where tests take over:
 
@@ -85,15 +119,25 @@ The proofs stop at these places, where tests take over:
   scale. They check each card's names, lengths, angles and clearances, and that the warning's names
   are on the page with nothing over them. With random names, they check that no text runs into the
   next column in Helvetica or Arial.
+- **A rehang's cards.** Tests read them back for random rigs, do just what they say, and compare the
+  result with the rig that's to be saved.
 - **Aiming.** The proofs are about a beam that's centered on the face. A card gives whole degrees,
-  so a lamp that's set by those alone can be 0.7° off, and hit a screen that it clears by less.
+  so a lamp that's set by those alone can be 0.7° off, and hit a screen that it clears by less. The
+  angles in rig.txt, and whether a lamp is near enough to them to be left, are only tested.
+- **How much a rehang lights.** Tests show that with nothing bolted it lights as much as a plain
+  run, and that an unchanged venue's own rig needs no work.
 - **Saving.** Simulations cut a run short, and run two at once. No old drawing is left beside a new
   one, but a run that's cut short can leave some drawings missing.
 
-Reading the venue, the printed summary and the reasons why a spot is short are only tested too. The
-proofs are about runs that finish, and don't rule out a crash.
+Reading the venue, reading and writing a rig, the printed summary and the reasons why a spot is
+short are only tested too. The proofs are about runs that finish, and don't rule out a crash.
 
 The search isn't guaranteed to find the best plot. In the tests it lights as many spots as trying
 every plot does in about 450 small venues, and as many as the power allows in two large ones. With
 next to nothing to spare, it can leave a spot short that could have been lit. The example takes
-well under a second, and 150 spots with 600 positions take 10 to 20 seconds.
+well under a second, and 150 spots with 600 positions take 5 to 10 seconds.
+
+Nor is a rehang guaranteed the least work. In the tests it needs as little as trying every plot does
+in 300 small venues. When lamps or power are short, it can ask for more, and far more in a very
+large venue. It takes up to about three times as long as a plain run, and slow/large_rehang.sh tries
+a large one.
