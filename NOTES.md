@@ -2,8 +2,8 @@
 
 ## Open questions about the spec
 - **Is a lamp left if it's within 0.01° of its aim, but that tiny error puts its beam on a screen?**
-  The ticket's tolerance says so, and rule 3 says not. Here it's re-aimed. It takes a beam that
-  clears the screen by less than 0.015°.
+  The tolerance for re-aiming says so, and rule 3 says not. Here it's re-aimed, unless its angles
+  are the nearest hundredths already. It takes a beam that clears the screen by less than 0.015°.
 
 ## Rules that must always hold
 1. No lamp is hung twice, and no hanging position holds two lamps.

@@ -23,6 +23,7 @@ pub type Work { pub readonly before: Rig, pub readonly after: Rig }
   claim every position, place in @before { bolted_kind(@after[position]) == bolted_kind(place) }
 
 pub fn Work.new(take before: Rig, plot: Plot) -> Work {
+  require before.size == plot.venue.positions.size
   claim result.before == old before
 
   // The rig that results has the plot's lamps, on the plot's circuits, and no others.
