@@ -1,9 +1,10 @@
 # Notes
 
 ## Open questions about the spec
-- **Is a lamp left if it's within 0.01° of its aim, but that tiny error puts its beam on a screen?**
-  The tolerance for re-aiming says so, and rule 3 says not. Here it's re-aimed, unless its angles
-  are the nearest hundredths already. It takes a beam that clears the screen by less than 0.015°.
+- **What does "a lamp that can't be kept" cover?** The ticket names a missing circuit or angle, and
+  the `count`. Here it's also a lamp whose beam touches a screen, whose circuit doesn't reach its
+  bar, or that overloads its circuit along with the kept lamps on earlier lines. Mending any of
+  those would break rule 10, and leaving it would break rule 2 or 3.
 
 ## Rules that must always hold
 1. No lamp is hung twice, and no hanging position holds two lamps.
@@ -14,7 +15,10 @@
 6. The drawings are to scale, and a lamp that's aimed by its card points at the face.
 7. Doing just what a rehang's cards say turns RIG into exactly the rig that's drawn and saved.
 8. A bolted lamp never comes down, and RIG is never changed.
-9. With nothing bolted, a rehang lights at least as many spots from both sides as a plain run.
+9. With nothing bolted or kept, a rehang lights at least as many spots from both sides as a plain
+   run.
+10. No card ever has a kept lamp taken down, re-aimed or replugged.
+11. A rig with no `kept` gives the plot, summary and drawings that it did before there was that word.
 
 ## Other rules
 - Everyone faces the congregation. To light a side, a lamp has to be 10° to 90° round from straight
@@ -60,6 +64,8 @@
   venue's own.
 - A lamp stays if the plot has the same kind at its position. It's re-aimed unless both angles are
   within 0.01° of those wanted, and replugged if its circuit changes. Any other is taken down.
+- A lamp that's within 0.01° is still re-aimed if that tiny error puts its beam on a screen, unless
+  its angles are the nearest hundredths already.
 - A lamp that isn't re-aimed is saved with the angles that it had. Finer angles in RIG are rounded
   to hundredths as they're read, and a pan isn't wrapped, so 315 isn't taken for -45.
 - A bolted lamp uses one of its kind's `count`. If it lights no spot, it's idle: it keeps its aim
@@ -69,5 +75,18 @@
 - Idle lamps are gray on the side view and the cards too, and count in the plan's "3 of 4 hung".
 - A rehang's cards number the lamps afresh along the bars, so one that's left can have a new number.
   One that comes down has none.
-- RIG may hit a screen, overload a circuit, use one that doesn't reach, or exceed a `count`.
+- Apart from its kept lamps, RIG may hit a screen, overload a circuit, use one that doesn't reach, or
+  exceed a `count`.
 - A rehang may take about three times as long as a plain run.
+
+### Kept lamps
+- A kept lamp may point any way, even up or at the congregation, so long as it misses the screens.
+  Nothing stops its beam, not even the wall that it lights.
+- Its position, its lamp and its watts are set aside before any spot is lit. In a short spot's
+  reason its position is "taken", even for its own kind, and its watts can make the circuits "too
+  full".
+- One that's both `bolted` and `kept` uses just one of its kind's `count`.
+- Kept lamps are numbered with the others, and count in the plan's "3 of 4 hung". Their cards give
+  no angles, since nobody is to aim them.
+- If the venue has a bar or a circuit with a name like `A, kept`, those words in RIG mean that name,
+  even if it has an `A` too. To keep a lamp on that `A`, write `kept` after the angles.
