@@ -1,8 +1,8 @@
 // A beam's cone in whole numbers, so that claims about what it lights can be exact.
 //
 // A cone is given by the squared sine of its half angle, in billionths.
-import ./beam { Beam }
 import ./space { Point }
+import ./venue { BeamDegrees }
 
 pub const billion = 1_000_000_000
 
@@ -25,23 +25,23 @@ pub spec fn is_in_cone(direction: Ray, axis: Ray, sine_squared: Int) -> Bool {
 }
 
 // The squared sine that the lamp's degrees give, before it's rounded to whole billionths.
-spec fn stated_opening(beam: Beam) -> F64 {
-  sine = (beam.degrees / 2.0).to_radians().sin()
+spec fn stated_opening(degrees: BeamDegrees) -> F64 {
+  sine = (degrees / 2.0).to_radians().sin()
   sine * sine * 1e9
 }
 
 // A cone that's just wider than the lamp's. The margin is far more than the error in `sin`.
-pub fn opening(beam: Beam) -> Billionths {
-  claim 0.5 <= F64(result) - stated_opening(beam) <= 2.5
+pub fn opening(degrees: BeamDegrees) -> Billionths {
+  claim 0.5 <= F64(result) - stated_opening(degrees) <= 2.5
 
-  square_above(beam.half_angle().sin())
+  square_above((degrees / 2.0).to_radians().sin())
 }
 
 // A cone that's just narrower than the lamp's.
-pub fn inner_opening(beam: Beam) -> Billionths {
-  claim 0.5 <= stated_opening(beam) - F64(result) <= 2.5
+pub fn inner_opening(degrees: BeamDegrees) -> Billionths {
+  claim 0.5 <= stated_opening(degrees) - F64(result) <= 2.5
 
-  square_below(beam.half_angle().sin())
+  square_below((degrees / 2.0).to_radians().sin())
 }
 
 fn square_above(sine: Sine) -> Billionths {

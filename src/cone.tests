@@ -1,9 +1,3 @@
-import ./beam { Aim }
-
-fn beam_of_width(degrees: F64) -> Beam {
-  Beam { aim: Aim { from: Point { x: 0, y: 0, z: 1 }, to: Point { x: 0, y: 0, z: 0 } }, degrees }
-}
-
 // The numbers below have 18 decimal places.
 const one: i128 = 1_000_000_000_000_000_000
 const pi: i128 = 3_141_592_653_589_793_238
@@ -23,13 +17,13 @@ fn squared_sine_of_half(thousandths_of_degree: Int) -> i128 {
 
 test "for every beam width, to a thousandth of a degree, one cone is just wider and one just narrower" {
   for thousandths in 1000..=179_000 {
-    beam = beam_of_width(F64(thousandths) / 1000.0)
+    degrees = F64(thousandths) / 1000.0
     exact = squared_sine_of_half(thousandths)
-    expect billion / 2 < i128(opening(beam)) * billion - exact < 3 * billion
-    expect billion / 2 < exact - i128(inner_opening(beam)) * billion < 3 * billion
+    expect billion / 2 < i128(opening(degrees)) * billion - exact < 3 * billion
+    expect billion / 2 < exact - i128(inner_opening(degrees)) * billion < 3 * billion
   }
 }
 
 test "a beam that's a hair over 60° gets more than 60°, though its sine rounds to a half" {
-  expect opening(beam_of_width(60.00000000000001)) > billion / 4
+  expect opening(60.00000000000001) > billion / 4
 }

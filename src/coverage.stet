@@ -39,12 +39,12 @@ pub spec fn is_wide_enough(aim: Aim, width: Int, sine_squared: Int) -> Bool {
 }
 
 pub fn covers(beam: Beam, width: Length) -> Bool {
-  claim result == is_wide_enough(beam.aim, width, inner_opening(beam))
-  claim if result { lights_disc(beam.aim, width, inner_opening(beam)) }
+  claim result == is_wide_enough(beam.aim, width, inner_opening(beam.degrees))
+  claim if result { lights_disc(beam.aim, width, inner_opening(beam.degrees)) }
 
   Aim { from, to } = beam.aim
   throw_squared = (to.x - from.x).pow(2) + (to.y - from.y).pow(2) + (to.z - from.z).pow(2)
-  sine_squared = inner_opening(beam)
+  sine_squared = inner_opening(beam.degrees)
   if 4 * i128(throw_squared) * sine_squared < i128(width * width) * (billion - sine_squared) {
     return false
   }

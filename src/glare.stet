@@ -4,10 +4,10 @@
 // corners on the other. Floating-point code proposes that plane, and whole numbers check it, so
 // rounding can reject a beam that only just misses, but can't accept one that hits.
 import vectors { Vec3 }
-import ./beam { Aim, Beam }
+import ./beam { Beam }
 import ./cone { Billionths, Ray, billion, inner, is_in_cone, opening, ray }
-import ./space { Point }
-import ./venue { Screen }
+import ./space { Point, origin }
+import ./venue { BeamDegrees, Screen }
 
 part proofs/glare
 
@@ -31,23 +31,32 @@ pub spec fn ray_to_screen(lamp: Point, screen: Screen, across: Int, up: Int, par
 }
 
 // No point of the screen is in the cone, however finely the screen is divided.
-pub spec fn stays_dark(screen: Screen, aim: Aim, sine_squared: Int) -> Bool {
+pub spec fn stays_dark(screen: Screen, lamp: Point, axis: Ray, sine_squared: Int) -> Bool {
   every parts: Int, across: Int, up: Int {
     if parts > 0 and 0 <= across <= parts and 0 <= up <= parts {
-      not is_in_cone(
-        ray_to_screen(aim.from, screen, across, up, parts),
-        ray(aim.from, aim.to),
-        sine_squared,
-      )
+      not is_in_cone(ray_to_screen(lamp, screen, across, up, parts), axis, sine_squared)
     }
   }
 }
 
 pub fn misses(beam: Beam, screen: Screen) -> Bool {
-  claim if result { stays_dark(screen, beam.aim, opening(beam)) }
+  claim if result {
+    stays_dark(screen, beam.aim.from, ray(beam.aim.from, beam.aim.to), opening(beam.degrees))
+  }
 
-  normal = propose_plane(beam.aim, screen) else return false
-  separates(normal, beam.aim, opening(beam), screen)
+  aim = beam.aim
+  normal = propose_plane(aim.from, aim.offset(), screen) else return false
+  separates(normal, aim.from, between(aim.from, aim.to), opening(beam.degrees), screen)
+}
+
+// The same for a lamp that's aimed at no face. It points the way that `axis` is from the origin.
+pub fn misses_along(lamp: Point, axis: Point, degrees: BeamDegrees, screen: Screen) -> Bool {
+  claim if result {
+    stays_dark(screen, lamp, ray(origin, axis), opening(degrees))
+  }
+
+  normal = propose_plane(lamp, axis.in_units(), screen) else return false
+  separates(normal, lamp, between(origin, axis), opening(degrees), screen)
 }
 
 // The angle between the beam's edge and the screen, in degrees. It's negative if they overlap.
@@ -61,28 +70,30 @@ pub fn clearance_along(axis: Vec3<F64>, beam: Beam, screen: Screen) -> F64 {
   (angle_between(axis, nearest) - beam.half_angle()).to_degrees()
 }
 
-fn separates(normal: Vector, aim: Aim, sine_squared: Billionths, screen: Screen) -> Bool {
-  claim if result { stays_dark(screen, aim, sine_squared) }
+fn separates(
+  normal: Vector,
+  lamp: Point,
+  axis: Vector,
+  sine_squared: Billionths,
+  screen: Screen,
+) -> Bool {
+  claim if result { stays_dark(screen, lamp, as_ray(axis), sine_squared) }
 
   for corner in screen.corners() {
-    if dot(normal, between(aim.from, corner)) >= 0 { return false }
+    if dot(normal, between(lamp, corner)) >= 0 { return false }
   }
 
-  axis = between(aim.from, aim.to)
   along = dot(normal, axis)
   if along <= 0 { return false }
   if along * along * billion <= dot(normal, normal) * dot(axis, axis) * sine_squared {
     return false
   }
 
-  proof plane_shades_screen(
-    Ray { x: normal.x, y: normal.y, z: normal.z },
-    aim,
-    sine_squared,
-    screen,
-  )
+  proof plane_shades_screen(as_ray(normal), lamp, as_ray(axis), sine_squared, screen)
   true
 }
+
+spec fn as_ray(vector: Vector) -> Ray { Ray { x: vector.x, y: vector.y, z: vector.z } }
 
 fn between(from: Point, to: Point) -> Vector {
   Vector { x: to.x - from.x, y: to.y - from.y, z: to.z - from.z }
@@ -92,9 +103,9 @@ fn dot(a: Vector, b: Vector) -> i128 { i128(a.x * b.x + a.y * b.y + a.z * b.z) }
 
 // Returns the normal, on the beam's side, of a plane that just clears the screen. There's none if
 // the lamp points straight at the screen.
-fn propose_plane(aim: Aim, screen: Screen) -> Vector? {
-  axis = try aim.offset().normalize()
-  nearest = nearest_direction(aim.from, aim.offset(), screen)
+fn propose_plane(lamp: Point, toward: Vec3<F64>, screen: Screen) -> Vector? {
+  axis = try toward.normalize()
+  nearest = nearest_direction(lamp, toward, screen)
   var touching = axis
   if nearest.dot(axis) > 0.0 {
     outward = try (nearest - axis.scale(nearest.dot(axis))).normalize()
@@ -104,7 +115,7 @@ fn propose_plane(aim: Aim, screen: Screen) -> Vector? {
 
   // Every corner is within 90° of the screen's closest point, so leaning away from that frees them
   // all. Leaning away from `nearest` could swing the plane into a far corner.
-  closest = try offset_to_closest(aim.from, screen).normalize()
+  closest = try offset_to_closest(lamp, screen).normalize()
   round_normal(touching - closest.scale(slack))
 }
 

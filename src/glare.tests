@@ -1,5 +1,7 @@
 import random
-import ./optics { Cone, place }
+import ./beam { Aim }
+import ./optics { Cone, cone_along, place }
+import ./rig { Angles }
 
 fn point(x: Int, y: Int, z: Int) -> Point { Point { x: x * 1000, y: y * 1000, z: z * 1000 } }
 
@@ -149,5 +151,36 @@ test "a beam that's 0.01° clear misses, even where things line up exactly" (see
   clear = 2.0 * (gap - 0.01)
   if clear >= 1.0 {
     expect misses(Beam { aim, degrees: min(clear, 179.0) }, screen)
+  }
+}
+
+test "a lamp at the room's limit can point out of it" {
+  (lamp, screen) = (point(1000, 0, 1000), screen_between(point(990, -9, 990), point(990, 9, 1000)))
+  (pan, tilt) = each((9000, 0), (0, -9000), (-27_000, 0), (-9000, 18_000))
+  expect misses_along(lamp, Angles { pan, tilt }.axis(), 170.0, screen)
+  expect not misses_along(lamp, Angles { pan: -9000, tilt: 3000 }.axis(), 1.0, screen)
+}
+
+test "a lamp that's set by any angles hits a screen that it touches, and misses if 0.01° clear" (
+  seed: u64,
+) {
+  var rng = random.new(seed)
+  reach = [3000, 50_000, 1_000_000][rng.below(3)]
+  for _ in 0..20 {
+    (lamp, a, b) =
+      (any_point(edit rng, reach), any_point(edit rng, reach), any_point(edit rng, reach))
+    screen = if a.z < b.z { screen_between(a, b) } else { screen_between(b, a) }
+    angles = Angles { pan: rng.between(-40_000, 40_000), tilt: rng.between(-20_000, 20_000) }
+    gap = cone_along(lamp, angles, 0.0).degrees_from_screen(screen)
+
+    touching = 2.0 * gap
+    if touching <= 179.0 {
+      expect not misses_along(lamp, angles.axis(), max(touching, 1.0), screen)
+    }
+
+    clear = 2.0 * (gap - 0.01)
+    if clear >= 1.0 and not is_against(lamp, screen) {
+      expect misses_along(lamp, angles.axis(), min(clear, 179.0), screen)
+    }
   }
 }

@@ -2,6 +2,7 @@
 // there can't change both.
 import vectors { Vec3, vec3 }
 import ./plot { Light }
+import ./rig { Angles }
 import ./space { Point }
 import ./venue { Screen, Venue }
 
@@ -18,6 +19,15 @@ pub fn cone_of(venue: Venue, light: Light) -> Cone {
     face: place(venue.spots[light.spot].face),
     degrees: venue.lamps[light.lamp].beam,
   }
+}
+
+// A lamp that's set by its angles. It starts out level and facing the back wall, and is tilted and
+// then panned.
+pub fn cone_along(lamp: Point, angles: Angles, degrees: F64) -> Cone {
+  (pan, tilt) = (F64(angles.pan).to_radians() / 100.0, F64(angles.tilt).to_radians() / 100.0)
+  ahead = vec3(0.0, 1.0, 0.0).scale(pan.cos()) + vec3(1.0, 0.0, 0.0).scale(pan.sin())
+  toward = ahead.scale(tilt.cos()) + vec3(0.0, 0.0, -1.0).scale(tilt.sin())
+  Cone { lamp: place(lamp), face: place(lamp) + toward, degrees }
 }
 
 pub fn Cone.throw(self) -> F64 { (@face - @lamp).length() }

@@ -64,15 +64,16 @@ pub type Plot {
 
   // No beam lights any point of any screen.
   claim every light in @lights {
+    Beam { aim, degrees } = beam_of(@venue, light)
     every screen in @venue.screens {
-      glare.stays_dark(screen, beam_of(@venue, light).aim, cone.opening(beam_of(@venue, light)))
+      glare.stays_dark(screen, aim.from, cone.ray(aim.from, aim.to), cone.opening(degrees))
     }
   }
 
   // Each beam lights its face, and all around it to the spot's width.
   claim every light in @lights {
     beam = beam_of(@venue, light)
-    coverage.lights_disc(beam.aim, @venue.spots[light.spot].width, cone.inner_opening(beam))
+    coverage.lights_disc(beam.aim, @venue.spots[light.spot].width, cone.inner_opening(beam.degrees))
   }
 
   // Each lamp is on the side that it's counted for, and at a good angle.
@@ -97,7 +98,11 @@ spec fn is_allowed(venue: Venue, lights: [Light], idle: [Idle], light: Light) ->
   circuit = venue.circuits[light.circuit]
   load = lights.sum(other => watts_on(venue, other, light.circuit))
   is_well_placed(beam.aim, light.side)
-    and coverage.is_wide_enough(beam.aim, venue.spots[light.spot].width, cone.inner_opening(beam))
+    and coverage.is_wide_enough(
+      beam.aim,
+      venue.spots[light.spot].width,
+      cone.inner_opening(beam.degrees),
+    )
     and (every screen in venue.screens { glare.misses(beam, screen) })
     and is_unused(venue, lights, idle, light.position, light.lamp, light.lamp_number)
     and circuit.bars.has(position.bar)

@@ -1,6 +1,7 @@
 // What hangs on the bars. Unlike a Plot, it may break any rule about light or power.
 import vectors { Vec3, vec3 }
 import ./beam { Aim }
+import ./space { Length, Point, max_units, steps_per_unit }
 import ./venue { Venue }
 
 // A lamp's pan and tilt, in hundredths of a degree.
@@ -37,6 +38,17 @@ pub fn in_degrees(hundredths: Int) -> F64 { F64(hundredths) / 100.0 }
 pub fn Angles.direction(self) -> Vec3<F64> {
   (pan, tilt) = (in_degrees(@pan).to_radians(), in_degrees(@tilt).to_radians())
   vec3(pan.sin() * tilt.cos(), pan.cos() * tilt.cos(), -tilt.sin())
+}
+
+// The farthest point from the origin in that direction, which gives it to within 0.00005°.
+pub fn Angles.axis(self) -> Point {
+  toward = @direction()
+  Point { x: at_full_reach(toward.x), y: at_full_reach(toward.y), z: at_full_reach(toward.z) }
+}
+
+fn at_full_reach(part: F64) -> Length {
+  reach = max_units * steps_per_unit
+  (part * F64(reach)).round().to_int(-reach, reach) else panic("a direction's length is 1")
 }
 
 pub fn angles_of(aim: Aim) -> Angles {

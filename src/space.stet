@@ -10,6 +10,8 @@ pub const max_units = 1000
 pub type Length = Int where -max_units * steps_per_unit <= it <= max_units * steps_per_unit
 pub data Point { x: Length, y: Length, z: Length }
 
+pub const origin = Point { x: 0, y: 0, z: 0 }
+
 pub table Unit | symbol: Str | millimeters: F64 | usual_face_height: Length | usual_width: Length {
   feet         | "ft"        | 304.8            | 5500                      | 3000
   meters       | "m"         | 1000.0           | 1650                      | 900

@@ -15,27 +15,24 @@ spec fn are_corners_behind(normal: Ray, lamp: Point, screen: Screen) -> Bool {
     and inner(normal, ray_to_screen(lamp, screen, 1, 1, 1)) < 0
 }
 
-proof fn plane_shades_screen(normal: Ray, aim: Aim, sine_squared: Int, screen: Screen) {
-  require is_cone_in_front(normal, ray(aim.from, aim.to), sine_squared)
-  require are_corners_behind(normal, aim.from, screen)
-  claim stays_dark(screen, aim, sine_squared)
+proof fn plane_shades_screen(
+  normal: Ray,
+  lamp: Point,
+  axis: Ray,
+  sine_squared: Int,
+  screen: Screen,
+) {
+  require is_cone_in_front(normal, axis, sine_squared)
+  require are_corners_behind(normal, lamp, screen)
+  claim stays_dark(screen, lamp, axis, sine_squared)
 
   prove every parts: Int, across: Int, up: Int {
     if parts > 0 and 0 <= across <= parts and 0 <= up <= parts {
-      not is_in_cone(
-        ray_to_screen(aim.from, screen, across, up, parts),
-        ray(aim.from, aim.to),
-        sine_squared,
-      )
+      not is_in_cone(ray_to_screen(lamp, screen, across, up, parts), axis, sine_squared)
     }
   } by {
-    screen_is_behind(normal, aim.from, screen, across, up, parts)
-    behind_is_dark(
-      normal,
-      ray(aim.from, aim.to),
-      sine_squared,
-      ray_to_screen(aim.from, screen, across, up, parts),
-    )
+    screen_is_behind(normal, lamp, screen, across, up, parts)
+    behind_is_dark(normal, axis, sine_squared, ray_to_screen(lamp, screen, across, up, parts))
   }
 }
 
