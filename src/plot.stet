@@ -6,6 +6,7 @@ import ./cone
 import ./coverage
 import ./glare
 import ./rig { Angles }
+import ./space { origin }
 import ./venue { Side, Venue }
 
 // One lamp, hung and aimed. `spot`, `position`, `lamp` and `circuit` are indexes into the venue's
@@ -27,10 +28,14 @@ pub fn Idle.direction(self) -> Vec3<F64> {
   if @angles is some(angles) { angles.direction() } else { vec3(0.0, 0.0, 0.0) }
 }
 
+// A lamp that stays on with the aim that it has. It counts for no spot, even if it points at one.
+pub data Kept { position: Size, lamp: Size, lamp_number: Size, circuit: Size, angles: Angles }
+
 pub type Plot {
   pub readonly venue: Venue,
   pub readonly lights: List<Light> = [],
   pub readonly idle: List<Idle> = [],
+  pub readonly kept: List<Kept> = [],
 }
   // Every light is made of things that the church has.
   claim every light in @lights { is_from_stock(@venue, light) }
@@ -54,12 +59,31 @@ pub type Plot {
     }
   }
 
+  // And for the kept lamps, among themselves and beside all the others.
+  claim every kept in @kept { has_parts(@venue, kept) }
+  claim every i, a in @kept {
+    every b in @kept[..i] { not reserves(@venue, b, a.position, a.lamp, a.lamp_number) }
+  }
+  claim every light in @lights {
+    every kept in @kept {
+      not reserves(@venue, kept, light.position, light.lamp, light.lamp_number)
+    }
+  }
+  claim every idle in @idle {
+    every kept in @kept {
+      not reserves(@venue, kept, idle.position, idle.lamp, idle.lamp_number)
+    }
+  }
+
   // No circuit carries more than its stated wattage, or feeds a bar that it doesn't reach.
   claim every index, circuit in @venue.circuits {
-    @lights.sum(light => watts_on(@venue, light, index)) <= circuit.watts
+    load_on(@venue, @lights, @kept, index) <= circuit.watts
   }
   claim every light in @lights {
     @venue.circuits[light.circuit].bars.has(@venue.positions[light.position].bar)
+  }
+  claim every kept in @kept {
+    @venue.circuits[kept.circuit].bars.has(@venue.positions[kept.position].bar)
   }
 
   // No beam lights any point of any screen.
@@ -67,6 +91,12 @@ pub type Plot {
     Beam { aim, degrees } = beam_of(@venue, light)
     every screen in @venue.screens {
       glare.stays_dark(screen, aim.from, cone.ray(aim.from, aim.to), cone.opening(degrees))
+    }
+  }
+  claim every kept in @kept {
+    (at, degrees) = (@venue.positions[kept.position].at, @venue.lamps[kept.lamp].beam)
+    every screen in @venue.screens {
+      glare.stays_dark(screen, at, cone.ray(origin, kept.angles.axis()), cone.opening(degrees))
     }
   }
 
@@ -90,13 +120,19 @@ spec fn is_well_placed(aim: Aim, side: Side) -> Bool {
 
 // Whether one more light can join these. Whether a beam misses a screen is left to `glare.misses`,
 // which is proved never to pass one that hits, but only tested to pass those that don't.
-spec fn is_allowed(venue: Venue, lights: [Light], idle: [Idle], light: Light) -> Bool {
+spec fn is_allowed(
+  venue: Venue,
+  lights: [Light],
+  idle: [Idle],
+  kept: [Kept],
+  light: Light,
+) -> Bool {
   if not is_from_stock(venue, light) { return false }
 
   beam = beam_of(venue, light)
   position = venue.positions[light.position]
   circuit = venue.circuits[light.circuit]
-  load = lights.sum(other => watts_on(venue, other, light.circuit))
+  load = load_on(venue, lights, kept, light.circuit)
   is_well_placed(beam.aim, light.side)
     and coverage.is_wide_enough(
       beam.aim,
@@ -104,9 +140,24 @@ spec fn is_allowed(venue: Venue, lights: [Light], idle: [Idle], light: Light) ->
       cone.inner_opening(beam.degrees),
     )
     and (every screen in venue.screens { glare.misses(beam, screen) })
-    and is_unused(venue, lights, idle, light.position, light.lamp, light.lamp_number)
+    and is_unused(venue, lights, idle, kept, light.position, light.lamp, light.lamp_number)
     and circuit.bars.has(position.bar)
     and load + venue.lamps[light.lamp].watts <= circuit.watts
+}
+
+// The same for one more kept lamp.
+spec fn can_keep(venue: Venue, lights: [Light], idle: [Idle], others: [Kept], kept: Kept) -> Bool {
+  if not has_parts(venue, kept) { return false }
+
+  position = venue.positions[kept.position]
+  lamp = venue.lamps[kept.lamp]
+  circuit = venue.circuits[kept.circuit]
+  (every screen in venue.screens {
+    glare.misses_along(position.at, kept.angles.axis(), lamp.beam, screen)
+  })
+    and is_unused(venue, lights, idle, others, kept.position, kept.lamp, kept.lamp_number)
+    and circuit.bars.has(position.bar)
+    and load_on(venue, lights, others, kept.circuit) + lamp.watts <= circuit.watts
 }
 
 // Whether the church has this position and this lamp, and nothing else needs that place or lamp.
@@ -114,6 +165,7 @@ spec fn is_unused(
   venue: Venue,
   lights: [Light],
   idle: [Idle],
+  kept: [Kept],
   position: Size,
   lamp: Size,
   lamp_number: Size,
@@ -123,6 +175,7 @@ spec fn is_unused(
     and 1 <= lamp_number <= venue.lamps[lamp].count
     and (every other in lights { not clash(venue, other, position, lamp, lamp_number) })
     and (every other in idle { not blocks(venue, other, position, lamp, lamp_number) })
+    and (every other in kept { not reserves(venue, other, position, lamp, lamp_number) })
 }
 
 // Whether a light has this very lamp, or hangs in this place.
@@ -137,18 +190,32 @@ spec fn blocks(venue: Venue, idle: Idle, position: Int, lamp: Int, lamp_number: 
     or venue.positions.get(idle.position)?.at == venue.positions.get(position)?.at
 }
 
+// The same for a kept lamp.
+spec fn reserves(venue: Venue, kept: Kept, position: Int, lamp: Int, lamp_number: Int) -> Bool {
+  (kept.lamp == lamp and kept.lamp_number == lamp_number)
+    or venue.positions.get(kept.position)?.at == venue.positions.get(position)?.at
+}
+
+spec fn has_parts(venue: Venue, kept: Kept) -> Bool {
+  kept.position < venue.positions.size
+    and kept.circuit < venue.circuits.size
+    and kept.lamp < venue.lamps.size
+    and 1 <= kept.lamp_number <= venue.lamps[kept.lamp].count
+}
+
 spec fn is_owned(venue: Venue, idle: Idle) -> Bool {
   idle.position < venue.positions.size
     and idle.lamp < venue.lamps.size
     and 1 <= idle.lamp_number <= venue.lamps[idle.lamp].count
 }
 
-spec fn watts_on(venue: Venue, light: Light, circuit: Int) -> Int {
-  if light.circuit == circuit and light.lamp < venue.lamps.size {
-    venue.lamps[light.lamp].watts
-  } else {
-    0
-  }
+spec fn load_on(venue: Venue, lights: [Light], kept: [Kept], circuit: Int) -> Int {
+  lights.sum(light => watts_on(venue, light.lamp, light.circuit, circuit))
+    + kept.sum(each => watts_on(venue, each.lamp, each.circuit, circuit))
+}
+
+spec fn watts_on(venue: Venue, lamp: Size, plugged_into: Size, circuit: Int) -> Int {
+  if plugged_into == circuit and lamp < venue.lamps.size { venue.lamps[lamp].watts } else { 0 }
 }
 
 spec fn is_from_stock(venue: Venue, light: Light) -> Bool {
@@ -172,16 +239,17 @@ pub fn beam_of(venue: Venue, light: Light) -> Beam {
 }
 
 pub fn Plot.new(take venue: Venue) -> Plot {
-  claim identical(result.venue, old venue) and result.lights.is_empty() and result.idle.is_empty()
+  claim identical(result.venue, old venue)
+  claim result.lights.is_empty() and result.idle.is_empty() and result.kept.is_empty()
 
   Plot { venue }
 }
 
 // Adds the light, or returns false if it would break a rule.
 pub fn Plot.hang(edit self, light: Light) -> Bool {
-  claim result == is_allowed(@venue, old @lights, @idle, light)
+  claim result == is_allowed(@venue, old @lights, @idle, @kept, light)
   claim @lights == if result { old @lights + [light] } else { old @lights }
-  claim identical(@venue, old @venue) and @idle == old @idle
+  claim identical(@venue, old @venue) and @idle == old @idle and @kept == old @kept
 
   if light.spot >= @venue.spots.size or light.circuit >= @venue.circuits.size { return false }
   if not @is_free(light.position, light.lamp, light.lamp_number) { return false }
@@ -206,17 +274,42 @@ pub fn Plot.hang(edit self, light: Light) -> Bool {
 
 // Adds an idle lamp, or returns false if it would break a rule.
 pub fn Plot.leave_idle(edit self, idle: Idle) -> Bool {
-  claim result == is_unused(@venue, @lights, old @idle, idle.position, idle.lamp, idle.lamp_number)
+  claim result
+    == is_unused(@venue, @lights, old @idle, @kept, idle.position, idle.lamp, idle.lamp_number)
   claim @idle == if result { old @idle + [idle] } else { old @idle }
-  claim identical(@venue, old @venue) and @lights == old @lights
+  claim identical(@venue, old @venue) and @lights == old @lights and @kept == old @kept
 
   if not @is_free(idle.position, idle.lamp, idle.lamp_number) { return false }
   @idle.push(idle)
   true
 }
 
+// Adds a kept lamp, or returns false if it would break a rule.
+pub fn Plot.keep(edit self, kept: Kept) -> Bool {
+  claim result == can_keep(@venue, @lights, @idle, old @kept, kept)
+  claim @kept == if result { old @kept + [kept] } else { old @kept }
+  claim identical(@venue, old @venue) and @lights == old @lights and @idle == old @idle
+
+  if kept.circuit >= @venue.circuits.size { return false }
+  if not @is_free(kept.position, kept.lamp, kept.lamp_number) { return false }
+
+  position = @venue.positions[kept.position]
+  lamp = @venue.lamps[kept.lamp]
+  axis = kept.angles.axis()
+  for screen in @venue.screens {
+    if not glare.misses_along(position.at, axis, lamp.beam, screen) { return false }
+  }
+
+  circuit = @venue.circuits[kept.circuit]
+  if not circuit.bars.has(position.bar) { return false }
+  if @load(kept.circuit) + lamp.watts > circuit.watts { return false }
+
+  @kept.push(kept)
+  true
+}
+
 fn Plot.is_free(self, position: Size, lamp: Size, lamp_number: Size) -> Bool {
-  claim result == is_unused(@venue, @lights, @idle, position, lamp, lamp_number)
+  claim result == is_unused(@venue, @lights, @idle, @kept, position, lamp, lamp_number)
 
   if position >= @venue.positions.size or lamp >= @venue.lamps.size { return false }
   if lamp_number == 0 or lamp_number > @venue.lamps[lamp].count { return false }
@@ -232,21 +325,32 @@ fn Plot.is_free(self, position: Size, lamp: Size, lamp_number: Size) -> Bool {
     if @venue.positions[other.position].at == at { return false }
   }
 
+  for other in @kept {
+    if other.lamp == lamp and other.lamp_number == lamp_number { return false }
+    if @venue.positions[other.position].at == at { return false }
+  }
+
   true
 }
 
-// How many lamps of a kind are on the bars, idle or not.
+// How many lamps of a kind are on the bars, whether or not they light a spot.
 pub fn Plot.hung_count(self, lamp: Int) -> Int {
-  @lights.count(light => light.lamp == lamp) + @idle.count(idle => idle.lamp == lamp)
+  @lights.count(light => light.lamp == lamp)
+    + @idle.count(idle => idle.lamp == lamp)
+    + @kept.count(kept => kept.lamp == lamp)
 }
 
 // The watts that a circuit carries.
 pub fn Plot.load(self, circuit: Int) -> Int {
-  claim result == @lights.sum(light => watts_on(@venue, light, circuit))
+  claim result == load_on(@venue, @lights, @kept, circuit)
 
   var watts = 0
   for light in @lights {
     if light.circuit == circuit { watts += @venue.lamps[light.lamp].watts }
+  }
+
+  for kept in @kept {
+    if kept.circuit == circuit { watts += @venue.lamps[kept.lamp].watts }
   }
 
   watts

@@ -75,3 +75,39 @@ test "an idle lamp takes up a lamp and a place, but no power" {
 
   expect plot.leave_idle(spare) and plot.hang(second)
 }
+
+// It points at the back wall, left of the screen.
+const on_cross = Kept {
+  position: 1,
+  lamp: 0,
+  lamp_number: 3,
+  circuit: 0,
+  angles: Angles { pan: -2000, tilt: 800 },
+}
+
+test "a kept lamp takes up a lamp, a place and its watts, and lights no spot" {
+  var plot = plot_with_first()
+  expect plot.keep(on_cross) and plot.load(0) == 1000 and plot.hung_count(0) == 2
+  expect plot.short_spots() == [0, 1] and not plot.hang(second)
+
+  third = Light { spot: 1, side: :left, position: 4, lamp: 0, lamp_number: 2, circuit: 2 }
+  expect not plot.hang(Light { ..third, lamp_number: 3 })
+  expect not plot.leave_idle(Idle { position: 1, lamp: 2, lamp_number: 1, angles: none })
+  expect not plot.keep(Kept { ..on_cross, lamp: 2, lamp_number: 1, circuit: 1 })
+  expect plot.hang(third)
+}
+
+test "a kept lamp that breaks any one rule is refused" {
+  var plot = plot_with_first()
+  expect not plot.keep(
+    each(
+      Kept { ..on_cross, lamp_number: 1 },
+      Kept { ..on_cross, lamp_number: 4 },
+      Kept { ..on_cross, position: 0 },
+      Kept { ..on_cross, circuit: 1 },  // It's one watt short.
+      Kept { ..on_cross, circuit: 2 },  // It doesn't reach the bar.
+      Kept { ..on_cross, circuit: 3 },
+      Kept { ..on_cross, angles: Angles { pan: 0, tilt: 800 } },  // Its edge is on the screen.
+    )
+  )
+}

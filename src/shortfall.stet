@@ -51,6 +51,7 @@ fn cause(plot: Plot, spot: Spot, side: Side) -> Text {
   free = found.choices.filter(choice => {
     plot.lights.all(light => light.position != choice.position)
       and plot.idle.all(idle => idle.position != choice.position or idle.lamp == choice.lamp)
+      and plot.kept.all(kept => kept.position != choice.position)
   })
 
   if free.is_empty() { return "the positions that would do are taken" }

@@ -1,4 +1,5 @@
-import ./plot { Idle, Light }
+import ./plot { Idle, Kept, Light }
+import ./rig { Angles }
 import ./samples
 import ./search { plan }
 import ./venue_file { read_venue }
@@ -53,6 +54,20 @@ test "an idle lamp takes its position from other kinds, and is in use everywhere
   expect plot.leave_idle(Idle { position: 0, lamp, lamp_number: 1, angles: none })
   expect shortfalls(plot)[0].reasons
     == ["No light from the left: {left}.", "No light from the right: {right}."]
+}
+
+test "a kept lamp takes its position from its own kind too, and uses its lamp and its watts" {
+  (count, right) = each((1, "the lamps that would do are in use"), (2, "the circuits are too full"))
+  var plot = Plot(
+    read_venue(room + bar + "lamp Par: beam 20, watts 500, count {count}\ncircuit A: watts 999")
+  )
+
+  at_pulpit = Angles { pan: 4500, tilt: 4572 }
+  expect plot.keep(Kept { position: 0, lamp: 0, lamp_number: 1, circuit: 0, angles: at_pulpit })
+  expect shortfalls(plot)[0].reasons == [
+    "No light from the left: the positions that would do are taken.",
+    "No light from the right: {right}.",
+  ]
 }
 
 test "no side is left dark that a spare lamp could light" (seed: u32) {
