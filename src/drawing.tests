@@ -21,13 +21,15 @@ pub fn texts(svg: Str) -> List<Text> {
 }
 
 // A lamp's symbol. `heading` runs from its center to its nose, and `number` is empty if it has
-// none. An idle lamp's `side` is "idle".
+// none. A lamp that lights no spot has "idle" or "kept" for its `side`.
 pub data DrawnLamp { side: Text, center: Vec2<F64>, heading: Vec2<F64>, number: Text }
 
 pub fn lamps(drawn: [Shape]) -> List<DrawnLamp> {
   var found = List<DrawnLamp>()
   for index, nose in drawn {
-    if nose.tag != "polygon" or nose.class.cut(' ').0 is not "left" | "right" | "idle" { continue }
+    if nose.tag != "polygon" or nose.class.cut(' ').0 is not "left" | "right" | "idle" | "kept" {
+      continue
+    }
 
     disc = drawn[index + 1]
     expect disc.tag == "circle" and disc.class == nose.class

@@ -6,7 +6,10 @@ import ./sheet { Font, Sheet, inner_width, margin }
 import ./shortfall { shortfalls }
 import ./space { Point, in_units }
 import ./summary { headline }
-import ./symbols { draw_empty_position, draw_idle_lamp, draw_key, draw_lamp, lamp_radius }
+import ./symbols {
+  draw_empty_position, draw_idle_lamp, draw_kept_lamp, draw_key, draw_lamp, lamp_radius,
+  square_radius,
+}
 import ./venue { Venue }
 import ./view { View }
 
@@ -24,7 +27,11 @@ pub fn draw_plan(plot: Plot) -> Text {
   draw_spots(edit sheet, edit view, plot)
   draw_labels(edit sheet, edit view, plot)
 
-  draw_key(edit sheet, has_idle_lamps: not plot.idle.is_empty())
+  draw_key(
+    edit sheet,
+    has_idle_lamps: not plot.idle.is_empty(),
+    has_kept_lamps: not plot.kept.is_empty(),
+  )
   sheet.write_line(
     "The congregation is at the bottom. Pools are on the floor, so they land behind people and can pass under screens.",
     Font { class: "quiet" },
@@ -108,6 +115,14 @@ fn draw_room(edit sheet: Sheet, edit view: View, plot: Plot) {
 
   for position in venue.positions {
     draw_empty_position(edit sheet, view.on_page(from_above(position.at)))
+  }
+
+  for kept in plot.kept {
+    position = venue.positions[kept.position]
+    center = view.on_page(from_above(position.at))
+    toward = kept.angles.direction()
+    draw_kept_lamp(edit sheet, center, vec2(toward.x, -toward.y), position.number)
+    view.reserve(center, square_radius + 1.0)
   }
 
   for light in plot.lights {

@@ -165,3 +165,22 @@ test "idle lamps are gray and have no beams, and count as hung but not in the fi
   expect listed.contains("with 2 lamps.") and listed.contains("|Pin|2°, 50 W|2 of 3 hung")
   expect listed.contains("|Idle lamp:") and not draw_plan(plan(plot.venue)).contains("Idle")
 }
+
+test "a kept lamp has a square and no pool, and counts in the lists but not in the first line" {
+  plot = samples.with_kept_lamp()
+  drawn = measure(plot)
+  [kept] = drawing.lamps(drawn).filter(lamp => lamp.side == "kept") else panic("not one")
+  expect are_near(
+    [kept.center, kept.heading.normalize_or_zero()],
+    [vec2(15.0, -10.0), vec2(-0.5, 0.866)],
+  )
+  expect kept.number == "7" and drawing.beams(drawn, "pool").size == 2
+
+  [square, _in_key] = with_class(drawn, "square") else panic("not two")
+  expect are_near([square.points[0].mix(square.points[2], 0.5)], [kept.center])
+
+  listed = drawing.texts(draw_plan(plot)).join("|")
+  expect listed.contains("with 2 lamps.") and listed.contains("|Pin|2°, 50 W|3 of 3 hung")
+  expect listed.contains("|A|1050 of 1050 W") and listed.contains("|Kept lamp:")
+  expect not draw_plan(samples.with_idle_lamps()).lower_ascii().contains("kept")
+}

@@ -1,6 +1,6 @@
 // Venues for the tests of several modules.
 import random
-import ./plot { Light, Plot }
+import ./plot { Kept, Light, Plot }
 import ./beam { Aim }
 import ./rig_file { read_rig }
 import ./search { rehang }
@@ -139,14 +139,14 @@ pub fn any_rig(venue: Venue, edit rng: random.Rng, bolt_chance: F64 = 0.25) -> R
 }
 
 // Two Pins are idle, of which one has an unknown aim, and two Pars light the Pulpit.
-pub fn with_idle_lamps() -> Plot {
+pub fn with_idle_lamps(spare_watts: Int = 0) -> Plot {
   venue = read_venue("""
     units: feet
     stage: width 30, depth 20
     bar Front: from -15 -10, to 15 -10, height 18, positions 7
     lamp Par: beam 20, watts 500, count 2
     lamp Pin: beam 2, watts 50, count 3
-    circuit A: watts 1000
+    circuit A: watts {1000 + spare_watts}
     spot Pulpit: at 0 0
     """)
   rig = """
@@ -154,6 +154,14 @@ pub fn with_idle_lamps() -> Plot {
     hung Pin: bar Front, position 4, bolted
     """
   rehang(venue, read_rig(rig, venue))
+}
+
+// The same, with the third Pin kept at position 7. It points left of the back wall, and up.
+pub fn with_kept_lamp() -> Plot {
+  var plot = with_idle_lamps(spare_watts: 50)
+  angles = Angles { pan: -3000, tilt: -6000 }
+  expect plot.keep(Kept { position: 6, lamp: 1, lamp_number: 3, circuit: 0, angles })
+  plot
 }
 
 // The lights for one side of a spot that a Plot would accept if it had no others.

@@ -4,7 +4,7 @@ import ./footprint { Area, Flat, silhouette }
 import ./plot { Plot, beam_of }
 import ./sheet { Font, Sheet }
 import ./space { Point, in_units }
-import ./symbols { draw_idle_lamp, draw_key, draw_lamp, lamp_radius }
+import ./symbols { draw_idle_lamp, draw_kept_lamp, draw_key, draw_lamp, lamp_radius, square_radius }
 import ./venue { Venue }
 import ./view { View }
 
@@ -17,7 +17,11 @@ pub fn draw_side_view(plot: Plot) -> Text {
   draw_people(edit sheet, edit view, plot)
   draw_labels(edit sheet, edit view, plot)
 
-  draw_key(edit sheet, has_idle_lamps: not plot.idle.is_empty())
+  draw_key(
+    edit sheet,
+    has_idle_lamps: not plot.idle.is_empty(),
+    has_kept_lamps: not plot.kept.is_empty(),
+  )
   sheet.write_line(
     "The congregation is at the left. A beam that seems to cross a screen here passes to one side of it.",
     Font { class: "quiet" },
@@ -65,7 +69,15 @@ fn draw_room(edit sheet: Sheet, edit view: View, plot: Plot) {
     view.solid_line(edit sheet, from, to, "bar")
   }
 
-  // The lamps on a bar hide each other from here, so they aren't numbered.
+  // The lamps on a bar hide each other from here, so they aren't numbered. The kept ones go first,
+  // since their squares would cover the others.
+  for kept in plot.kept {
+    center = view.on_page(from_side(venue.positions[kept.position].at))
+    toward = kept.angles.direction()
+    draw_kept_lamp(edit sheet, center, vec2(toward.y, -toward.z), none)
+    view.reserve(center, square_radius + 1.0)
+  }
+
   for idle in plot.idle {
     center = view.on_page(from_side(venue.positions[idle.position].at))
     draw_idle_lamp(edit sheet, center, vec2(idle.direction().y, -idle.direction().z), none)

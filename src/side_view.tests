@@ -106,3 +106,20 @@ test "idle lamps are drawn without beams" {
   expect are_near([aimed.heading.normalize_or_zero()], [vec2(0.447, -0.894)])
   expect drawing.beams(drawn, "beam").size == 2
 }
+
+test "a kept lamp shows around the other lamps on its bar, and hides none of them" {
+  plot = samples.with_kept_lamp()
+  drawn = measure(plot)
+  lamps = drawing.lamps(drawn)
+  expect lamps.map(lamp => lamp.side) == ["kept", "idle", "idle", "left", "right"]
+  expect are_near(
+    [lamps[0].center, lamps[0].heading.normalize_or_zero()],
+    [vec2(-10.0, 18.0), vec2(0.447, 0.894)],
+  )
+
+  square = with_class(drawn, "square")[0].points
+  expect are_near([square[0].mix(square[2], 0.5)], [lamps[0].center])
+  expect square[2].x - square[0].x > 2.5 * with_class(drawn, "left")[1].radius
+  expect drawing.beams(drawn, "beam").size == 2 and draw_side_view(plot).contains(">Kept lamp:")
+  expect not draw_side_view(samples.with_idle_lamps()).lower_ascii().contains("kept")
+}

@@ -6,8 +6,14 @@ import ./venue { Side }
 
 pub const lamp_radius = 7.0
 
+// A kept lamp's square shows around any lamp that's drawn in front of it.
+pub const square_radius = lamp_radius + 2.0
+
 // Gray, with a lighter edge that sets it off from its bar.
 const idle_class = "idle quiet rule"
+
+// White, on a black square.
+const kept_class = "kept empty"
 
 pub fn draw_lamp(edit sheet: Sheet, center: Flat, heading: Flat, side: Side, number: Int?) {
   draw_body(edit sheet, center, heading, side.name)
@@ -17,6 +23,16 @@ pub fn draw_lamp(edit sheet: Sheet, center: Flat, heading: Flat, side: Side, num
 pub fn draw_idle_lamp(edit sheet: Sheet, center: Flat, heading: Flat, number: Int?) {
   draw_body(edit sheet, center, heading, idle_class)
   draw_number(edit sheet, center, number, "bold paper")
+}
+
+pub fn draw_kept_lamp(edit sheet: Sheet, center: Flat, heading: Flat, number: Int?) {
+  draw_square(edit sheet, center, square_radius)
+  draw_body(edit sheet, center, heading, kept_class)
+  draw_number(edit sheet, center, number, "bold")
+}
+
+fn draw_square(edit sheet: Sheet, center: Flat, radius: F64) {
+  sheet.box(center - vec2(radius, radius), 2.0 * radius, 2.0 * radius, "square ink")
 }
 
 // A lamp is a disc with its position's number, and a nose that points along `heading`.
@@ -46,7 +62,7 @@ fn draw_number(edit sheet: Sheet, center: Flat, number: Int?, class: Str) {
 pub fn draw_empty_position(edit sheet: Sheet, center: Flat) { sheet.circle(center, 2.6, "empty") }
 
 // Adds a row that explains the colors.
-pub fn draw_key(edit sheet: Sheet, has_idle_lamps: Bool) {
+pub fn draw_key(edit sheet: Sheet, has_idle_lamps: Bool, has_kept_lamps: Bool) {
   sheet.bottom += 22.0
   for index, (class, meaning) in [
     ("left", "Light from the left"),
@@ -62,10 +78,17 @@ pub fn draw_key(edit sheet: Sheet, has_idle_lamps: Bool) {
     sheet.bottom += 16.0
     draw_key_item(edit sheet, 0.0, idle_class, "Idle lamp: bolted in place, and unplugged")
   }
+
+  if has_kept_lamps {
+    sheet.bottom += 16.0
+    draw_key_item(edit sheet, 0.0, kept_class, "Kept lamp: stays on, as it's aimed")
+  }
 }
 
 fn draw_key_item(edit sheet: Sheet, indent: F64, class: Str, meaning: Str) {
   at = vec2(margin + indent, sheet.bottom)
-  sheet.circle(at + vec2(5.0, -4.0), 4.5, class)
+  center = at + vec2(5.0, -4.0)
+  if class == kept_class { draw_square(edit sheet, center, 6.0) }
+  sheet.circle(center, 4.5, class)
   sheet.text(at + vec2(16.0, 0.0), meaning)
 }
