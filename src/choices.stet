@@ -2,7 +2,7 @@
 import ./beam { Aim, Beam }
 import ./coverage { covers }
 import ./glare
-import ./rig { Rig, bolted_kind, unbolted_counts }
+import ./rig { Rig, bolted_kind, kept_lamp, movable_counts }
 import ./space { in_units }
 import ./venue { Position, Side, Spot, Venue, Watts }
 import ./work { is_aimed }
@@ -57,17 +57,20 @@ pub fn survey(venue: Venue, spot: Spot, side: Side) -> Survey {
   found
 }
 
-// The choices for each side of each spot, without those that the rig's bolts rule out.
+// The choices for each side of each spot, without those that the rig's bolted and kept lamps rule
+// out.
 pub fn choices_from(venue: Venue, rig: Rig) -> List<List<Choice>> {
-  unbolted = unbolted_counts(venue, rig)
+  movable = movable_counts(venue, rig)
   var lists = List<List<Choice>>()
   for spot in venue.spots {
     for side in Side.all {
       var list = List<Choice>()
       for choice in survey(venue, spot, side).choices {
         place = rig[choice.position]
+        if kept_lamp(place) is not none { continue }
+
         bolted = bolted_kind(place)
-        if bolted != choice.lamp and (bolted is not none or unbolted[choice.lamp] == 0) { continue }
+        if bolted != choice.lamp and (bolted is not none or movable[choice.lamp] == 0) { continue }
 
         if place is some(hung) and hung.lamp == choice.lamp {
           aim = Aim { from: venue.positions[choice.position].at, to: spot.face }

@@ -1,8 +1,8 @@
 // The search's working copy of a plot, which is quick to copy and to change.
 import random { Rng }
 import ./choices { Choice, circuits_for }
-import ./plot { Idle, Light, Plot }
-import ./rig { Rig, unbolted_counts }
+import ./plot { Idle, Kept, Light, Plot }
+import ./rig { Hung, Rig, movable_counts }
 import ./venue { Side, Venue }
 
 // One side of one spot, as an index. The left sides are even.
@@ -20,7 +20,7 @@ pub type Packing = tightest | roomiest
 pub type Draft {
   picks: List<Pick?>,     // For each slot.
   holders: List<Slot?>,   // For each position.
-  lamps_left: List<Int>,  // Bolted lamps are never among these.
+  lamps_left: List<Int>,  // Bolted and kept lamps are never among these.
   watts_left: List<Int>,
   has_bolts: Bool,
 }
@@ -29,7 +29,7 @@ pub fn Draft.new(venue: Venue, rig: Rig) -> Draft {
   Draft {
     picks: List.filled(2 * venue.spots.size, none),
     holders: List.filled(venue.positions.size, none),
-    lamps_left: unbolted_counts(venue, rig),
+    lamps_left: movable_counts(venue, rig),
     watts_left: venue.circuits.map(circuit => circuit.watts),
     has_bolts: rig.any(place => place?.is_bolted == true),
   }
@@ -204,16 +204,9 @@ pub fn Draft.to_plot(self, venue: Venue, rig: Rig) -> Plot {
   var plot = Plot(venue), numbers = List.filled(venue.lamps.size, 0)
   for position, holder in @holders {
     slot = holder else {
-      if rig[position] is some(hung) and hung.is_bolted {
+      if rig[position] is some(hung) and hung.is_fixed() {
         numbers[hung.lamp] += 1
-        idle = Idle {
-          position,
-          lamp: hung.lamp,
-          lamp_number: numbers[hung.lamp],
-          angles: hung.angles,
-        }
-
-        if not plot.leave_idle(idle) { panic("the search didn't allow for a bolted lamp") }
+        add_fixed_lamp(edit plot, hung, position, numbers[hung.lamp])
       }
 
       continue
@@ -235,4 +228,17 @@ pub fn Draft.to_plot(self, venue: Venue, rig: Rig) -> Plot {
   }
 
   plot
+}
+
+// Adds a bolted or kept lamp that lights no spot.
+fn add_fixed_lamp(edit plot: Plot, hung: Hung, position: Size, lamp_number: Size) {
+  if hung.is_kept {
+    (some(circuit), some(angles)) =
+      (hung.circuit, hung.angles) else panic("a kept lamp has a circuit and an aim")
+    kept = Kept { position, lamp: hung.lamp, lamp_number, circuit, angles }
+    if not plot.keep(kept) { panic("the search didn't allow for a kept lamp") }
+  } else {
+    idle = Idle { position, lamp: hung.lamp, lamp_number, angles: hung.angles }
+    if not plot.leave_idle(idle) { panic("the search didn't allow for a bolted lamp") }
+  }
 }

@@ -8,19 +8,31 @@ part of search
 pub fn rehang(venue: Venue, rig: Rig) -> Plot {
   claim identical(result.venue, venue)
 
-  var search = Search { venue, rig, choices: choices_from(venue, rig) }
+  spare = without_kept_watts(venue, rig)
+  var search = Search { venue: spare, rig, choices: choices_from(spare, rig) }
   fresh = search.start_afresh()
-  draft = if rig.all(place => place is none) { fresh } else { search.save_work(fresh) }
+  draft = if rig.all(place => place is none) { fresh } else { search.save_work(fresh, venue) }
   draft.to_plot(venue, rig)
 }
 
-// Returns a draft that lights at least as much as `fresh`.
-fn Search.save_work(edit self, fresh: Draft) -> Draft {
+fn without_kept_watts(venue: Venue, rig: Rig) -> Venue {
+  var spare = copy venue
+  for index in 0..venue.circuits.size {
+    spare.circuits[index].watts -= kept_watts(venue, rig, index)
+  }
+
+  spare
+}
+
+// Returns a draft that lights at least as much as `fresh`. `whole_venue` has all of its watts.
+fn Search.save_work(edit self, fresh: Draft, whole_venue: Venue) -> Draft {
   @saves_work = true
   @pursue(:fewest_moves)
   present = @as_it_hangs()
   lights_enough = @score(present, :most_sides) >= @score(fresh, :most_sides)
-  if lights_enough and Work(@rig, present.to_plot(@venue, @rig)).after == @rig { return present }
+  if lights_enough and Work(@rig, present.to_plot(whole_venue, @rig)).after == @rig {
+    return present
+  }
 
   var draft = @better(@reuse_lamps(_ => true), @reuse_lamps(slot => fresh.is_lit(slot)))
   var rng = random.new(1)

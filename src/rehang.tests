@@ -70,6 +70,8 @@ type Merit = (Int, List<Int>, Int, List<Int>, Int, Int)
 fn merit(venue: Venue, rig: Rig, lights: [Light]) -> Merit {
   var moves = 0, adjustments = 0
   for position, place in rig {
+    if place?.is_kept == true { continue }
+
     light = lights.first_where(each => each.position == position)
     if place is some(hung) and light is some(wanted) and wanted.lamp == hung.lamp {
       if not points_at_face(hung, cone_of(venue, wanted)) { adjustments += 1 }
@@ -96,7 +98,7 @@ fn points_at_face(hung: Hung, cone: Cone) -> Bool {
   (F64(angles.pan) - 100.0 * pan).abs() < 1.001 and (F64(angles.tilt) - 100.0 * tilt).abs() < 1.001
 }
 
-// The best of all the plots that keep the bolted lamps, found by trying each.
+// The best of all the plots that allow for the bolted and kept lamps, found by trying each.
 fn best_merit(venue: Venue, rig: Rig) -> Merit {
   var allowed = List<List<Light>>()
   for spot in 0..venue.spots.size {
@@ -129,7 +131,12 @@ fn last_fits(venue: Venue, rig: Rig, lights: [Light]) -> Bool {
   last = lights[lights.size - 1]
   if rig[last.position] is some(hung) and hung.is_bolted and hung.lamp != last.lamp { return false }
 
-  bolted = rig.count(place => place is some(hung) and hung.is_bolted and hung.lamp == last.lamp)
+  if rig[last.position]?.is_kept == true { return false }
+
+  fixed = rig.count(place => {
+    place is some(hung) and (hung.is_bolted or hung.is_kept) and hung.lamp == last.lamp
+  })
+
   others = lights.count(light => light.lamp == last.lamp and rig[light.position]?.is_bolted != true)
   load = lights.sum(light => if light.circuit == last.circuit {
     venue.lamps[light.lamp].watts
@@ -137,7 +144,16 @@ fn last_fits(venue: Venue, rig: Rig, lights: [Light]) -> Bool {
     0
   })
 
-  bolted + others <= venue.lamps[last.lamp].count and load <= venue.circuits[last.circuit].watts
+  kept_load = rig.sum(
+    place => if place is some(hung) and hung.is_kept and hung.circuit == last.circuit {
+      venue.lamps[hung.lamp].watts
+    } else {
+      0
+    }
+  )
+
+  fixed + others <= venue.lamps[last.lamp].count
+    and load + kept_load <= venue.circuits[last.circuit].watts
 }
 
 // The search doesn't promise the best plot for every venue, so the seeds are fixed.
@@ -147,6 +163,16 @@ test "small venues get the most light and then the least work that there is" {
     var rng = random.new(seed + 1_000_000)
     venue = samples.cramped(seed)
     rig = samples.any_rig(venue, edit rng, bolt_chance: 0.3 * F64(seed % 2))
+    expect (seed, merit(venue, rig, rehang(venue, rig).lights)) == (seed, best_merit(venue, rig))
+  }
+}
+
+test "so do small venues with kept lamps" {
+  set_time_limit(120s)
+  for seed in 0..300 {
+    var rng = random.new(seed + 2_000_000)
+    venue = samples.cramped(seed)
+    rig = samples.any_rig_with_kept(venue, edit rng)
     expect (seed, merit(venue, rig, rehang(venue, rig).lights)) == (seed, best_merit(venue, rig))
   }
 }
@@ -179,6 +205,22 @@ test "an unchanged venue's own rig needs no work" (seed: u32) {
   venue = any_venue(seed, edit rng)
   first = if rng.chance(0.3) { bare_rig(venue) } else { samples.any_rig(venue, edit rng) }
   check_own_rig(venue, first)
+}
+
+test "a kept lamp is left as it was, lights no spot, and is kept again next time" (seed: u32) {
+  var rng = random.new(seed)
+  venue = any_venue(seed, edit rng)
+  rig = samples.any_rig_with_kept(venue, edit rng)
+  plot = rehang(venue, rig)
+  work = Work(rig, plot)
+  for position, place in rig {
+    if place?.is_kept != true { continue }
+    expect work.jobs(position) == [:leave] and work.after[position] == place
+    expect plot.lights.all(light => light.position != position)
+  }
+
+  expect plot.kept.size == rig.count(place => place?.is_kept == true)
+  check_own_rig(venue, rig)
 }
 
 fn check_own_rig(venue: Venue, first: Rig) {

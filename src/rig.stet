@@ -1,4 +1,5 @@
-// What hangs on the bars. Unlike a Plot, it may break any rule about light or power.
+// What hangs on the bars. Unlike a Plot, it may break any rule about light or power, except with
+// its kept lamps, which nothing could mend.
 import vectors { Vec3, vec3 }
 import ./beam { Aim }
 import ./space { Length, Point, max_units, steps_per_unit }
@@ -8,8 +9,17 @@ import ./venue { Venue }
 pub data Angles { pan: Int, tilt: Int }
 
 // `lamp` and `circuit` are indexes into the venue's lists. An unplugged lamp has no circuit, and
-// one whose aim is unknown has no angles.
-pub data Hung { lamp: Size, circuit: Size? = none, angles: Angles? = none, is_bolted: Bool = false }
+// one whose aim is unknown has no angles. A kept lamp has both.
+pub data Hung {
+  lamp: Size,
+  circuit: Size? = none,
+  angles: Angles? = none,
+  is_bolted: Bool = false,
+  is_kept: Bool = false,
+}
+
+// Whether it never comes down.
+pub fn Hung.is_fixed(self) -> Bool { @is_bolted or @is_kept }
 
 // What hangs at each of the venue's positions.
 pub type Rig = List<Hung?>
@@ -24,11 +34,28 @@ pub fn bolted_kind(place: Hung?) -> Size? {
   if hung.is_bolted { hung.lamp } else { none }
 }
 
-pub fn bolted_count(rig: Rig, lamp: Size) -> Size { rig.count(place => bolted_kind(place) == lamp) }
+// The lamp that's kept at a position, if there is one.
+pub fn kept_lamp(place: Hung?) -> Hung? {
+  claim result == if place is some(hung) and hung.is_kept { place } else { none }
+
+  hung = try place
+  if hung.is_kept { hung } else { none }
+}
+
+pub fn fixed_count(rig: Rig, lamp: Size) -> Size {
+  rig.count(place => place is some(hung) and hung.is_fixed() and hung.lamp == lamp)
+}
+
+// The watts that the kept lamps draw from a circuit.
+pub fn kept_watts(venue: Venue, rig: Rig, circuit: Size) -> Int {
+  rig.filter_map(kept_lamp)
+    .filter(hung => hung.circuit == circuit)
+    .sum(hung => Int(venue.lamps[hung.lamp].watts))
+}
 
 // How many lamps of each kind can be hung anywhere.
-pub fn unbolted_counts(venue: Venue, rig: Rig) -> List<Int> {
-  List.filled_by(venue.lamps.size, lamp => venue.lamps[lamp].count - bolted_count(rig, lamp))
+pub fn movable_counts(venue: Venue, rig: Rig) -> List<Int> {
+  List.filled_by(venue.lamps.size, lamp => venue.lamps[lamp].count - fixed_count(rig, lamp))
 }
 
 pub fn to_hundredths(degrees: F64) -> Int? { (degrees * 100.0).round().to_int() }

@@ -6,7 +6,7 @@
 // field a colon stands for a comma.
 import unicode
 import ./entry { Entry, read_entries }
-import ./rig { Angles, Hung, Rig, bare_rig, bolted_count, in_degrees, to_hundredths }
+import ./rig { Angles, Hung, Rig, bare_rig, fixed_count, in_degrees, to_hundredths }
 import ./venue { Venue }
 
 const keys: List<Str> = ["bar", "position", "circuit", "pan", "tilt", "bolted"]
@@ -67,7 +67,7 @@ pub fn read_rig(text: Str, venue: Venue) -> Rig {
 
     rig[position] = hung
     lamp = venue.lamps[hung.lamp]
-    if hung.is_bolted and bolted_count(rig, hung.lamp) > lamp.count {
+    if hung.is_bolted and fixed_count(rig, hung.lamp) > lamp.count {
       fail entry.mistake("more of `{lamp.name}` are bolted than its count of {lamp.count}")
     }
   }

@@ -1,10 +1,11 @@
 // Venues for the tests of several modules.
 import random
+import ./optics { cone_along }
 import ./plot { Kept, Light, Plot }
 import ./beam { Aim }
 import ./rig_file { read_rig }
 import ./search { rehang }
-import ./rig { Angles, Hung, Rig, angles_of, bare_rig, bolted_count }
+import ./rig { Angles, Hung, Rig, angles_of, bare_rig, fixed_count }
 import ./venue { Side, Venue }
 import ./venue_file { read_venue }
 
@@ -131,11 +132,42 @@ pub fn any_rig(venue: Venue, edit rng: random.Rng, bolt_chance: F64 = 0.25) -> R
     }
 
     hung.is_bolted =
-      rng.chance(bolt_chance) and bolted_count(rig, hung.lamp) < venue.lamps[hung.lamp].count
+      rng.chance(bolt_chance) and fixed_count(rig, hung.lamp) < venue.lamps[hung.lamp].count
     rig[index] = hung
   }
 
   rig
+}
+
+// Like `any_rig`, but some of the lamps that could be kept are.
+pub fn any_rig_with_kept(venue: Venue, edit rng: random.Rng) -> Rig {
+  var rig = any_rig(venue, edit rng, bolt_chance: 0.15)
+  var watts_left = venue.circuits.map(circuit => Int(circuit.watts))
+  for index, position in venue.positions {
+    hung = rig[index] else continue
+    (some(circuit), some(angles)) = (hung.circuit, hung.angles) else continue
+    lamp = venue.lamps[hung.lamp]
+    cone = cone_along(position.at, angles, lamp.beam)
+    could_be_kept = (hung.is_bolted or fixed_count(rig, hung.lamp) < lamp.count)
+      and venue.circuits[circuit].bars.has(position.bar)
+      and lamp.watts <= watts_left[circuit]
+      and venue.screens.all(screen => cone.degrees_from_screen(screen) > 0.01)
+    if not (could_be_kept and rng.chance(0.6)) { continue }
+
+    rig[index] = Hung { ..hung, is_kept: true }
+    watts_left[circuit] -= lamp.watts
+  }
+
+  rig
+}
+
+test "most of those rigs have a kept lamp, and some have one that's bolted too" {
+  var rng = random.new(1)
+  rigs = List.filled_by(100, seed => any_rig_with_kept(cramped(seed), edit rng))
+  expect rigs.count(rig => rig.any(place => place?.is_kept == true)) >= 50
+  expect rigs.count(
+    rig => rig.any(place => place is some(hung) and hung.is_kept and hung.is_bolted)
+  ) >= 10
 }
 
 // Two Pins are idle, of which one has an unknown aim, and two Pars light the Pulpit.

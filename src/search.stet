@@ -8,7 +8,7 @@ import random { Rng }
 import ./choices { Choice, choices_from }
 import ./draft { Draft, Packing, Slot, slot_of, spot_of }
 import ./plot { Plot }
-import ./rig { Rig, bare_rig }
+import ./rig { Rig, bare_rig, kept_watts }
 import ./venue { Side, Venue }
 import ./work { Work }
 
@@ -51,11 +51,11 @@ data Score {
 Score is Ordered
 
 type Search {
-  venue: read Venue,
+  venue: read Venue,  // Its circuits have just the watts that the kept lamps leave.
   rig: read Rig,
   choices: List<List<Choice>>,  // For each slot, in the order that the goal prefers.
   goal: Goal = :most_pairs,
-  saves_work: Bool = false,  // Until this is set, only the rig's bolts count.
+  saves_work: Bool = false,  // Until this is set, only the rig's bolted and kept lamps count.
 }
 
 pub fn plan(venue: Venue) -> Plot {
@@ -67,7 +67,7 @@ pub fn plan(venue: Venue) -> Plot {
   search.start_afresh().to_plot(venue, rig)
 }
 
-// Finds a plot that keeps the rig's bolted lamps, and takes no notice of its others.
+// Finds a plot that allows for the rig's bolted and kept lamps, and takes no notice of its others.
 fn Search.start_afresh(edit self) -> Draft {
   var draft = Draft(@venue, @rig), rng = random.new(1)
   for goal in [Goal.most_pairs, :most_sides, :best_looks] {

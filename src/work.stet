@@ -2,7 +2,7 @@
 import ./beam { Beam }
 import ./glare
 import ./plot { Light, Plot, beam_of }
-import ./rig { Angles, Hung, Rig, angles_of, bolted_kind, in_degrees }
+import ./rig { Angles, Hung, Rig, angles_of, bolted_kind, in_degrees, kept_lamp }
 import ./venue { Screen }
 
 // In degrees. The extra billionth is for rounding, so that 45.01 is within 0.01 of 45.
@@ -22,6 +22,9 @@ pub type Work { pub readonly before: Rig, pub readonly after: Rig }
   // A bolted lamp is still there and still bolted, and no other becomes so.
   claim every position, place in @before { bolted_kind(@after[position]) == bolted_kind(place) }
 
+  // A kept lamp is just as it was, and no other becomes kept.
+  claim every position, place in @before { kept_lamp(@after[position]) == kept_lamp(place) }
+
 pub fn Work.new(take before: Rig, plot: Plot) -> Work {
   require before.size == plot.venue.positions.size
   claim result.before == old before
@@ -33,6 +36,10 @@ pub fn Work.new(take before: Rig, plot: Plot) -> Work {
   for position, place in before {
     if bolted_kind(after[position]) != bolted_kind(place) {
       panic("the search proposed a plot that doesn't keep to the bolts")
+    }
+
+    if kept_lamp(after[position]) != kept_lamp(place) {
+      panic("the search proposed a plot that changes a kept lamp")
     }
   }
 
@@ -50,7 +57,17 @@ spec fn is_as_plotted(place: Hung?, plot: Plot, position: Int) -> Bool {
         place is some(hung) and hung.lamp == idle.lamp and hung.circuit is none
       }
     })
+    and (every kept in plot.kept {
+      if kept.position == position {
+        place is some(hung)
+          and hung.lamp == kept.lamp
+          and hung.circuit == kept.circuit
+          and hung.angles == kept.angles
+          and hung.is_kept
+      }
+    })
     and (place is none
+      or (any kept in plot.kept { kept.position == position })
       or (any light in plot.lights { light.position == position })
       or (any idle in plot.idle { idle.position == position }))
 }
@@ -59,6 +76,17 @@ spec fn is_as_plotted(place: Hung?, plot: Plot, position: Int) -> Bool {
 fn outcome(before: Hung?, plot: Plot, position: Int) -> Hung? {
   if plot.idle.first_where(idle => idle.position == position) is some(idle) {
     return Hung { lamp: idle.lamp, angles: idle.angles, is_bolted: true }
+  }
+
+  if plot.kept.first_where(kept => kept.position == position) is some(kept) {
+    is_bolted = bolted_kind(before) is not none
+    return Hung {
+      lamp: kept.lamp,
+      circuit: kept.circuit,
+      angles: kept.angles,
+      is_bolted,
+      is_kept: true,
+    }
   }
 
   light = try plot.lights.first_where(each => each.position == position)
@@ -93,6 +121,9 @@ pub fn Work.jobs(self, position: Size) -> List<Job> {
   // A bolted lamp never comes down.
   claim if bolted_kind(@before[position]) is not none { not result.has(:take_down) }
 
+  // A kept lamp is never taken down, re-aimed or replugged.
+  claim if kept_lamp(@before[position]) is not none { result == [:leave] }
+
   // No job is needless.
   claim if @before[position] is some(had)
       and @after[position] is some(wanted)
@@ -118,16 +149,16 @@ pub fn Work.jobs(self, position: Size) -> List<Job> {
   }
 }
 
-// Whether a crew that does just these jobs turns `before` into `wanted`. It can't bolt a lamp, hang
-// one where there's another, or do anything to one that isn't there.
+// Whether a crew that does just these jobs turns `before` into `wanted`. It can't bolt or keep a
+// lamp, hang one where there's another, or do anything to one that isn't there.
 spec fn leads_to(jobs: [Job], before: Hung?, wanted: Hung?) -> Bool {
   if jobs.has(:take_down) and before is none { return false }
 
-  kept = if jobs.has(:take_down) { none } else { before }
-  hung = kept else {
+  staying = if jobs.has(:take_down) { none } else { before }
+  hung = staying else {
     return not (jobs.has(:re_aim) or jobs.has(:replug) or jobs.has(:leave))
       and if jobs.has(:hang) {
-        wanted is some(fresh) and not fresh.is_bolted
+        wanted is some(fresh) and not fresh.is_bolted and not fresh.is_kept
       } else {
         wanted is none
       }
