@@ -7,7 +7,7 @@ import ./plot { Light, Plot, beam_of }
 import ./rig { Hung }
 import ./sheet { Font, Sheet, inner_width, margin }
 import ./space { Point, Unit, in_units }
-import ./symbols { draw_empty_position, draw_idle_lamp, draw_lamp }
+import ./symbols { draw_empty_position, draw_idle_lamp, draw_kept_lamp, draw_lamp }
 import ./venue { Lamp, Venue }
 import ./work { Job, Work }
 
@@ -122,6 +122,9 @@ fn draw_bar(edit sheet: Sheet, plot: Plot, bar_index: Size, positions: [Size]) {
       draw_lamp(edit sheet, center, heading, light.side, position.number)
     } else if plot.idle.first_where(idle => idle.position == index) is some(idle) {
       draw_idle_lamp(edit sheet, center, turned(idle.direction().xy(), along), position.number)
+    } else if plot.kept.first_where(kept => kept.position == index) is some(kept) {
+      heading = turned(kept.angles.direction().xy(), along)
+      draw_kept_lamp(edit sheet, center, heading, position.number)
     } else {
       draw_empty_position(edit sheet, center)
       if positions.size > 40 { continue }  // The numbers would run together.
@@ -185,7 +188,7 @@ fn table_rows(plot: Plot, position: Size, work: Work?) -> List<Row> {
     (before, after, jobs) = (rehang.before[position], rehang.after[position], rehang.jobs(position))
     if jobs.has(:take_down) {
       hung = before else panic("what comes down was up")
-      cells = Column.all.map(column => dark_cell(venue, position, hung, none, column))
+      cells = Column.all.map(column => unaimed_cell(venue, position, hung, none, column))
       rows.push(Row { cells, job: instruction(venue, :take_down, before, after) })
     }
 
@@ -201,7 +204,13 @@ fn table_rows(plot: Plot, position: Size, work: Work?) -> List<Row> {
 
   if plot.idle.first_where(idle => idle.position == position) is some(idle) {
     hung = Hung { lamp: idle.lamp, is_bolted: true }
-    cells = Column.all.map(column => dark_cell(venue, position, hung, idle.lamp_number, column))
+    cells = Column.all.map(column => unaimed_cell(venue, position, hung, idle.lamp_number, column))
+    rows.push(Row { cells, job })
+  }
+
+  if plot.kept.first_where(kept => kept.position == position) is some(kept) {
+    hung = Hung { lamp: kept.lamp, circuit: kept.circuit, is_kept: true }
+    cells = Column.all.map(column => unaimed_cell(venue, position, hung, kept.lamp_number, column))
     rows.push(Row { cells, job })
   }
 
@@ -228,13 +237,21 @@ fn circuit_name(venue: Venue, place: Hung?) -> Text? {
   venue.circuits[try hung.circuit].name
 }
 
-// A cell for a lamp that comes down or is idle. One that comes down has no number.
-fn dark_cell(venue: Venue, position: Size, hung: Hung, lamp_number: Size?, column: Column) -> Cell {
+// A cell for a lamp that lights no spot. One that comes down has no number.
+fn unaimed_cell(
+  venue: Venue,
+  position: Size,
+  hung: Hung,
+  lamp_number: Size?,
+  column: Column,
+) -> Cell {
   match column {
     :position => position_cell(venue, position)
     :lamp => lamp_cell(venue.lamps[hung.lamp], lamp_number)
     :circuit => Cell { text: circuit_name(venue, hung) else "unplugged" }
-    :spot => if hung.is_bolted {
+    :spot => if hung.is_kept {
+      Cell { text: "leave its aim", detail: "kept, and stays on" }
+    } else if hung.is_bolted {
       Cell { text: "nobody", detail: "bolted, and idle" }
     } else {
       Cell { text: "" }

@@ -282,8 +282,19 @@ test "a rehang's card gives every lamp's job" {
   expect not texts(draw_card(plot, 0)).has(order_of_work)
 }
 
+test "a kept lamp's row gives its number and circuit, and no angles to set" {
+  svg = draw_card(samples.with_kept_lamp(), 0)
+  row = rows_of(svg).last() else panic("no rows")
+  expect row.keys() == ["Position", "Lamp", "Circuit", "Aim at"]
+  expect row.values().map(cell => cell[0]) == ["7", "Pin #3", "A", "leave its aim"]
+
+  [kept] = drawing.lamps(shapes(svg)).filter(lamp => lamp.side == "kept") else panic("not one")
+  expect kept.number == "7"
+  expect drawing.are_near([kept.heading.normalize_or_zero()], [vec2(-0.5, -0.866)])
+}
+
 // A row as the crew reads it. The job is the first thing that's written under "Position".
-data Task { job: Text, position: Size, lamp: Size, circuit: Size?, spot: Size? }
+data Task { job: Text, position: Size, lamp: Size, circuit: Size?, spot: Size?, says_kept: Bool }
 
 fn tasks_on(svg: Str, venue: Venue, bar: Int) -> List<Task> {
   rows_of(svg).map(row => Task {
@@ -295,6 +306,7 @@ fn tasks_on(svg: Str, venue: Venue, bar: Int) -> List<Task> {
       else panic("no such lamp"),
     circuit: venue.circuits.find_where(circuit => circuit.name == row["Circuit"][0]),
     spot: venue.spots.find_where(spot => row.get("Aim at") is some(cell) and cell[0] == spot.name),
+    says_kept: row.get("Aim at") is some(cell) and cell.has("kept, and stays on"),
   })
 }
 
@@ -347,7 +359,16 @@ fn follow(tasks: [Task], venue: Venue, take start: Rig) -> Rig {
 test "doing just what the cards say turns any rig into the one that's saved" (seed: u32) {
   var rng = random.new(seed)
   venue = if seed % 2 == 0 { samples.cramped(seed) } else { samples.irregular(edit rng) }
-  rig = samples.any_rig(venue, edit rng)
+  check_cards(venue, samples.any_rig(venue, edit rng))
+}
+
+test "that goes for kept lamps too, whose rows say so and always say to leave them" (seed: u32) {
+  var rng = random.new(seed)
+  venue = if seed % 2 == 0 { samples.cramped(seed) } else { samples.irregular(edit rng) }
+  check_cards(venue, samples.any_rig_with_kept(venue, edit rng))
+}
+
+fn check_cards(venue: Venue, rig: Rig) {
   plot = rehang(venue, rig)
   work = Work(rig, plot)
 
@@ -362,6 +383,12 @@ test "doing just what the cards say turns any rig into the one that's saved" (se
   }
 
   expect follow(tasks, venue, rig) == work.after
+  for task in tasks {
+    expect task.says_kept == (rig[task.position]?.is_kept == true)
+    if task.says_kept {
+      expect task.job == "Leave as it is." and task.circuit == rig[task.position]?.circuit
+    }
+  }
 
   // No lamp goes without a row, and the summary counts what the cards say.
   expect tasks.count(task => not task.job.starts_with("Hang"))

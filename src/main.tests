@@ -151,7 +151,11 @@ test "whatever things are named, no text runs into the next or off its page" (se
 
   rig = samples.any_rig(venue, edit rng)
   rehung = rehang(venue, rig)
-  for page in draw_pages(plan(venue)) + draw_pages(rehung, Work(rig, rehung)) {
+  with_kept = samples.any_rig_with_kept(venue, edit rng)
+  around_kept = rehang(venue, with_kept)
+  for page in draw_pages(plan(venue))
+      + draw_pages(rehung, Work(rig, rehung))
+      + draw_pages(around_kept, Work(with_kept, around_kept)) {
     expect drawing.overrunning_texts(page.contents) == []
   }
 }
