@@ -369,3 +369,93 @@ test "a rig that exceeds a count is mended" with scenarios {
     Work: 1 to take down, 1 to hang, 0 to re-aim, 1 to replug, 2 to leave.
     """)
 }
+
+test "the lamp on the wall cross is kept, from one rehang to the next" with scenarios {
+  venue = """
+    lamp Profile: beam 26, watts 575, count 4
+    lamp Pin: beam 10, watts 150, count 2
+    circuit A: watts 2400
+    screen Lyrics: from -15 19, to -9 19, bottom 10, top 16
+    spot Pulpit: at 0 0
+    """
+  rig = """
+    hung Profile: bar Front, position 2, circuit A, pan 45.00, tilt 41.47
+    # The cross on the back wall.
+    hung Pin: bar Front, position 4, circuit A, pan 0.00, tilt 8.00, kept
+    hung Pin: bar Front, position 5, circuit A, pan 10.00, tilt 8.00
+    hung Profile: bar Front, position 6, circuit A, pan -45.00, tilt 41.47
+    """
+  with_venue(room + venue, () => {
+    write_file("up.txt", rig)
+    lit = "1 of 1 spot lit from both sides, with 2 lamps.\nCircuit A: 1300 of 2400 W\n"
+    expect run_command("venue.txt lent --from up.txt") == CommandResult {
+      stdout: lit + "Work: 1 to take down, 0 to hang, 0 to re-aim, 0 to replug, 3 to leave.\n",
+    }
+
+    expect run_command("venue.txt easter --from lent/rig.txt") == CommandResult {
+      stdout: lit + "Work: 0 to take down, 0 to hang, 0 to re-aim, 0 to replug, 3 to leave.\n",
+    }
+
+    expect (read_file("easter/rig.txt") else "").lines().has(rig.lines()[2])
+    expect (read_file("easter/card-1.svg") else "").contains(">kept, and stays on<")
+  })
+}
+
+fn profiles(count: Int) -> Text {
+  "lamp Profile: beam 26, watts 575, count {count}\ncircuit A: watts 2400\n"
+}
+
+test "a kept lamp doesn't light a spot, even if it points at one" with scenarios {
+  rig = "hung Profile: bar Front, position 2, circuit A, pan 45.00, tilt 41.47, kept"
+  expect_rehang(profiles(3) + "spot Pulpit: at 0 0", rig, """
+    1 of 1 spot lit from both sides, with 2 lamps.
+    Circuit A: 1725 of 2400 W
+    Work: 0 to take down, 2 to hang, 0 to re-aim, 0 to replug, 1 to leave.
+    """)
+}
+
+test "a kept lamp is in use" with scenarios {
+  rig = """
+    hung Profile: bar Front, position 4, circuit A, pan 0.00, tilt 20.00, bolted, kept
+    hung Profile: bar Front, position 6, circuit A, pan -45.00, tilt 41.47
+    """
+  expect_rehang(profiles(2) + "spot Pulpit: at 0 0", rig, """
+    0 of 1 spot lit from both sides, with 1 lamp.
+    Pulpit: No light from the left: the lamps that would do are in use.
+    Circuit A: 1150 of 2400 W
+    Work: 0 to take down, 0 to hang, 0 to re-aim, 0 to replug, 2 to leave.
+    """)
+}
+
+test "a kept lamp's position is taken" with scenarios {
+  rig = "hung Profile: bar Front, position 1, kept, circuit A, pan -20.00, tilt 5.00"
+  expect_rehang(profiles(3) + "spot Piano: at -10 0", rig, """
+    0 of 1 spot lit from both sides, with 1 lamp.
+    Piano: No light from the left: the positions that would do are taken.
+    Circuit A: 1150 of 2400 W
+    Work: 0 to take down, 1 to hang, 0 to re-aim, 0 to replug, 1 to leave.
+    """)
+}
+
+test "a lamp that can't be kept gives 1, and nothing is saved" with scenarios {
+  no_aim = """
+    # We never wrote down its aim.
+    hung Profile: bar Front, position 4, circuit A, kept
+    """
+  too_many = """
+    hung Profile: bar Front, position 1, bolted
+    hung Profile: bar Front, position 4, circuit A, pan 0.00, tilt 20.00, kept
+    hung Profile: bar Front, position 7, circuit A, pan 15.00, tilt 20.00, kept
+    """
+  (count, rig, why) = each(
+    (3, no_aim, "line 2: a kept lamp needs `circuit`, `pan` and `tilt`"),
+    (2, too_many, "line 3: more of `Profile` are bolted or kept than its count of 2"),
+  )
+
+  with_venue(room + profiles(count) + "spot Pulpit: at 0 0", () => {
+    write_file("up.txt", rig)
+    expect run_command("venue.txt out --from up.txt")
+      == CommandResult { exit_code: 1, stderr: "lightplot: rig {why}\n" }
+    expect read_file("out/plan.svg") is none and read_file("out/rig.txt") is none
+  })
+}

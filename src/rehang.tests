@@ -1,8 +1,8 @@
 import random
-import ./optics { Cone, cone_of }
+import ./optics { Cone, cone_along, cone_of }
 import ./plot { Light, Plot }
 import ./rig { Hung, Rig, bare_rig }
-import ./rig_file { read_rig }
+import ./rig_file { read_rig, write_rig }
 import ./samples
 import ./search { plan, rehang }
 import ./shortfall { shortfalls }
@@ -221,6 +221,34 @@ test "a kept lamp is left as it was, lights no spot, and is kept again next time
 
   expect plot.kept.size == rig.count(place => place?.is_kept == true)
   check_own_rig(venue, rig)
+}
+
+// These lamps are marked with no regard for the rules, so many of the rigs are refused.
+test "whatever is marked kept, a rig that's accepted leaves the screens dark and the fuses whole" (
+  seed: u32,
+) {
+  var rng = random.new(seed)
+  venue = any_venue(seed, edit rng)
+  var marked = samples.any_rig(venue, edit rng)
+  for edit place in marked {
+    if edit place is some(hung) {
+      hung.is_kept = hung.angles is not none and hung.circuit is not none and rng.chance(0.3)
+    }
+  }
+
+  rig = read_rig(write_rig(venue, marked), venue) catch _ { return }
+  var loads = List.filled(venue.circuits.size, 0)
+  for position, place in Work(rig, rehang(venue, rig)).after {
+    hung = place else continue
+    (some(circuit), some(angles)) = (hung.circuit, hung.angles) else continue
+    lamp = venue.lamps[hung.lamp]
+    loads[circuit] += lamp.watts
+    expect loads[circuit] <= venue.circuits[circuit].watts
+    if not hung.is_kept { continue }
+
+    cone = cone_along(venue.positions[position].at, angles, lamp.beam)
+    expect venue.screens.all(screen => cone.degrees_from_screen(screen) > 0.0)
+  }
 }
 
 fn check_own_rig(venue: Venue, first: Rig) {

@@ -6,10 +6,11 @@
 // field a colon stands for a comma.
 import unicode
 import ./entry { Entry, read_entries }
-import ./rig { Angles, Hung, Rig, bare_rig, fixed_count, in_degrees, to_hundredths }
+import ./glare
+import ./rig { Angles, Hung, Rig, bare_rig, fixed_count, in_degrees, kept_watts, to_hundredths }
 import ./venue { Venue }
 
-const keys: List<Str> = ["bar", "position", "circuit", "pan", "tilt", "bolted"]
+const keys: List<Str> = ["bar", "position", "circuit", "pan", "tilt", "bolted", "kept"]
 
 pub fn write_rig(venue: Venue, rig: Rig) -> Text {
   var text = ""
@@ -26,7 +27,9 @@ pub fn write_rig(venue: Venue, rig: Rig) -> Text {
       text += ", tilt {in_degrees(angles.tilt).to_fixed(2)}"
     }
 
-    text += if hung.is_bolted { ", bolted\n" } else { "\n" }
+    if hung.is_bolted { text += ", bolted" }
+    if hung.is_kept { text += ", kept" }
+    text += "\n"
   }
 
   text
@@ -37,7 +40,7 @@ fn write_name(name: Str) -> Text {
   var text = ""
   for index, piece in name.split(',').list() {
     if index > 0 {
-      text += if looks_like_field(piece) { ":" } else { "," }
+      text += if ends_name(piece) { ":" } else { "," }
     }
 
     text += piece
@@ -49,6 +52,9 @@ fn write_name(name: Str) -> Text {
 fn key_of(piece: Str) -> Str { piece.trim().cut(' ').0 }
 
 fn looks_like_field(piece: Str) -> Bool { piece.is_blank() or keys.has(key_of(piece)) }
+
+// Rigs that were saved before `kept` was a field can have it in a name, as in `circuit A, kept`.
+fn ends_name(piece: Str) -> Bool { looks_like_field(piece) and key_of(piece) != "kept" }
 
 pub fn read_rig(text: Str, venue: Venue) -> Rig {
   var rig = bare_rig(venue), lines = Map<Size, Int>()
@@ -66,13 +72,47 @@ pub fn read_rig(text: Str, venue: Venue) -> Rig {
     }
 
     rig[position] = hung
-    lamp = venue.lamps[hung.lamp]
-    if hung.is_bolted and fixed_count(rig, hung.lamp) > lamp.count {
-      fail entry.mistake("more of `{lamp.name}` are bolted than its count of {lamp.count}")
-    }
+    if hung.is_fixed() { check_count(entry, venue, rig, hung.lamp) }
+    if hung.is_kept { check_kept(entry, venue, rig, position, hung) }
   }
 
   rig
+}
+
+fn check_count(entry: Entry, venue: Venue, rig: Rig, kind: Size) {
+  lamp = venue.lamps[kind]
+  if fixed_count(rig, kind) <= lamp.count { return }
+
+  has_kept = rig.any(place => place is some(hung) and hung.is_kept and hung.lamp == kind)
+  marks = if has_kept { "bolted or kept" } else { "bolted" }
+  fail entry.mistake("more of `{lamp.name}` are {marks} than its count of {lamp.count}")
+}
+
+// A rehang can't mend a kept lamp, so it has to follow the rules about power and screens already.
+// `rig` has this lamp and those on earlier lines.
+fn check_kept(entry: Entry, venue: Venue, rig: Rig, index: Size, hung: Hung) {
+  (some(plugged_into), some(angles)) = (hung.circuit, hung.angles)
+    else fail entry.mistake("a kept lamp needs `circuit`, `pan` and `tilt`")
+
+  position = venue.positions[index]
+  circuit = venue.circuits[plugged_into]
+  if not circuit.bars.has(position.bar) {
+    bar = venue.bars[position.bar]
+    fail entry.mistake("this kept lamp's circuit `{circuit.name}` doesn't reach `{bar.name}`")
+  }
+
+  watts = kept_watts(venue, rig, plugged_into)
+  if watts > circuit.watts {
+    fail entry.mistake(
+      "the kept lamps on circuit `{circuit.name}` draw {watts} W, and it has {circuit.watts} W"
+    )
+  }
+
+  for screen in venue.screens {
+    if not glare.misses_along(position.at, angles.axis(), venue.lamps[hung.lamp].beam, screen) {
+      fail entry.mistake("this kept lamp's beam hits the screen `{screen.name}`")
+    }
+  }
 }
 
 fn hide_commas_in_names(body: Str, venue: Venue) -> Text {
@@ -88,6 +128,7 @@ fn hide_commas_in_names(body: Str, venue: Venue) -> Text {
 }
 
 // A name ends at the next thing that looks like a field, unless the venue has only a longer one.
+// It ends at `kept` only if no name goes on through that word.
 fn pieces_in_field(pieces: [Str], venue: Venue) -> Size {
   key = key_of(pieces[0])
   names = match key {
@@ -99,10 +140,14 @@ fn pieces_in_field(pieces: [Str], venue: Venue) -> Size {
   ends = List
     .filled_by(pieces.size, index => index + 1)
     .filter(end => end == pieces.size or looks_like_field(pieces[end]))
-  ends.first_where(end => {
+  known = ends.filter(end => {
     name = pieces[..end].join(",").trim().trim_prefix(key).replace(":", ",")
     find_name(names, name) is not none
-  }) else ends[0]
+  })
+
+  known.first_where(end => end == pieces.size or ends_name(pieces[end]))
+    else known.last()
+    else ends[0]
 }
 
 fn read_hung(entry: Entry, venue: Venue) -> Hung {
@@ -115,12 +160,15 @@ fn read_hung(entry: Entry, venue: Venue) -> Hung {
     hung.angles = Angles { pan: read_angle(entry, "pan"), tilt: read_angle(entry, "tilt") }
   }
 
-  hung.is_bolted = entry.has("bolted")
-  if hung.is_bolted and not entry.value("bolted").is_empty() {
-    fail entry.mistake("expected nothing after `bolted`")
-  }
-
+  hung.is_bolted = read_mark(entry, "bolted")
+  hung.is_kept = read_mark(entry, "kept")
   hung
+}
+
+fn read_mark(entry: Entry, key: Str) -> Bool {
+  if not entry.has(key) { return false }
+  if not entry.value(key).is_empty() { fail entry.mistake("expected nothing after `{key}`") }
+  true
 }
 
 fn read_position(entry: Entry, venue: Venue) -> Size {

@@ -48,8 +48,9 @@ test "a rig that's written by hand can have comments, any order, any case and fi
   )
 }
 
-fn mistake_in(text: Str) -> Text {
-  _ = read_rig(text, read_venue(chapel)) catch e { return "{e}" }
+// `more` is added to the venue.
+fn mistake_in(text: Str, more: Str = "") -> Text {
+  _ = read_rig(text, read_venue(chapel + more)) catch e { return "{e}" }
   "none"
 }
 
@@ -66,9 +67,10 @@ test "a malformed line is refused" {
     ("hung Pin: bar Back, position 1, pan 3, tilt 1e300", "`tilt` has to be a number of degrees"),
     ("hung Pin: bar Back, position 1, circuit A, circuit B", "`circuit` is given twice"),
     ("hung Pin: bar Back, position 1, bolted no", "expected nothing after `bolted`"),
+    ("hung Pin: bar Back, position 1, kept no", "expected nothing after `kept`"),
     (
       "hung Pin: bar Back, position 1, boltd",
-      "a hung lamp has no `boltd`, only bar, position, circuit, pan, tilt, bolted",
+      "a hung lamp has no `boltd`, only bar, position, circuit, pan, tilt, bolted, kept",
     ),
   )
 
@@ -93,11 +95,72 @@ test "a position holds one lamp, and only bolted lamps have to be within their c
     == "line 2: more of `Pin` are bolted than its count of 1"
 }
 
+const kept_pin = "hung Pin: bar Back, position 1, circuit B, pan 0.00, tilt 8.00"
+
+test "a kept lamp is saved with the marks that it had, wherever they were written" {
+  venue = read_venue(chapel)
+  (line, marks) = each(
+    ("{kept_pin}, kept", "kept"),
+    ("{kept_pin}, kept, bolted", "bolted, kept"),
+    ("hung Pin: bar Back, kept, position 1, circuit B, pan 0, tilt 8", "kept"),
+    ("hung Pin: bar Back, position 1, pan 0, tilt 8, circuit B, kept", "kept"),
+  )
+
+  expect write_rig(venue, read_rig(line, venue)) == "{kept_pin}, {marks}\n"
+}
+
+test "a kept lamp needs a circuit that reaches it, and both angles" {
+  lamp = "hung Pin: bar Front pipe, position 1, kept"
+  expect mistake_in(lamp + each("", ", circuit A", ", pan 0, tilt 8"))
+    == "line 1: a kept lamp needs `circuit`, `pan` and `tilt`"
+  expect mistake_in("{lamp}, circuit B, pan 0, tilt 8")
+    == "line 1: this kept lamp's circuit `B` doesn't reach `Front pipe`"
+}
+
+test "bolted and kept lamps share their count, and one that's both is counted once" {
+  other = "hung Pin: bar Back, position 2"
+  expect mistake_in("{kept_pin}, bolted, kept\n{other}") == "none"
+  expect mistake_in(each("{kept_pin}, kept\n{other}, bolted", "{other}, bolted\n{kept_pin}, kept"))
+    == "line 2: more of `Pin` are bolted or kept than its count of 1"
+}
+
+test "kept lamps can fill a circuit exactly, and no further" {
+  kept = "circuit C, pan 0, tilt 8, kept"
+  rig = """
+    hung Profile 26: bar Front pipe, position 1, circuit C, bolted
+    hung Pin: bar Back, position 1, {kept}
+    hung Profile 26: bar Back, position 2, {kept}
+    """
+  expect mistake_in(rig, more: "circuit C: watts 625") == "none"
+  expect mistake_in(rig, more: "circuit C: watts 624")
+    == "line 3: the kept lamps on circuit `C` draw 625 W, and it has 624 W"
+}
+
+test "a lamp can't be kept if even the edge of its beam is on a screen" {
+  // The screen's top is level with the lamp, whose beam is 5° wide.
+  screen = "screen Words: from -20 19, to -10 19, bottom 10, top 18"
+  lamp = "hung Pin: bar Back, position 1, circuit A, pan 0"
+  expect mistake_in("{lamp}, tilt {each("8", "-2.5")}, kept", more: screen)
+    == "line 1: this kept lamp's beam hits the screen `Words`"
+  expect mistake_in("{lamp}, {each("tilt -2.51, kept", "tilt 8, bolted")}", more: screen) == "none"
+}
+
+test "a name with `kept` in it is read and saved as it was before that was a field" {
+  name = each("A, kept", "A, kept for the band")
+  venue = read_venue(chapel + "circuit {name}: watts 99")
+  line = "hung Pin: bar Front pipe, position 1, circuit {name}, pan 0.00, tilt 8.00"
+  hung = Hung { lamp: 1, circuit: 2, angles: Angles { pan: 0, tilt: 800 } }
+  expect read_rig(line, venue)[0] == hung and write_rig(venue, read_rig(line, venue)) == "{line}\n"
+  expect read_rig(each("{line}, kept", line.replace(", pan", ", kept, pan")), venue)[0]
+    == Hung { ..hung, is_kept: true }
+}
+
 test "any rig reads back" (seed: u32) {
   var rng = random.new(seed)
   venue = samples.irregular(edit rng)
-  rig = samples.any_rig(venue, edit rng)
-  expect read_rig(write_rig(venue, rig), venue) == rig
+  for rig in [samples.any_rig(venue, edit rng), samples.any_rig_with_kept(venue, edit rng)] {
+    expect read_rig(write_rig(venue, rig), venue) == rig
+  }
 }
 
 test "a name with commas can be written just as the venue has it" {
@@ -138,6 +201,7 @@ fn confusing_names(edit rng: random.Rng, count: Size) -> List<Text> {
     ", circuit A",
     ",bolted",
     ", bolted",
+    ", kept",
     ", pan 1.00, tilt 2.00",
     ", circuit",
   ]
@@ -159,6 +223,7 @@ test "a rig reads back whatever things are named" (seed: u32) {
   }
 
   venue = read_venue(text)
-  rig = samples.any_rig(venue, edit rng)
-  expect read_rig(write_rig(venue, rig), venue) == rig
+  for rig in [samples.any_rig(venue, edit rng), samples.any_rig_with_kept(venue, edit rng)] {
+    expect read_rig(write_rig(venue, rig), venue) == rig
+  }
 }
