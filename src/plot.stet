@@ -296,7 +296,11 @@ pub fn Plot.keep(edit self, kept: Kept) -> Bool {
   position = @venue.positions[kept.position]
   lamp = @venue.lamps[kept.lamp]
   axis = kept.angles.axis()
-  for screen in @venue.screens {
+  for at, screen in @venue.screens {
+    invariant every passed in @venue.screens[..at] {
+      glare.misses_along(position.at, axis, lamp.beam, passed)
+    }
+
     if not glare.misses_along(position.at, axis, lamp.beam, screen) { return false }
   }
 
