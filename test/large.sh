@@ -34,3 +34,10 @@ test $((lit + named)) -eq "$spots"
 "$PROGRAM" venue.txt again --from plot/rig.txt > out
 test "$(tail -n 1 out)" = 'Work: 0 to take down, 0 to hang, 0 to re-aim, 0 to replug, 226 to leave.'
 cmp plot/rig.txt again/rig.txt
+
+# With every lamp kept, nothing is touched and they count for no spot.
+sed 's/$/, kept/' plot/rig.txt > kept.txt
+"$PROGRAM" venue.txt kept --from kept.txt > out
+test "$(awk 'NR == 1 { print $1 }' out)" -eq 0
+test "$(grep -cxFf kept.txt kept/rig.txt)" -eq 226
+test "$(cat kept/card-*.svg | grep -c '>kept, and stays on<')" -eq 226
