@@ -68,8 +68,8 @@
   its angles are the nearest hundredths already.
 - A lamp that isn't re-aimed is saved with the angles that it had. Finer angles in RIG are rounded
   to hundredths as they're read, and a pan isn't wrapped, so 315 isn't taken for -45.
-- A bolted lamp uses one of its kind's `count`. If it lights no spot, it's idle: it keeps its aim
-  and ends up unplugged, which counts as a replug if it was plugged in.
+- A bolted lamp uses one of its kind's `count`. If it lights no spot and isn't kept, it's idle: it
+  keeps its aim and ends up unplugged, which counts as a replug if it was plugged in.
 - In a short spot's reason, a position that's bolted to another kind is "taken", and a lamp that's
   bolted somewhere else is "in use".
 - Idle lamps are gray on the side view and the cards too, and count in the plan's "3 of 4 hung".

@@ -71,6 +71,19 @@ Leave out `circuit` if the lamp is unplugged, and both angles if its aim is unkn
 is leftward, and tilt is down from level. A `bolted` lamp never comes down. If it lights nobody,
 it's idle: it's unplugged, drawn in gray and not counted in the first line.
 
+Mark a lamp `kept` if it's on something other than a face, such as the wall cross or a banner:
+
+    hung Pin: bar Front pipe, position 5, circuit A, pan 0.00, tilt 8.00, kept
+
+It stays on, at its position, on its circuit and with its aim, whether or not it's `bolted` too. It
+uses one of its kind's `count`, and its watts are in its circuit's total. It never counts as
+lighting a spot, and isn't counted in the first line. It's drawn in white on a black square, with no
+pool, and its card says that it's kept.
+
+Nothing about a kept lamp is mended, so it's a mistake in the rig if one lacks a circuit or an angle,
+hits a screen, or is on a circuit that doesn't reach it. So is keeping more watts than a circuit
+has, or keeping and bolting more lamps than a `count`.
+
 A name can have commas, as in `circuit A, stage left`. Where one would seem to end the name, rig.txt
 has a colon in its place, so the circuit `A, bar 2` is saved as `circuit A: bar 2`.
 
@@ -80,13 +93,14 @@ A search proposes the lights, and each is checked as it's added to the plot, on 
 proved that every plot which passes that check follows these rules:
 
 - No lamp is hung twice, no more are hung than the church has, and no two hang in one place. That
-  includes idle lamps.
-- No circuit carries more than its stated wattage, or feeds a bar that it doesn't reach.
-- No point of any screen is inside any beam's cone.
-- Each beam covers its face: it lights all of a disc that's as wide as the spot, centered on the
-  face and turned toward the lamp.
-- Each lamp is above its face, not behind it, and on the side that it's counted for. Its pan and
-  tilt are within the limits in NOTES.md.
+  includes idle and kept lamps.
+- No circuit carries more than its stated wattage, or feeds a bar that it doesn't reach. That
+  includes kept lamps.
+- No point of any screen is inside any beam's cone, a kept lamp's included.
+- Each beam that's for a spot covers its face: it lights all of a disc that's as wide as the spot,
+  centered on the face and turned toward the lamp.
+- Each such lamp is above its face, not behind it, and on the side that it's counted for. Its pan
+  and tilt are within the limits in NOTES.md.
 
 It's also proved that:
 
@@ -100,7 +114,9 @@ It's also proved that:
 - The rig that's to be saved has just the plot's lamps, on the plot's circuits.
 - At each position, the jobs can be done, and turn what was there into just what that rig has. A
   lamp of the right kind isn't taken down, and is re-aimed or replugged only if that rig differs.
-- No job takes down a bolted lamp. That the plot keeps every bolted lamp is checked on every run.
+- No job takes down a bolted lamp. That the plot has every bolted lamp is checked on every run.
+- A kept lamp's only job is "leave", and it lights no spot. That the plot has every kept lamp, with
+  its circuit and aim, and that it's to be saved with the same marks, is checked on every run.
 - Saving removes or replaces a file only after finding that it isn't one of the inputs. That those
   are the venue and RIG is only tested.
 
@@ -109,7 +125,7 @@ The proofs stop at these places, where tests take over:
 - **Trigonometry.** A cone comes from the floating-point sine of the lamp's half angle. It's proved
   to be rounded outward for screens and inward for faces, with a margin. The sine itself is tested
   against a series in whole numbers, at every thousandth of a degree. Working out pan and tilt is
-  only tested.
+  only tested, and so is turning a kept lamp's pan and tilt into its cone's axis.
 - **Beams that are wrongly rejected.** The test for glare is proved never to pass a beam that hits.
   That it passes one that's 0.01° clear is only tested, and NOTES.md has the one exception.
 - **The search.** Nothing proves that it proposes only good lights. If the check refused one, the
@@ -120,12 +136,12 @@ The proofs stop at these places, where tests take over:
   are on the page with nothing over them. With random names, they check that no text runs into the
   next column in Helvetica or Arial.
 - **A rehang's cards.** Tests read them back for random rigs, do just what they say, and compare the
-  result with the rig that's to be saved.
-- **Aiming.** The proofs are about a beam that's centered on the face. A card gives whole degrees,
-  so a lamp that's set by those alone can be 0.7° off, and hit a screen that it clears by less. The
-  angles in rig.txt, and whether a lamp is near enough to them to be left, are only tested.
-- **How much a rehang lights.** Tests show that with nothing bolted it lights as much as a plain
-  run, and that an unchanged venue's own rig needs no work.
+  result with the rig that's to be saved. They check that each kept lamp's row says so.
+- **Aiming.** The proofs are about a spot's beam being centered on the face. A card gives whole
+  degrees, so a lamp that's set by those alone can be 0.7° off, and hit a screen that it clears by
+  less. The angles in rig.txt, and whether a lamp is near enough to them to be left, are only tested.
+- **How much a rehang lights.** Tests show that with nothing bolted or kept it lights as much as a
+  plain run, and that an unchanged venue's own rig needs no work.
 - **Saving.** Simulations cut a run short, and run two at once. No old drawing is left beside a new
   one, but a run that's cut short can leave some drawings missing.
 
@@ -138,6 +154,6 @@ next to nothing to spare, it can leave a spot short that could have been lit. Th
 well under a second, and 150 spots with 600 positions take 5 to 10 seconds.
 
 Nor is a rehang guaranteed the least work. In the tests it needs as little as trying every plot does
-in 300 small venues. When lamps or power are short, it can ask for more, and far more in a very
-large venue. It takes up to about three times as long as a plain run, and slow/large_rehang.sh tries
-a large one.
+in 300 small venues, and again with rigs that often have kept lamps. When lamps or power are
+short, it can ask for more, and far more in a very large venue. It takes up to about three times as
+long as a plain run, and slow/large_rehang.sh tries a large one.
