@@ -125,7 +125,8 @@ The proofs stop at these places, where tests take over:
 - **Trigonometry.** A cone comes from the floating-point sine of the lamp's half angle. It's proved
   to be rounded outward for screens and inward for faces, with a margin. The sine itself is tested
   against a series in whole numbers, at every thousandth of a degree. Working out pan and tilt is
-  only tested, and so is turning a kept lamp's pan and tilt into its cone's axis.
+  only tested. So is turning a kept lamp's pan and tilt into an axis, and that its cone is widened
+  by enough to allow for rounding that.
 - **Beams that are wrongly rejected.** The test for glare is proved never to pass a beam that hits.
   That it passes one that's 0.01° clear is only tested, and NOTES.md has the one exception.
 - **The search.** Nothing proves that it proposes only good lights. If the check refused one, the

@@ -37,6 +37,14 @@ pub fn opening(degrees: BeamDegrees) -> Billionths {
   square_above((degrees / 2.0).to_radians().sin())
 }
 
+// A cone that's wider than the lamp's even if its axis is off by a millionth of a radian, since a
+// squared sine changes no faster than its angle.
+pub fn padded_opening(degrees: BeamDegrees) -> Billionths {
+  claim (result - opening(degrees)) * 1_000_000 >= billion
+
+  opening(degrees) + billion / 1_000_000
+}
+
 // A cone that's just narrower than the lamp's.
 pub fn inner_opening(degrees: BeamDegrees) -> Billionths {
   claim 0.5 <= stated_opening(degrees) - F64(result) <= 2.5

@@ -5,7 +5,7 @@
 // rounding can reject a beam that only just misses, but can't accept one that hits.
 import vectors { Vec3 }
 import ./beam { Beam }
-import ./cone { Billionths, Ray, billion, inner, is_in_cone, opening, ray }
+import ./cone { Billionths, Ray, billion, inner, is_in_cone, opening, padded_opening, ray }
 import ./space { Point, origin }
 import ./venue { BeamDegrees, Screen }
 
@@ -49,14 +49,15 @@ pub fn misses(beam: Beam, screen: Screen) -> Bool {
   separates(normal, aim.from, between(aim.from, aim.to), opening(beam.degrees), screen)
 }
 
-// The same for a lamp that's aimed at no face. It points the way that `axis` is from the origin.
+// The same for a lamp that's aimed at no face. It points the way that `axis` is from the origin, to
+// within a millionth of a radian.
 pub fn misses_along(lamp: Point, axis: Point, degrees: BeamDegrees, screen: Screen) -> Bool {
   claim if result {
-    stays_dark(screen, lamp, ray(origin, axis), opening(degrees))
+    stays_dark(screen, lamp, ray(origin, axis), padded_opening(degrees))
   }
 
   normal = propose_plane(lamp, axis.in_units(), screen) else return false
-  separates(normal, lamp, between(origin, axis), opening(degrees), screen)
+  separates(normal, lamp, between(origin, axis), padded_opening(degrees), screen)
 }
 
 // The angle between the beam's edge and the screen, in degrees. It's negative if they overlap.

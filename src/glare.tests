@@ -184,3 +184,21 @@ test "a lamp that's set by any angles hits a screen that it touches, and misses 
     }
   }
 }
+
+test "a beam that touches a screen hits it, though its rounded axis clears it by 0.00002°" {
+  lamp = Point { x: 24_375, y: -486_588, z: -52_126 }
+  screen = screen_between(
+    Point { x: 122_478, y: 297_883, z: -824_114 },
+    Point { x: 10_818, y: -569_083, z: 970_447 },
+  )
+
+  angles = Angles { pan: 8562, tilt: -7114 }
+  touching = 2.0 * cone_along(lamp, angles, 0.0).degrees_from_screen(screen)
+  expect not misses_along(lamp, angles.axis(), touching, screen)
+}
+
+test "the narrowest and the widest beams still miss a screen that's 0.01° clear" {
+  (degrees, tilt) = each((1.0, -51), (179.0, -8951))
+  screen = screen_between(point(-9, 20, 0), point(9, 20, 10))  // Its top is level with the lamp.
+  expect misses_along(point(0, 0, 10), Angles { pan: 0, tilt }.axis(), degrees, screen)
+}

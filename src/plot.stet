@@ -96,7 +96,12 @@ pub type Plot {
   claim every kept in @kept {
     (at, degrees) = (@venue.positions[kept.position].at, @venue.lamps[kept.lamp].beam)
     every screen in @venue.screens {
-      glare.stays_dark(screen, at, cone.ray(origin, kept.angles.axis()), cone.opening(degrees))
+      glare.stays_dark(
+        screen,
+        at,
+        cone.ray(origin, kept.angles.axis()),
+        cone.padded_opening(degrees),
+      )
     }
   }
 

@@ -67,7 +67,7 @@ pub fn Angles.direction(self) -> Vec3<F64> {
   vec3(pan.sin() * tilt.cos(), pan.cos() * tilt.cos(), -tilt.sin())
 }
 
-// The farthest point from the origin in that direction, which gives it to within 0.00005°.
+// A far point in that direction from the origin, which gives it to within a millionth of a radian.
 pub fn Angles.axis(self) -> Point {
   toward = @direction()
   Point { x: at_full_reach(toward.x), y: at_full_reach(toward.y), z: at_full_reach(toward.z) }
