@@ -96,7 +96,8 @@ proved that every plot which passes that check follows these rules:
   includes idle and kept lamps.
 - No circuit carries more than its stated wattage, or feeds a bar that it doesn't reach. That
   includes kept lamps.
-- No point of any screen is inside any beam's cone, a kept lamp's included.
+- No beam touches any screen. That takes a spot's beam to be centered on the face, and a kept lamp
+  to hang and point just as the rig says.
 - Each beam that's for a spot covers its face: it lights all of a disc that's as wide as the spot,
   centered on the face and turned toward the lamp.
 - Each such lamp is above its face, not behind it, and on the side that it's counted for. Its pan
@@ -104,21 +105,27 @@ proved that every plot which passes that check follows these rules:
 
 It's also proved that:
 
-- The search's plot is for the venue that it's given, with nothing dropped or changed.
-- The check accepts every light that follows those rules, if the test for glare passes it and its
-  beam is still wide enough once it's rounded inward.
-- Spacing positions along a bar puts each within half a thousandth of its true place, each way, and
-  rounds a place alike on every bar.
+- The plot is for the venue as it was read, with no screen, circuit or spot dropped or changed.
+- The check refuses no light that follows those rules, unless its beam is only just wide enough or
+  is wrongly taken to hit a screen.
+- Spacing positions along a bar puts each within half a thousandth of a foot or meter of its true
+  place, in each direction. Two bars that have a position in one place agree on where it is.
 - The list of short spots has every spot that lacks a side, and no spot that has both. The plan's
   warning writes the name of each.
-- The rig that's to be saved has just the plot's lamps, on the plot's circuits.
-- At each position, the jobs can be done, and turn what was there into just what that rig has. A
-  lamp of the right kind isn't taken down, and is re-aimed or replugged only if that rig differs.
-- No job takes down a bolted lamp. That the plot has every bolted lamp is checked on every run.
-- A kept lamp's only job is "leave", and it lights no spot. That the plot has every kept lamp, with
-  its circuit and aim, and that it's to be saved with the same marks, is checked on every run.
-- Saving removes or replaces a file only after finding that it isn't one of the inputs. That those
-  are the venue and RIG is only tested.
+- The new rig has just the plot's lamps, at the plot's positions and on its circuits.
+- A rehang's jobs turn the old rig into the new one, position by position. A lamp stays up if the
+  new rig has the same kind there. It's re-aimed only for new angles, and replugged only for a
+  change of circuit.
+- Saving removes or replaces a file only after finding that it isn't on a list of files to spare.
+  That the list has the venue and the old rig is only tested. A rig.txt that's already in the folder
+  isn't spared, even if it has kept lamps, unless `--from` names it.
+
+Every rehang also checks that each bolted lamp is still in its place, and that each kept lamp still
+has its place, circuit, aim and marks. If not, it stops before it saves anything. Once that check
+has passed, it's proved that:
+
+- No job takes down a bolted lamp.
+- A kept lamp's only job is "leave", and it's never counted as lighting a spot.
 
 The proofs stop at these places, where tests take over:
 
@@ -137,17 +144,19 @@ The proofs stop at these places, where tests take over:
   are on the page with nothing over them. With random names, they check that no text runs into the
   next column in Helvetica or Arial.
 - **A rehang's cards.** Tests read them back for random rigs, do just what they say, and compare the
-  result with the rig that's to be saved. They check that each kept lamp's row says so.
+  result with the new rig. They check that each kept lamp's row says that it's kept.
 - **Aiming.** The proofs are about a spot's beam being centered on the face. A card gives whole
   degrees, so a lamp that's set by those alone can be 0.7° off, and hit a screen that it clears by
-  less. The angles in rig.txt, and whether a lamp is near enough to them to be left, are only tested.
+  less. The angles in rig.txt are only tested, and so is whether a lamp is aimed well enough to be
+  left alone.
 - **How much a rehang lights.** Tests show that with nothing bolted or kept it lights as much as a
   plain run, and that an unchanged venue's own rig needs no work.
 - **Saving.** Simulations cut a run short, and run two at once. No old drawing is left beside a new
-  one, but a run that's cut short can leave some drawings missing.
+  one, but a run that's cut short can leave any of the drawings missing, and rig.txt too.
 
-Reading the venue, reading and writing a rig, the printed summary and the reasons why a spot is
-short are only tested too. The proofs are about runs that finish, and don't rule out a crash.
+Reading the venue is only tested too, and so is reading and writing a rig, with its `bolted` and
+`kept` marks. So are the printed summary and the reasons why a spot is short. The proofs are about
+runs that finish, and don't rule out a crash.
 
 The search isn't guaranteed to find the best plot. In the tests it lights as many spots as trying
 every plot does in about 450 small venues, and as many as the power allows in two large ones. With
