@@ -1,11 +1,5 @@
 # Notes
 
-## Open questions about the spec
-- **What does "a lamp that can't be kept" cover?** The ticket names a missing circuit or angle, and
-  the `count`. Here it's also a lamp whose beam touches a screen, whose circuit doesn't reach its
-  bar, or that overloads its circuit along with the kept lamps on earlier lines. Mending any of
-  those would break rule 10, and leaving it would break rule 2 or 3.
-
 ## Rules that must always hold
 1. No lamp is hung twice, and no hanging position holds two lamps.
 2. No circuit carries more than its stated wattage.
@@ -18,7 +12,6 @@
 9. With nothing bolted or kept, a rehang lights at least as many spots from both sides as a plain
    run.
 10. No card ever has a kept lamp taken down, re-aimed or replugged.
-11. A rig with no `kept` gives the plot, summary and drawings that it did before there was that word.
 
 ## Other rules
 - Everyone faces the congregation. To light a side, a lamp has to be 10° to 90° round from straight
