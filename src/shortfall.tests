@@ -1,7 +1,11 @@
+import random
+import ./beam { Aim }
+import ./optics { Cone, place }
 import ./plot { Idle, Kept, Light }
 import ./rig { Angles }
 import ./samples
 import ./search { plan }
+import ./venue { Venue }
 import ./venue_file { read_venue }
 
 const room = "units: feet\nstage: width 30, depth 20\nspot Pulpit: at 0 0\n"
@@ -109,4 +113,43 @@ test "a short spot's reasons name just the sides that are dark" (seed: u32) {
       expect mentions == if is_lit { 0 } else { 1 }
     }
   }
+}
+
+const no_lamps = "the venue lists no lamps"
+const too_narrow = "no lamp is wide enough to cover it"
+const gone_back = "the lamps that are wide enough have a count of 0"
+
+// The reasons that are true of a side, among those about having no lamp that covers it.
+fn true_reasons_about_width(venue: Venue, spot: Spot, side: Side) -> List<Str> {
+  good = venue.positions.filter(each => Aim { from: each.at, to: spot.face }.lights_side(side))
+  wide = venue.lamps.filter(lamp => good.any(position => {
+    cone = Cone { lamp: place(position.at), face: place(spot.face), degrees: lamp.beam }
+    cone.width_at_face() >= F64(spot.width) / 1000.0
+  }))
+
+  if good.is_empty() or wide.any(lamp => lamp.count > 0) { return [] }
+  if venue.lamps.is_empty() { return [no_lamps] }
+  if wide.is_empty() { [too_narrow] } else { [gone_back] }
+}
+
+// The seeds are fixed, since a beam that's only just wide enough may be taken as too narrow.
+test "a reason about the lamps' widths is given just when it's true" {
+  var seen = Set<Text>()
+  for seed in 0..300 {
+    var rng = random.new(seed), venue = samples.irregular(edit rng)
+    venue.lamps.truncate(rng.below(5))
+    for edit lamp in venue.lamps { lamp.count = rng.below(2) }
+    for edit spot in venue.spots { spot.width = 1000 * rng.between(2, 20) }
+
+    for short in shortfalls(Plot(venue)) {
+      for side in Side.all {
+        reason = short.reasons[if side is :left { 0 } else { short.reasons.size - 1 }]
+        given = [no_lamps, too_narrow, gone_back].filter(words => reason.contains(words))
+        expect given == true_reasons_about_width(venue, short.spot, side)
+        for words in given { seen.add(words) }
+      }
+    }
+  }
+
+  expect seen.size == 3
 }
