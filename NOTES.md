@@ -30,6 +30,10 @@
   may be rejected as too narrow.
 - The search prefers beams that clear the screens by 3°, but allows closer ones. The card flags
   those with "aim with care", since it gives whole degrees.
+- If no lamp in stock is wide enough for a side from a position at a good angle, but a kind with
+  `count 0` is, the reason is "the lamps that are wide enough have a count of 0". That kind isn't
+  tried against the screens or circuits. If there's such a position and no `lamp` line, the reason
+  is "the venue lists no lamps".
 - A lamp serves one side of one spot. Its spill onto another spot doesn't count.
 - A spot that can't have both sides still gets one, if that costs no other spot its pair.
 - Among plots that light as much, the search prefers lamps about 45° round and 40° up, with beams

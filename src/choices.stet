@@ -28,6 +28,7 @@ pub data Choice {
 pub data Survey {
   choices: List<Choice> = [],
   has_position: Bool = false,
+  lacks_stock: Bool = false,
   screens_hit: Set<Size> = Set(),
   lacks_power: Bool = false,
 }
@@ -41,9 +42,11 @@ pub fn survey(venue: Venue, spot: Spot, side: Side) -> Survey {
     found.has_position = true
     for lamp_index, lamp in venue.lamps {
       beam = Beam { aim, degrees: lamp.beam }
-      if lamp.count == 0 or not covers(beam, spot.width) { continue }
+      if not covers(beam, spot.width) { continue }
 
-      if venue.screens.find_where(screen => not glare.misses(beam, screen)) is some(screen) {
+      if lamp.count == 0 {
+        found.lacks_stock = true
+      } else if venue.screens.find_where(screen => not glare.misses(beam, screen)) is some(screen) {
         found.screens_hit.add(screen)
       } else if circuits_for(venue, position, lamp.watts).is_empty() {
         found.lacks_power = true

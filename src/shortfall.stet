@@ -42,7 +42,11 @@ fn cause(plot: Plot, spot: Spot, side: Side) -> Text {
   if not found.has_position { return "no hanging position is at a good angle" }
   if found.choices.is_empty() {
     if found.lacks_power { return "no circuit there can power a lamp that would do" }
-    if found.screens_hit.is_empty() { return "no lamp is wide enough to cover it" }
+    if found.screens_hit.is_empty() {
+      if found.lacks_stock { return "the lamps that are wide enough have a count of 0" }
+      if venue.lamps.is_empty() { return "the venue lists no lamps" }
+      return "no lamp is wide enough to cover it"
+    }
 
     screens = found.screens_hit.keys().sorted().map(screen => venue.screens[screen].name)
     return "every beam that covers it would hit {screens.join(" or ")}"
