@@ -493,3 +493,30 @@ test "a venue with no lamps is told so" with scenarios {
     }
   })
 }
+
+const pulpit_and_pins = """
+  lamp Profile: beam 26, watts 575, count 4
+  lamp Pin: beam 10, watts 150, count 2
+  circuit A: watts 2400
+  spot Pulpit: at 0 0
+  """
+
+const cross = "hung Pin: bar Front, position 4, circuit A, pan 0.00, tilt 8.00, kept\n"
+
+const lent_rig = "hung Profile: bar Front, position 2, circuit A, pan 45.00, tilt 41.47\n"
+  + cross
+  + "hung Profile: bar Front, position 6, circuit A, pan -45.00, tilt 41.47\n"
+
+fn refusal(path: Str, why: Str) -> CommandResult {
+  CommandResult { exit_code: 3, stderr: "lightplot: \"{path}\" {why}\n" }
+}
+
+const is_the_rig = "is the rig that we're starting from, so nothing was saved. Use another folder."
+
+test "a rehang into its own rig's folder says why it's refused" with scenarios {
+  with_venue(room + pulpit_and_pins, () => {
+    write_file("lent/rig.txt", lent_rig)
+    expect run_command("venue.txt lent --from lent/rig.txt") == refusal("lent/rig.txt", is_the_rig)
+    expect read_file("lent/rig.txt") == lent_rig
+  })
+}
