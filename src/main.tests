@@ -520,3 +520,18 @@ test "a rehang into its own rig's folder says why it's refused" with scenarios {
     expect read_file("lent/rig.txt") == lent_rig
   })
 }
+
+test "whichever input is in the way, under whatever name, the refusal says which" with scenarios {
+  name = each("rig.txt", "plan.svg", "side.svg", "card-1.svg", "card-9.svg")
+  venue = room + pulpit_and_pins
+  (command, text, why) = each(
+    ("venue.txt plot --from ./plot/{name}", lent_rig, is_the_rig),
+    ("./plot/{name} plot", venue, "is the venue, so nothing was saved. Use another folder."),
+  )
+
+  with_venue(venue, () => {
+    // The comment makes it look like an old card.
+    write_file("plot/{name}", "# Count and measure from its left end.\n{text}")
+    expect run_command(command) == refusal("plot/{name}", why)
+  })
+}
