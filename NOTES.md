@@ -44,7 +44,8 @@
 - A spot may be off the stage. Pools are drawn only where they land on the stage's floor.
 - Cards from earlier runs are removed before anything is saved. They're known by a name like
   card-7.svg and by their wording. Any file with the name of a new drawing is replaced, whatever it
-  holds, unless it's the venue file or RIG, and then nothing is saved. rig.txt counts as a drawing.
+  holds, unless it's the venue file or RIG, and then nothing is saved, and the message says which
+  it is. rig.txt counts as a drawing.
 - A drawing is one page, however tall. A long card, or a plan with long lists, prints on several
   sheets and may be cut through a line.
 - Two runs that save in one folder take turns, so their drawings are never mixed.

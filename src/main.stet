@@ -24,6 +24,12 @@ Options is cli.Cli { venue as "VENUE", folder as "FOLDER", from as "--from RIG" 
 
 data Page { file_name: Text, contents: Text }
 
+// A file that the run has read. `role` is what a message calls it.
+data Input { path: Path, role: Text }
+
+// A file in the folder that mustn't be replaced. `why` is the rest of a sentence about it.
+data Refusal { path: Text, why: Text }
+
 fn card_name(number: Int) -> Text { "card-{number}.svg" }
 
 fn draw_pages(plot: Plot, work: Work? = none) -> List<Page> {
@@ -53,17 +59,20 @@ fn is_old_card(folder: Path, name: Str) -> Bool {
 
 fn path_in(folder: Path, name: Str) -> Path { "{folder}/{name}" }
 
-fn refuse_inputs(path: Path, inputs: [Path]) {
+fn refuse_inputs(path: Path, inputs: [Input]) {
   claim if succeeds {
-    every input in inputs { io.is_same_file(path, input) returned false }
+    every input in inputs { io.is_same_file(path, input.path) returned false }
   }
 
   for input in inputs {
-    if io.is_same_file(path, input) { fail io.error(path, :exists) }
+    if io.is_same_file(path, input.path) {
+      why = "is {input.role}, so nothing was saved. Use another folder."
+      fail Refusal { path: path.display(), why }
+    }
   }
 }
 
-fn save_pages(folder: Path, pages: [Page], inputs: [Path]) {
+fn save_pages(folder: Path, pages: [Page], inputs: [Input]) {
   // Nothing is removed or replaced until it has been told apart from the venue and RIG.
   claim before io.remove(removed, _) { refuse_inputs(removed, inputs) returned _ }
   claim before io.save(saved, _, _) { refuse_inputs(saved, inputs) returned _ }
@@ -95,11 +104,12 @@ fn main() -> u8 {
   text = io.read_text(options.venue.path()) catch e { return report_error(2, "{e}") }
   venue = read_venue(text) catch e { return report_error(1, "{e}") }
 
-  var rig = bare_rig(venue), inputs: List<Path> = [options.venue.path()]
+  var rig = bare_rig(venue)
+  var inputs: List<Input> = [Input { path: options.venue.path(), role: "the venue" }]
   if options.from is some(file) {
     rig_text = io.read_text(file.path()) catch e { return report_error(2, "{e}") }
     rig = read_rig(rig_text, venue) catch e { return report_error(1, "rig {e}") }
-    inputs.push(file.path())
+    inputs.push(Input { path: file.path(), role: "the rig that we're starting from" })
   }
 
   is_rehang = options.from is not none
@@ -108,7 +118,10 @@ fn main() -> u8 {
   drawings = draw_pages(plot, if is_rehang { work } else { none })
   rig_page = Page { file_name: "rig.txt", contents: write_rig(venue, work.after) }
   save_pages(options.folder.path(), drawings + [rig_page], inputs) catch e {
-    return report_error(3, "the drawings weren't all saved: {e}")
+    return match e {
+      Refusal(refusal) => report_error(3, "\"{refusal.path}\" {refusal.why}")
+      io.Error(error) => report_error(3, "the drawings weren't all saved: {error}")
+    }
   }
 
   report = summary(plot) + if is_rehang { work_line(work) } else { "" }
