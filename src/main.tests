@@ -535,3 +535,33 @@ test "whichever input is in the way, under whatever name, the refusal says which
     expect run_command(command) == refusal("plot/{name}", why)
   })
 }
+
+const has_kept_lamp = "has a kept lamp that this run could lose, so nothing was saved. "
+  + "To keep it, use --from with that file, and save in another folder."
+
+fn saved_in(folder: Str) -> List<List<u8>?> {
+  ["rig.txt", "plan.svg", "side.svg", "card-1.svg"].map(name => read_file_bytes("{folder}/{name}"))
+}
+
+test "forgetting --from, or naming another rig, doesn't lose the cross" with scenarios {
+  with_venue(room + pulpit_and_pins, () => {
+    write_file("lent/rig.txt", lent_rig)
+    write_file("easter/rig.txt", cross)
+    write_file("other.txt", cross.replace("tilt 8.00", "tilt 12.00"))
+    before = saved_in("lent")
+    expect run_command("venue.txt lent") == refusal("lent/rig.txt", has_kept_lamp)
+    expect run_command("venue.txt lent --from other.txt") == refusal("lent/rig.txt", has_kept_lamp)
+    expect saved_in("lent") == before
+
+    expect run_command("venue.txt easter --from lent/rig.txt") == CommandResult {
+      stdout: """
+        1 of 1 spot lit from both sides, with 2 lamps.
+        Circuit A: 1300 of 2400 W
+        Work: 0 to take down, 0 to hang, 0 to re-aim, 0 to replug, 3 to leave.
+
+        """,
+    }
+
+    expect read_file("easter/rig.txt") == lent_rig
+  })
+}
