@@ -565,3 +565,103 @@ test "forgetting --from, or naming another rig, doesn't lose the cross" with sce
     expect read_file("easter/rig.txt") == lent_rig
   })
 }
+
+// The lamp on the cross, often with one field changed.
+fn any_hung_line(position: Int, edit rng: random.Rng) -> Text {
+  var line = cross.replace("position 4", "position {position}")
+  for (usual, other) in [
+    ("Pin", "Profile"),
+    ("circuit A", "circuit B"),
+    ("pan 0.00", "pan 0.01"),
+    ("tilt 8.00", "tilt 7.99"),
+    (", kept", ", bolted, kept"),
+    (", kept", ""),
+  ] {
+    if rng.chance(0.1) { line = line.replace(usual, other) }
+  }
+
+  line
+}
+
+fn any_rig_text(edit rng: random.Rng) -> Text {
+  var text = ""
+  for position in [3, 4] {
+    if rng.chance(0.7) { text += any_hung_line(position, edit rng) }
+  }
+
+  text
+}
+
+fn kept_lines(rig: Str) -> List<Text> {
+  rig.lines().filter(line => line.ends_with(", kept")).map(line => line.replace(", bolted", ""))
+}
+
+test "a run is refused just when it would drop or change a kept lamp of the folder's rig"
+    with scenarios {
+  var rng = random.new(each(0..150))
+  (in_folder, from) = (any_rig_text(edit rng), any_rig_text(edit rng))
+  is_rehang = rng.chance(0.85)
+  with_venue(room + pulpit_and_pins + "\ncircuit B: watts 2400", () => {
+    expect run_command("venue.txt plot").exit_code == 0
+    write_file("plot/rig.txt", in_folder)
+    write_file("up.txt", from)
+    before = saved_in("plot")
+    outcome = run_command(if is_rehang { "venue.txt plot --from up.txt" } else { "venue.txt plot" })
+
+    still_kept = kept_lines(read_file("plot/rig.txt") else "")
+    expect kept_lines(in_folder).all(line => still_kept.has(line))
+    if kept_lines(in_folder).all(line => is_rehang and kept_lines(from).has(line)) {
+      expect outcome.exit_code == 0 and still_kept == kept_lines(if is_rehang { from } else { "" })
+    } else {
+      expect outcome == refusal("plot/rig.txt", has_kept_lamp) and saved_in("plot") == before
+    }
+  })
+}
+
+test "a rig.txt that can't be read as a rig is spared just if it says `kept`" with scenarios {
+  word = each("kept", "KEPT", "Kept", "bolted")
+  contents = each(
+    concat(["hung Pin: bar Gone, position 4, circuit A, pan 0, tilt 8, {word}"]),
+    concat(["# The cross is {word}.\nhung Pin: bar Front, position 8"]),
+    concat(["hung Pin: bar Front, position 4, tilt 8{word}"]),
+    concat([[u8(0xe9)], " {word}"]),                                               // Latin-1
+    concat([[u8(0xff), 0xfe], word.bytes.flat_map(byte => concat([[byte, 0]]))]),  // UTF-16
+  )
+
+  with_venue(room + pulpit_and_pins, () => {
+    write_file("plot/rig.txt", contents)
+    before = saved_in("plot")
+    outcome = run_command("venue.txt plot")
+    if word == "bolted" {
+      expect outcome == run_command("venue.txt fresh") and saved_in("plot") == saved_in("fresh")
+    } else {
+      expect outcome == refusal("plot/rig.txt", has_kept_lamp) and saved_in("plot") == before
+    }
+  })
+}
+
+test "a sound rig.txt with `kept` only in a comment is replaced" with scenarios {
+  with_venue(room + pulpit_and_pins, () => {
+    write_file("plot/rig.txt", "# {cross}")
+    expect run_command("venue.txt plot") == run_command("venue.txt fresh")
+    expect saved_in("plot") == saved_in("fresh")
+  })
+}
+
+test "a rig.txt that can't be opened isn't replaced" with scenarios {
+  with_venue(room + pulpit_and_pins, () => {
+    write_file("plot/rig.txt", cross)
+    main_host().edit_disk(disk => disk.denied = ["plot/rig.txt"])
+    expect run_command("venue.txt plot").exit_code == 3
+    expect read_file("plot/rig.txt") == cross
+  })
+}
+
+test "a plain run doesn't lose a kept lamp that another run is just saving" with scenarios {
+  (plain, keeping) = ("venue.txt plot", "venue.txt plot --from up.txt")
+  (first, second) = each((plain, keeping), (keeping, plain))
+  with_venue(room + pulpit_and_pins, () => {
+    write_file("up.txt", cross)
+    check_concurrent(first, second)
+  })
+}
