@@ -12,6 +12,7 @@
 9. With nothing bolted or kept, a rehang lights at least as many spots from both sides as a plain
    run.
 10. No card ever has a kept lamp taken down, re-aimed or replugged.
+11. No run saves a rig.txt that drops or changes a kept lamp of the one that it replaces.
 
 ## Other rules
 - Everyone faces the congregation. To light a side, a lamp has to be 10° to 90° round from straight
@@ -86,5 +87,8 @@
 - One that's both `bolted` and `kept` uses just one of its kind's `count`.
 - Kept lamps are numbered with the others, and count in the plan's "3 of 4 hung". Their cards give
   no angles, since nobody is to aim them.
+- A kept lamp in the folder's rig.txt may gain or lose `bolted`, and that doesn't count as a change.
+- In a rig.txt that can't be read as a rig, `kept` counts even in a comment, inside a longer word or
+  in UTF-16. One that can't be opened at all isn't replaced either.
 - If the venue has a bar or a circuit with a name like `A, kept`, those words in RIG mean that name,
   even if it has an `A` too. To keep a lamp on that `A`, write `kept` after the angles.

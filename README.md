@@ -21,7 +21,7 @@ their scale. It also prints:
 
 It exits with 0 once the drawings are saved, even if some spots are short of light. It exits with 1
 for a mistake in the venue or the rig, 2 for a wrong command or an unreadable file, and 3 if output
-is lost or would replace the venue or the rig.
+is lost, would replace the venue or the rig, or would lose a kept lamp.
 
 ## Describing the venue
 
@@ -84,6 +84,11 @@ Nothing about a kept lamp is mended, so it's a mistake in the rig if one lacks a
 hits a screen, or is on a circuit that doesn't reach it. So is keeping more watts than a circuit
 has, or keeping and bolting more lamps than a `count`.
 
+If the folder's rig.txt has a kept lamp, a run saves there only if the new rig keeps the same kind at
+that position, with that circuit and those angles. Otherwise it changes nothing, and says to use
+`--from` and another folder. A rig.txt that can't be read as a rig for this venue is spared if it has
+`kept` anywhere, in any case. To let a lamp go, take the word off its line.
+
 A name can have commas, as in `circuit A, stage left`. Where one would seem to end the name, rig.txt
 has a colon in its place, so the circuit `A, bar 2` is saved as `circuit A: bar 2`.
 
@@ -117,8 +122,10 @@ It's also proved that:
   new rig has the same kind there. It's re-aimed only for new angles, and replugged only for a
   change of circuit.
 - Saving removes or replaces a file only after finding that it isn't on a list of files to spare.
-  That the list has the venue and the old rig is only tested. A rig.txt that's already in the folder
-  isn't spared, even if it has kept lamps, unless `--from` names it.
+  That the list has the venue and the old rig is only tested.
+- Nor does saving remove or replace a file until the folder's rig.txt has passed the check for kept
+  lamps. Comparing two rigs finds just the kept lamps that are dropped or changed. That the check
+  reads the file, compares it with the new rig and refuses the run is only tested.
 
 Every rehang also checks that each bolted lamp is still in its place, and that each kept lamp still
 has its place, circuit, aim and marks. If not, it stops before it saves anything. Once that check

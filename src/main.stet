@@ -5,11 +5,12 @@ import system
 import ./card { draw_card, is_card }
 import ./plan_view { draw_plan }
 import ./plot { Plot }
-import ./rig { bare_rig }
-import ./rig_file { read_rig, write_rig }
+import ./rig { Rig, bare_rig }
+import ./rig_file { could_lose_kept_lamp, read_rig, write_rig }
 import ./search { plan, rehang }
 import ./side_view { draw_side_view }
 import ./summary { summary, work_line }
+import ./venue { Venue }
 import ./venue_file { read_venue }
 import ./work { Work }
 
@@ -72,11 +73,31 @@ fn refuse_inputs(path: Path, inputs: [Input]) {
   }
 }
 
-fn save_pages(folder: Path, pages: [Page], inputs: [Input]) {
+fn refuse_losing_kept_lamp(path: Path, venue: Venue, rig: Rig) {
+  if io.stat(path)?.kind == :file and could_lose_kept_lamp(io.read(path), venue, rig) {
+    why = "has a kept lamp that this run could lose, so nothing was saved. "
+      + "To keep it, use --from with that file, and save in another folder."
+    fail Refusal { path: path.display(), why }
+  }
+}
+
+const rig_name = "rig.txt"
+
+fn save_pages(folder: Path, drawings: [Page], venue: Venue, rig: Rig, inputs: [Input]) {
   // Nothing is removed or replaced until it has been told apart from the venue and RIG.
   claim before io.remove(removed, _) { refuse_inputs(removed, inputs) returned _ }
   claim before io.save(saved, _, _) { refuse_inputs(saved, inputs) returned _ }
 
+  // Nor until the folder's own rig has been checked for kept lamps.
+  claim before io.remove(_, _) {
+    refuse_losing_kept_lamp(path_in(folder, rig_name)) returned _
+  }
+
+  claim before io.save(_, _, _) {
+    refuse_losing_kept_lamp(path_in(folder, rig_name)) returned _
+  }
+
+  pages = drawings + [Page { file_name: rig_name, contents: write_rig(venue, rig) }]
   io.make_folders(folder)
   _lock = io.lock("{folder}/")  // Cards from two runs could hang one lamp twice.
 
@@ -89,6 +110,8 @@ fn save_pages(folder: Path, pages: [Page], inputs: [Input]) {
 
     refuse_inputs(path_in(folder, name), inputs)
   }
+
+  refuse_losing_kept_lamp(path_in(folder, rig_name), venue, rig)
 
   // The old drawings all go first, so that a run that stops partway doesn't leave a mix of plots.
   for name in replaced { io.remove(path_in(folder, name)) }
@@ -116,8 +139,7 @@ fn main() -> u8 {
   plot = if is_rehang { rehang(venue, rig) } else { plan(venue) }
   work = Work(rig, plot)
   drawings = draw_pages(plot, if is_rehang { work } else { none })
-  rig_page = Page { file_name: "rig.txt", contents: write_rig(venue, work.after) }
-  save_pages(options.folder.path(), drawings + [rig_page], inputs) catch e {
+  save_pages(options.folder.path(), drawings, venue, work.after, inputs) catch e {
     return match e {
       Refusal(refusal) => report_error(3, "\"{refusal.path}\" {refusal.why}")
       io.Error(error) => report_error(3, "the drawings weren't all saved: {error}")

@@ -42,6 +42,26 @@ pub fn kept_lamp(place: Hung?) -> Hung? {
   if hung.is_kept { hung } else { none }
 }
 
+// Whether each kept lamp of `earlier` is kept in `later` too, and unchanged apart from its bolts.
+pub fn keeps_all(later: Rig, earlier: Rig) -> Bool {
+  require later.size == earlier.size
+  claim result == every position, place in earlier {
+    if place is some(was) and was.is_kept {
+      later[position] is some(now)
+        and now.is_kept
+        and (now.lamp, now.circuit, now.angles) == (was.lamp, was.circuit, was.angles)
+    }
+  }
+
+  for position, place in earlier {
+    was = kept_lamp(place) else continue
+    now = later[position] else return false
+    if now != (Hung { ..was, is_bolted: now.is_bolted }) { return false }
+  }
+
+  true
+}
+
 pub fn fixed_count(rig: Rig, lamp: Size) -> Size {
   rig.count(place => place is some(hung) and hung.is_fixed() and hung.lamp == lamp)
 }
