@@ -13,6 +13,8 @@
    run.
 10. No card ever has a kept lamp taken down, re-aimed or replugged.
 11. No run saves a rig.txt that drops or changes a kept lamp of the one that it replaces.
+12. With lamps and watts to spare, in a plain run or a rehang, no spot lacks a side if moving lamps
+    would give it both and cost no spot its pair, or cost only one later spot its pair.
 
 ## Other rules
 - Everyone faces the congregation. To light a side, a lamp has to be 10° to 90° round from straight
@@ -21,8 +23,11 @@
   all that are listed after it. The same then goes for one side. So the first spot goes dark if that
   lights two others.
 - A beam needs no margin from a screen, and lamps have no least spacing.
-- The search stops after a fixed effort. With next to nothing to spare, it can light one spot fewer
-  than is possible, favor a later spot, or ask for more work than is needed.
+- With lamps and watts to spare, the light is the best by that order, however tight the positions.
+  If a kind of lamp or a circuit can run out, the search can light fewer spots than is possible, or
+  favor a later one, and nothing limits by how many.
+- The search for less work and better looks stops after a fixed effort. If lamps, watts or positions
+  are short, a rehang can ask for more work than is needed.
 - A beam is aimed at the center of the face, and nothing blocks it: not people, scenery or other
   lamps. The back of a screen counts as the screen.
 - A beam that misses a screen by less than about 0.01° may be rejected as a hit. So may any beam

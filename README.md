@@ -165,12 +165,17 @@ Reading the venue is only tested too, and so is reading and writing a rig, with 
 `kept` marks. So are the printed summary and the reasons why a spot is short. The proofs are about
 runs that finish, and don't rule out a crash.
 
-The search isn't guaranteed to find the best plot. In the tests it lights as many spots as trying
-every plot does in about 450 small venues, and as many as the power allows in two large ones. With
-next to nothing to spare, it can leave a spot short that could have been lit. The example takes
-well under a second, and 150 spots with 600 positions take 5 to 10 seconds.
+With lamps and watts to spare, the search lights the most spots that the positions allow, and the
+earliest, in a plain run or a rehang. That's only tested. Choosing the spots is compared with trying
+every set of up to 7, and whole plots of 12 to 24 spots with a plain model of moving lamps.
 
-Nor is a rehang guaranteed the least work. In the tests it needs as little as trying every plot does
-in 300 small venues, and again with rigs that often have kept lamps. When lamps or power are
-short, it can ask for more, and far more in a very large venue. It takes up to about three times as
-long as a plain run, and slow/large_rehang.sh tries a large one.
+Where a kind of lamp or a circuit runs short too, the search can miss the best plot. It can then
+leave spots short that could have been lit, or light a later one in place of an earlier one, and
+nothing limits by how many. In the tests it lights as many spots as trying every plot does in about
+450 small venues, and as many as the power allows in two large ones. The example takes well under a
+second, and 150 spots with 600 positions take about 10 to 25 seconds.
+
+A rehang isn't guaranteed the least work. In the tests it needs as little as trying every plot does
+in 300 small venues, and again with rigs that often have kept lamps. When lamps, power or positions
+are short, it can ask for more, and far more in a very large venue. It takes up to about three times
+as long as a plain run, or five for a choir of hundreds, and slow/large_rehang.sh tries a large one.

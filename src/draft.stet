@@ -39,6 +39,12 @@ pub fn Draft.pick(self, slot: Slot) -> Pick? { @picks[slot] }
 
 pub fn Draft.is_lit(self, slot: Slot) -> Bool { @picks[slot] is not none }
 
+pub fn Draft.holder(self, position: Size) -> Slot? { @holders[position] }
+
+pub fn Draft.dark_slots(self, spot: Size) -> List<Slot> {
+  [slot_of(spot, :left), slot_of(spot, :right)].filter(slot => not @is_lit(slot))
+}
+
 pub fn Draft.has_both_sides(self, spot: Size) -> Bool {
   @is_lit(slot_of(spot, :left)) and @is_lit(slot_of(spot, :right))
 }

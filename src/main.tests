@@ -685,6 +685,15 @@ test "a choir of 24 under 50 positions is all lit" with scenarios {
   })
 }
 
+test "with lamps for just 23 of that choir, the last singer is the dark one" with scenarios {
+  equipment = "lamp LED: beam 36, watts 150, count 46\ncircuit A: watts 20000"
+  with_venue(choir(24, "from -25 -6, to 25 -6, height 10, positions 50") + equipment, () => {
+    expect run_command("venue.txt out").stdout.starts_with(
+      "23 of 24 spots lit from both sides, with 46 lamps.\nSinger 11/6: No light from either side"
+    )
+  })
+}
+
 test "a choir of 60 under 120 positions is all lit" with scenarios {
   set_time_limit(120s)
   equipment = "lamp LED: beam 36, watts 150, count 500\ncircuit A: watts 100000"

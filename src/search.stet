@@ -3,16 +3,18 @@
 // Fitting lamps onto circuits is bin packing, so there's no quick way to the best plot. This search
 // keeps forcing one spot's lights into a draft, rehangs whatever that displaced, and keeps the
 // change unless it's worse. Its seed is fixed, so the same venue always gives the same plot.
+// Sharing out the positions does have an exact answer, which is left to shifting.stet.
 import graph
 import random { Rng }
 import ./choices { Choice, choices_from }
 import ./draft { Draft, Packing, Slot, slot_of, spot_of }
+import ./pairs { Needs, best_pairs }
 import ./plot { Plot }
 import ./rig { Rig, bare_rig, kept_watts }
 import ./venue { Side, Venue }
 import ./work { Work }
 
-part rehang
+part rehang, shifting
 
 const base_rounds = 2000
 const rounds_per_spot = 400
@@ -70,15 +72,25 @@ pub fn plan(venue: Venue) -> Plot {
 // Finds a plot that allows for the rig's bolted and kept lamps, and takes no notice of its others.
 fn Search.start_afresh(edit self) -> Draft {
   var draft = Draft(@venue, @rig), rng = random.new(1)
-  for goal in [Goal.most_pairs, :most_sides, :best_looks] {
+  for goal in [Goal.most_pairs, :most_sides] {
     @pursue(goal)
     @fill(edit draft, @every_spot())
     draft = @improve(draft, edit rng)
   }
 
-  // After this, no dark side could be lit with what's left over.
-  @fill(edit draft, @every_spot())
-  draft
+  ideal = @ideal_pairs()
+  _ = @shift_lamps(edit draft, ideal)
+  @pursue(:best_looks)
+  loop {
+    @fill(edit draft, @every_spot())
+    draft = @improve(draft, edit rng)
+
+    // After this, no dark side could be lit with what's left over.
+    @fill(edit draft, @every_spot())
+
+    // Choosing for looks can free a kind of lamp, or a circuit, that a shift was short of.
+    if not @shift_lamps(edit draft, ideal) { return draft }
+  }
 }
 
 fn Search.every_spot(self) -> List<Size> { List.filled_by(@venue.spots.size, spot => spot) }
@@ -217,8 +229,7 @@ fn Search.force(self, edit draft: Draft, slot: Slot, edit rng: Rng) -> List<Slot
 // Lights these spots with what's free, giving whole pairs the first chance.
 fn Search.fill(self, edit draft: Draft, spots: [Size]) {
   for spot in spots {
-    dark_slots =
-      [slot_of(spot, :left), slot_of(spot, :right)].filter(slot => not draft.is_lit(slot))
+    dark_slots = draft.dark_slots(spot)
     for slot in dark_slots { @hang_first_free(edit draft, slot) }
     if draft.has_both_sides(spot) { continue }
 

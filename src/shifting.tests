@@ -14,7 +14,7 @@ fn tight(edit rng: random.Rng, spots: Int, more: Str = "") -> Venue {
   var text = "units: feet\nstage: width 60, depth 24\n"
     + "bar Front: from -{reach} -7, to {reach} -7, height 10"
     + ", positions {2 * spots + rng.between(-4, 2)}\n"
-    + "lamp LED: beam 36, watts 150, count 100\ncircuit A: watts 100000\n"
+    + "lamp LED: beam 36, watts 150, count 100\ncircuit A: watts 100000, bar Front\n"
   for spot in 0..spots {
     text += "spot {spot}: at {rng.between(-spots, spots) * 2 / 3} {rng.between(1, 8)}\n"
   }
@@ -31,14 +31,15 @@ fn sparse_rig(venue: Venue, edit rng: random.Rng) -> Rig {
   })
 }
 
-// The positions from which an LED could light each side of a spot.
-data Needs { sides: List<List<Size>> }
+// The positions from which an LED on circuit A could light each side of a spot.
+data Reach { sides: List<List<Size>> }
 
-fn needs_of(venue: Venue, rig: Rig) -> List<Needs> {
-  List.filled_by(venue.spots.size, spot => Needs {
+fn reach_of(venue: Venue, rig: Rig) -> List<Reach> {
+  List.filled_by(venue.spots.size, spot => Reach {
     sides: Side.all.map(side => {
       samples.allowed_alone(venue, spot, side)
-        .filter(light => light.lamp == 0 and rig[light.position]?.is_kept != true)
+        .filter(light => light.lamp == 0 and light.circuit == 0)
+        .filter(light => rig[light.position]?.is_kept != true)
         .map(light => light.position)
     }),
   })
@@ -76,17 +77,27 @@ fn serve(
   false
 }
 
-fn can_pair(needs: [Needs], spots: [Int]) -> Bool {
-  can_serve(spots.flat_map(spot => needs[spot].sides))
+fn can_pair(reaches: [Reach], spots: [Int]) -> Bool {
+  can_serve(spots.flat_map(spot => reaches[spot].sides))
+}
+
+fn paired_in(plot: Plot) -> List<Int> {
+  short = plot.short_spots()
+  List.filled_by(plot.venue.spots.size, spot => spot).filter(spot => not short.has(spot))
 }
 
 // The spots that moving LEDs would give both sides, at the cost of no pair or of one later one.
-fn wronged_spots(plot: Plot, needs: [Needs]) -> List<Int> {
-  short = plot.short_spots()
-  paired = List.filled_by(needs.size, spot => spot).filter(spot => not short.has(spot))
-  short.filter(spot => {
-    can_pair(needs, paired + [spot]) or paired.any(later => {
-      later > spot and can_pair(needs, paired.filter(each => each != later) + [spot])
+fn wronged_spots(plot: Plot, led_reaches: [Reach]) -> List<Int> {
+  // Any other lamp can stay where it is.
+  var reaches = copy led_reaches
+  for light in plot.lights {
+    reaches[light.spot].sides[Int(light.side)].push_unique(light.position)
+  }
+
+  paired = paired_in(plot)
+  plot.short_spots().filter(spot => {
+    can_pair(reaches, paired + [spot]) or paired.any(later => {
+      later > spot and can_pair(reaches, paired.filter(each => each != later) + [spot])
     })
   })
 }
@@ -95,7 +106,7 @@ test "no spot lacks a side that it could have for nothing, or for one later spot
   set_time_limit(120s)
   var rng = random.new(each(0..30))
   venue = tight(edit rng, rng.between(12, 24))
-  expect wronged_spots(plan(venue), needs_of(venue, bare_rig(venue))) == []
+  expect wronged_spots(plan(venue), reach_of(venue, bare_rig(venue))) == []
 }
 
 test "nor in a rehang, with bolted and kept lamps" {
@@ -103,13 +114,54 @@ test "nor in a rehang, with bolted and kept lamps" {
   var rng = random.new(each(100..115))
   venue = tight(edit rng, rng.between(12, 24))
   rig = sparse_rig(venue, edit rng)
-  expect wronged_spots(rehang(venue, rig), needs_of(venue, rig)) == []
+  expect wronged_spots(rehang(venue, rig), reach_of(venue, rig)) == []
 }
 
 test "nor when there's also a kind of lamp, or a circuit, that does run out" {
   set_time_limit(120s)
   var rng = random.new(each(200..215))
-  more = each("lamp Flood: beam 60, watts 100, count 2", "circuit B: watts 300")
-  venue = tight(edit rng, rng.between(12, 24), more)
-  expect wronged_spots(plan(venue), needs_of(venue, bare_rig(venue))) == []
+  more = each(
+    "lamp Flood: beam 70, watts 100, count 2",
+    "bar Side: from -9 -9, to 9 -9, height 11, positions 8\ncircuit B: watts 300, bar Side",
+  )
+
+  var venue = tight(edit rng, rng.between(12, 24), more)
+  for edit spot in venue.spots {
+    if rng.chance(0.3) { spot.width = 10_000 }
+  }
+
+  expect wronged_spots(plan(venue), reach_of(venue, bare_rig(venue))) == []
+}
+
+// The LEDs draw the least, so they're all hung at first, even where a Pin would do and look better.
+test "nor when the plot has LEDs to spare only because other lamps look better" {
+  set_time_limit(120s)
+  var rng = random.new(each(320..340))
+  spots = rng.between(12, 24)
+  var venue = tight(edit rng, spots, "lamp Pin: beam 15, watts 300, count 100")
+  venue.lamps[0].count = spots * 5 / 4
+  expect wronged_spots(plan(venue), reach_of(venue, bare_rig(venue))) == []
+}
+
+// The most spots that can each have one side beside these pairs, with the earlier ones winning.
+fn best_singles(reaches: [Reach], paired: [Int]) -> List<Int> {
+  var lists = paired.flat_map(spot => reaches[spot].sides), singles = List<Int>()
+  for spot, reach in reaches {
+    either = reach.sides[0] + reach.sides[1]
+    if not paired.has(spot) and can_serve(lists + [either]) {
+      lists.push(either)
+      singles.push(spot)
+    }
+  }
+
+  singles
+}
+
+test "the positions that the pairs leave give one side to the most spots, and the earliest" {
+  set_time_limit(120s)
+  var rng = random.new(each(400..420))
+  venue = tight(edit rng, rng.between(12, 24))
+  plot = plan(venue)
+  singles = plot.short_spots().filter(spot => plot.lights.any(light => light.spot == spot))
+  expect singles == best_singles(reach_of(venue, bare_rig(venue)), paired_in(plot))
 }
