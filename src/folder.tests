@@ -156,30 +156,25 @@ test "a rehang into its own rig's folder says why it's refused" with scenarios {
   })
 }
 
-test "RIG is never replaced or removed, whatever it's called" with scenarios {
-  name = each("rig.txt", "plan.svg", "side.svg", "card-1.svg", "card-9.svg")
-  rig = "# Count and measure from its left end.\nhung Profile: bar Front, position 4\n"
-  with_venue(room + pulpit_and_pins, () => {
-    write_file("plot/{name}", rig)
-    expect run_command("venue.txt plot --from ./plot/{name}").exit_code == 3
-    for saved in ["rig.txt", "plan.svg", "side.svg", "card-1.svg", "card-9.svg"] {
-      expect read_file("plot/{saved}") == if saved == name { some(rig) } else { none }
-    }
-  })
-}
-
-test "whichever input is in the way, under whatever name, the refusal says which" with scenarios {
-  name = each("rig.txt", "plan.svg", "side.svg", "card-1.svg", "card-9.svg")
+test "an input that's in the way is spared under any name, and the refusal says which it is"
+    with scenarios {
+  names: List<Str> = ["rig.txt", "plan.svg", "side.svg", "card-1.svg", "card-9.svg"]
+  name = each(names)
   venue = room + pulpit_and_pins
   (command, text, why) = each(
+    ("venue.txt plot --from ./plot/{name}", "hung Profile: bar Front, position 4\n", is_the_rig),
     ("venue.txt plot --from ./plot/{name}", lent_rig, is_the_rig),
     ("./plot/{name} plot", venue, "is the venue, so nothing was saved. Use another folder."),
   )
 
+  // The comment makes it look like an old card.
+  input = "# Count and measure from its left end.\n{text}"
   with_venue(venue, () => {
-    // The comment makes it look like an old card.
-    write_file("plot/{name}", "# Count and measure from its left end.\n{text}")
+    write_file("plot/{name}", input)
     expect run_command(command) == refusal("plot/{name}", why)
+    for saved in names {
+      expect read_file("plot/{saved}") == if saved == name { some(input) } else { none }
+    }
   })
 }
 
