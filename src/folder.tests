@@ -265,6 +265,7 @@ test "a rig.txt that can't be read as a rig is spared just if it says `kept`" wi
   contents = each(
     concat(["hung Pin: bar Gone, position 4, circuit A, pan 0, tilt 8, {word}"]),
     concat(["# The cross is {word}.\nhung Pin: bar Front, position 8"]),
+    concat(["# {word} for the cross.\nhung Pin: bar Balcony, position 4\n"]),
     concat(["hung Pin: bar Front, position 4, tilt 8{word}"]),
     concat([[u8(0xe9)], " {word}"]),                                               // Latin-1
     concat([[u8(0xff), 0xfe], word.bytes.flat_map(byte => concat([[byte, 0]]))]),  // UTF-16

@@ -1,7 +1,7 @@
 // Whole plain runs. Saving is in folder.tests, and other topics are in the main_*.tests files.
 import random
 import server/scenarios { CommandResult, read_file, run_command }
-import ./commands { chapel, with_venue }
+import ./commands { chapel, room, with_venue }
 import ./drawing
 import ./helvetica
 import ./samples
@@ -15,6 +15,25 @@ test "a mistake in the venue gives 1, and a file that can't be read gives 2" wit
 
     expect run_command("x plot")
       == CommandResult { exit_code: 2, stderr: "lightplot: \"x\": no such file or folder\n" }
+  })
+}
+
+test "a spot's name that's repeated in capitals gives 1, and nothing is saved" with scenarios {
+  venue = """
+    lamp Profile: beam 26, watts 575, count 4
+    lamp Pin: beam 10, watts 150
+    circuit A: watts 2400
+    screen Lyrics: from -6 19, to 6 19, bottom 10, top 16
+    spot Pulpit: at 0 0
+    spot PULPIT: at 3 4
+    """
+  with_venue(room + venue, () => {
+    expect run_command("venue.txt out") == CommandResult {
+      exit_code: 1,
+      stderr: "lightplot: line 9: line 8 already gives this spot\n",
+    }
+
+    expect read_file("out/plan.svg") is none and read_file("out/rig.txt") is none
   })
 }
 

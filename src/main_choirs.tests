@@ -1,5 +1,5 @@
 // Whole runs for groups that need nearly every position. See also shifting.tests.
-import server/scenarios { CommandResult, run_command }
+import server/scenarios { CommandResult, run_command, write_file }
 import ./commands { with_venue }
 
 // Two rows of singers, 2 ft apart, under one bar.
@@ -17,6 +17,22 @@ test "a choir of 24 under 50 positions is all lit" with scenarios {
   with_venue(choir(24, "from -25 -6, to 25 -6, height 10, positions 50") + equipment, () => {
     expect run_command("venue.txt out") == CommandResult {
       stdout: "24 of 24 spots lit from both sides, with 48 lamps.\nCircuit A: 7200 of 20000 W\n",
+    }
+  })
+}
+
+test "a rehang takes down a stray lamp to light all of a choir of 24" with scenarios {
+  equipment = "lamp LED: beam 36, watts 150, count 100\nlamp Pin: beam 2, watts 50\n"
+    + "circuit A: watts 20000"
+  with_venue(choir(24, "from -25 -6, to 25 -6, height 10, positions 50") + equipment, () => {
+    write_file("up.txt", "hung Pin: bar Front, position 25, circuit A\n")
+    expect run_command("venue.txt out --from up.txt") == CommandResult {
+      stdout: """
+        24 of 24 spots lit from both sides, with 48 lamps.
+        Circuit A: 7200 of 20000 W
+        Work: 1 to take down, 48 to hang, 0 to re-aim, 0 to replug, 0 to leave.
+
+        """,
     }
   })
 }

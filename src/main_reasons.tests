@@ -35,3 +35,48 @@ test "a venue with no lamps is told so" with scenarios {
     }
   })
 }
+
+test "a screen in the way and a spot out of reach each get their own reason" with scenarios {
+  venue = """
+    units: meters
+    stage: width 10, depth 6
+    bar Front: from -3 -3, to 3 -3, height 5.5, positions 2
+    lamp Par: beam 20, watts 500, count 4
+    circuit A: watts 2300
+    screen Words: from 1.5 1, to 4 1, bottom 0, top 2
+    spot Pulpit: at 0 0
+    spot Font: at 0 -5
+    """
+  with_venue(venue, () => {
+    expect run_command("venue.txt out") == CommandResult {
+      stdout: """
+        0 of 2 spots lit from both sides, with 1 lamp.
+        Pulpit: No light from the left: every beam that covers it would hit Words.
+        Font: No light from either side: no hanging position is at a good angle.
+        Circuit A: 500 of 2300 W
+
+        """,
+    }
+  })
+}
+
+test "the first spot goes dark if its watts light two others, and is told why" with scenarios {
+  venue = """
+    lamp Wide: beam 50, watts 600, count 2
+    lamp Snug: beam 15, watts 300, count 4
+    circuit A: watts 1200
+    spot Choir: at 0 2, width 14
+    spot Pulpit: at 0 0
+    spot Reader: at -6 4
+    """
+  with_venue(room + venue, () => {
+    expect run_command("venue.txt out") == CommandResult {
+      stdout: """
+        2 of 3 spots lit from both sides, with 4 lamps.
+        Choir: No light from either side: the circuits are too full.
+        Circuit A: 1200 of 1200 W
+
+        """,
+    }
+  })
+}

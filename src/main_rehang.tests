@@ -85,6 +85,36 @@ test "bolted lamps that light nobody are idle, and take their positions" with sc
     """)
 }
 
+test "a bolted lamp that no circuit there can power is unplugged" with scenarios {
+  venue = """
+    units: feet
+    stage: width 30, depth 20
+    bar Left: from -10 -10, to -10 -10, height 18, positions 1
+    bar Right: from 10 -10, to 10 -10, height 18, positions 1
+    lamp Profile: beam 26, watts 575, count 2
+    circuit A, bar 2: watts 2400, bar Left
+    circuit B: watts 500, bar Right
+    spot Pulpit: at 0 0
+    """
+  rig = """
+    hung Profile: bar Left, position 1, circuit A: bar 2, pan 45.00, tilt 41.47
+    hung Profile: bar Right, position 1, circuit A: bar 2, pan -45.00, tilt 41.47, bolted
+    """
+  with_venue(venue, () => {
+    write_file("up.txt", rig)
+    expect run_command("venue.txt out --from up.txt") == CommandResult {
+      stdout: """
+        0 of 1 spot lit from both sides, with 1 lamp.
+        Pulpit: No light from the right: no circuit there can power a lamp that would do.
+        Circuit A, bar 2: 575 of 2400 W
+        Circuit B: 0 of 500 W
+        Work: 0 to take down, 0 to hang, 0 to re-aim, 1 to replug, 1 to leave.
+
+        """,
+    }
+  })
+}
+
 test "a lamp that's up is used, even if it has to be re-aimed" with scenarios {
   venue = """
     lamp Profile: beam 26, watts 575, count 6
@@ -224,12 +254,23 @@ test "a lamp that can't be kept gives 1, and nothing is saved" with scenarios {
     hung Profile: bar Front, position 4, circuit A, pan 0.00, tilt 20.00, kept
     hung Profile: bar Front, position 7, circuit A, pan 15.00, tilt 20.00, kept
     """
-  (count, rig, why) = each(
-    (3, no_aim, "line 2: a kept lamp needs `circuit`, `pan` and `tilt`"),
-    (2, too_many, "line 3: more of `Profile` are bolted or kept than its count of 2"),
+  on_screen = "hung Pin: bar Front, position 4, circuit A, pan 0.00, tilt 8.00, kept\n"
+  pin_and_screen = """
+    lamp Pin: beam 10, watts 150
+    screen Lyrics: from -6 19, to 6 19, bottom 10, top 16
+
+    """
+  (equipment, rig, why) = each(
+    (profiles(3), no_aim, "line 2: a kept lamp needs `circuit`, `pan` and `tilt`"),
+    (profiles(2), too_many, "line 3: more of `Profile` are bolted or kept than its count of 2"),
+    (
+      profiles(4) + pin_and_screen,
+      on_screen,
+      "line 1: this kept lamp's beam hits the screen `Lyrics`",
+    ),
   )
 
-  with_venue(room + profiles(count) + "spot Pulpit: at 0 0", () => {
+  with_venue(room + equipment + "spot Pulpit: at 0 0", () => {
     write_file("up.txt", rig)
     expect run_command("venue.txt out --from up.txt")
       == CommandResult { exit_code: 1, stderr: "lightplot: rig {why}\n" }
