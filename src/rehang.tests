@@ -1,13 +1,14 @@
 import random
-import ./optics { Cone, cone_along, cone_of }
-import ./plot { Light, Plot }
-import ./rig { Hung, Rig, bare_rig }
+import ./best_plot { best_merit, coverage, merit }
+import ./optics { cone_along }
+import ./plot { Plot }
+import ./rig { Rig, bare_rig }
 import ./rig_file { read_rig, write_rig }
 import ./samples
 import ./search { plan, rehang }
 import ./shortfall { shortfalls }
 import ./summary { work_line }
-import ./venue { Side, Venue }
+import ./venue { Venue }
 import ./venue_file { read_venue }
 import ./work { Work }
 
@@ -63,99 +64,6 @@ test "every bolted lamp stays, and only those can be idle" (seed: u32) {
   }
 }
 
-// How good a plot is, by the ticket's order. Higher is better.
-type Merit = (Int, List<Int>, Int, List<Int>, Int, Int)
-
-// This counts the work from the ticket's words, and shares nothing with the search or the cards.
-fn merit(venue: Venue, rig: Rig, lights: [Light]) -> Merit {
-  var moves = 0, adjustments = 0
-  for position, place in rig {
-    if place?.is_kept == true { continue }
-
-    light = lights.first_where(each => each.position == position)
-    if place is some(hung) and light is some(wanted) and wanted.lamp == hung.lamp {
-      if not points_at_face(hung, cone_of(venue, wanted)) { adjustments += 1 }
-      if hung.circuit != wanted.circuit { adjustments += 1 }
-    } else if place is some(hung) and hung.is_bolted {
-      if hung.circuit is not none { adjustments += 1 }
-    } else {
-      if place is not none { moves += 1 }
-      if light is not none { moves += 1 }
-    }
-  }
-
-  spots = List.filled_by(venue.spots.size, spot => spot)
-  short = spots.filter(spot => lights.count(light => light.spot == spot) < 2)
-  dark = spots.filter(spot => lights.all(light => light.spot != spot))
-  (-short.size, short, -dark.size, dark, -moves, -adjustments)
-}
-
-fn points_at_face(hung: Hung, cone: Cone) -> Bool {
-  angles = hung.angles else return false
-  toward = (cone.face - cone.lamp).normalize_or_zero()
-  pan = (toward.x / toward.xy().length()).asin().to_degrees()
-  tilt = (-toward.z).asin().to_degrees()
-  (F64(angles.pan) - 100.0 * pan).abs() < 1.001 and (F64(angles.tilt) - 100.0 * tilt).abs() < 1.001
-}
-
-// The best of all the plots that allow for the bolted and kept lamps, found by trying each.
-fn best_merit(venue: Venue, rig: Rig) -> Merit {
-  var allowed = List<List<Light>>()
-  for spot in 0..venue.spots.size {
-    for side in Side.all { allowed.push(samples.allowed_alone(venue, spot, side)) }
-  }
-
-  var hung = List<Light>(), best = merit(venue, rig, [])
-  try_all(venue, rig, allowed, edit hung, edit best)
-  best
-}
-
-fn try_all(venue: Venue, rig: Rig, rest: [List<Light>], edit hung: List<Light>, edit best: Merit) {
-  if rest.is_empty() {
-    best = max(best, merit(venue, rig, hung))
-    return
-  }
-
-  for light in rest[0] {
-    if hung.any(other => other.position == light.position) { continue }
-
-    hung.push(light)
-    if last_fits(venue, rig, hung) { try_all(venue, rig, rest[1..], edit hung, edit best) }
-    _ = hung.pop()
-  }
-
-  try_all(venue, rig, rest[1..], edit hung, edit best)
-}
-
-fn last_fits(venue: Venue, rig: Rig, lights: [Light]) -> Bool {
-  last = lights[lights.size - 1]
-  if rig[last.position] is some(hung) and hung.is_bolted and hung.lamp != last.lamp { return false }
-
-  if rig[last.position]?.is_kept == true { return false }
-
-  fixed = rig.count(place => {
-    place is some(hung) and (hung.is_bolted or hung.is_kept) and hung.lamp == last.lamp
-  })
-
-  others = lights.count(light => light.lamp == last.lamp and rig[light.position]?.is_bolted != true)
-  load = lights.sum(light => if light.circuit == last.circuit {
-    venue.lamps[light.lamp].watts
-  } else {
-    0
-  })
-
-  kept_load = rig.sum(
-    place => if place is some(hung) and hung.is_kept and hung.circuit == last.circuit {
-      venue.lamps[hung.lamp].watts
-    } else {
-      0
-    }
-  )
-
-  fixed + others <= venue.lamps[last.lamp].count
-    and load + kept_load <= venue.circuits[last.circuit].watts
-}
-
 // The search doesn't promise the best plot for every venue, so the seeds are fixed.
 test "small venues get the most light and then the least work that there is" {
   set_time_limit(120s)
@@ -177,11 +85,6 @@ test "so do small venues with kept lamps" {
   }
 }
 
-fn light_of(venue: Venue, plot: Plot) -> (Int, List<Int>, Int, List<Int>) {
-  (pairs, short, singles, dark, _, _) = merit(venue, bare_rig(venue), plot.lights)
-  (pairs, short, singles, dark)
-}
-
 // In a third of these, everyone stands in one of two places, so a lamp's aim doesn't say whose it
 // is.
 fn any_venue(seed: u32, edit rng: random.Rng) -> Venue {
@@ -197,7 +100,7 @@ test "with nothing bolted, a rehang lights as much as a plain run" (seed: u32) {
   var rng = random.new(seed)
   venue = any_venue(seed, edit rng)
   rig = samples.any_rig(venue, edit rng, bolt_chance: 0.0)
-  expect light_of(venue, rehang(venue, rig)) >= light_of(venue, plan(venue))
+  expect coverage(venue, rehang(venue, rig).lights) >= coverage(venue, plan(venue).lights)
 }
 
 test "an unchanged venue's own rig needs no work" (seed: u32) {

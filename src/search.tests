@@ -1,60 +1,8 @@
 import random
+import ./best_plot { best_merit, coverage, coverage_of }
 import ./optics { cone_of }
-import ./plot { Light }
 import ./samples
 import ./venue_file { read_venue }
-
-// The spots that go without both sides, and then those that go without any. Of two such lists the
-// shorter is better, or else the one that spares the first spot where they differ.
-type Coverage = (Int, List<Int>, Int, List<Int>)
-
-// `sides` says how many sides each spot has lit. A higher result is better.
-fn coverage_of(sides: [Int]) -> Coverage {
-  spots = List.filled_by(sides.size, spot => spot)
-  short = spots.filter(spot => sides[spot] < 2)
-  dark = spots.filter(spot => sides[spot] == 0)
-  (-short.size, short, -dark.size, dark)
-}
-
-fn coverage(venue: Venue, lights: [Light]) -> Coverage {
-  coverage_of(List.filled_by(venue.spots.size, spot => lights.count(light => light.spot == spot)))
-}
-
-// The best coverage of any plot, found by trying them all. It asks a Plot which lights are allowed
-// alone, and shares nothing with the search.
-fn best_coverage(venue: Venue) -> Coverage {
-  var allowed = List<List<Light>>()
-  for spot in 0..venue.spots.size {
-    for side in Side.all { allowed.push(samples.allowed_alone(venue, spot, side)) }
-  }
-
-  var hung = List<Light>(), best = coverage(venue, [])
-  try_all(venue, allowed, edit hung, edit best)
-  best
-}
-
-fn try_all(venue: Venue, rest: [List<Light>], edit hung: List<Light>, edit best: Coverage) {
-  if rest.is_empty() {
-    best = max(best, coverage(venue, hung))
-    return
-  }
-
-  for light in rest[0] {
-    if hung.any(other => other.position == light.position) { continue }
-    if hung.count(other => other.lamp == light.lamp) == venue.lamps[light.lamp].count { continue }
-
-    hung.push(light)
-    load =
-      hung.sum(each => if each.circuit == light.circuit { venue.lamps[each.lamp].watts } else { 0 })
-    if load <= venue.circuits[light.circuit].watts {
-      try_all(venue, rest[1..], edit hung, edit best)
-    }
-
-    _ = hung.pop()
-  }
-
-  try_all(venue, rest[1..], edit hung, edit best)
-}
 
 // The search doesn't promise the best plot for every venue, so the seeds are fixed. The last few
 // need two spots to change at once.
@@ -62,7 +10,8 @@ test "small venues get the best coverage that there is" {
   set_time_limit(120s)
   for seed in List.filled_by(200, seed => seed) + [211, 1175, 1317, 1358] {
     venue = samples.cramped(seed)
-    expect (seed, coverage(venue, plan(venue).lights)) == (seed, best_coverage(venue))
+    (best_coverage, _, _) = best_merit(venue, bare_rig(venue))
+    expect (seed, coverage(venue, plan(venue).lights)) == (seed, best_coverage)
   }
 }
 
