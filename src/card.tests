@@ -1,5 +1,5 @@
 import random
-import vectors { vec3 }
+import vectors { Vec3, vec3 }
 import ./drawing { Shape, number_in, shapes, texts }
 import ./optics { cone_of, place }
 import ./rig { Rig, angles_of }
@@ -34,31 +34,6 @@ test "a beam that's close to a screen is flagged, and never rounded up" {
   expect clearance_cell(3.9) == Cell { text: "3° clear" }
 }
 
-fn radians_in(cell: Str) -> F64 {
-  (cell.cut_text("°").0.to_float() else panic("no angle in {cell}")).to_radians()
-}
-
-test "each lamp is on just its bar's card, and aiming by the card finds the face" (seed: u32) {
-  plot = plan(samples.cramped(seed))
-  venue = plot.venue
-  cards = List.filled_by(venue.bars.size, bar => texts(draw_card(plot, bar)))
-  for light in plot.lights {
-    position = venue.positions[light.position]
-    name = "{venue.lamps[light.lamp].name} #{light.lamp_number}"
-    expect cards.sum(card => Int(card.count(text => text == name))) == 1
-
-    card = cards[position.bar]
-    row = card[(card.find(name) else panic("it's on another card")) - 2..]
-    expect row[0] == "{position.number}" and row[4] == venue.circuits[light.circuit].name
-
-    pan = radians_in(row[7]) * if row[7].ends_with("left") { -1.0 } else { 1.0 }
-    tilt = radians_in(row[8])
-    pointing = vec3(pan.sin() * tilt.cos(), pan.cos() * tilt.cos(), -tilt.sin())
-    to_face = (venue.spots[light.spot].face.in_units() - position.at.in_units()).normalize_or_zero()
-    expect (pointing - to_face).length().to_degrees() < 0.71  // Both angles are rounded.
-  }
-}
-
 // The rows of a card's table. Each gives the texts that are written under each heading.
 fn rows_of(svg: Str) -> List<Map<Text, List<Text>>> {
   var headings = List<Shape>(), rows = List<Map<Text, List<Text>>>()
@@ -86,6 +61,22 @@ fn lights_on(plot: Plot, bar: Int) -> List<Light> {
   }
 
   lights
+}
+
+test "each lamp is on just its bar's card, with its position and its circuit" (seed: u32) {
+  plot = plan(samples.cramped(seed))
+  venue = plot.venue
+  cards = List.filled_by(venue.bars.size, bar => draw_card(plot, bar))
+  for light in plot.lights {
+    position = venue.positions[light.position]
+    name = "{venue.lamps[light.lamp].name} #{light.lamp_number}"
+    expect cards.sum(card => Int(texts(card).count(text => text == name))) == 1
+
+    rows = rows_of(cards[position.bar])
+    row = rows.first_where(each => each["Lamp"][0] == name) else panic("it's on another card")
+    expect row["Position"][0] == "{position.number}"
+    expect row["Circuit"] == [venue.circuits[light.circuit].name]
+  }
 }
 
 fn gives_length(text: Str, length: F64, tolerance: F64, ending: Str) -> Bool {
@@ -120,35 +111,48 @@ test "each row names its own lamp, circuit and person, and gives true lengths" (
   }
 }
 
+// How many degrees a lamp that's set by a row's angles points away from a face.
+fn degrees_off(row: Map<Text, List<Text>>, lamp: Vec3<F64>, face: Vec3<F64>) -> F64 {
+  pan = number_in(row["Pan"][0]).to_radians()
+    * if row["Pan"][0].ends_with("left") { -1.0 } else { 1.0 }
+  tilt = number_in(row["Tilt"][0]).to_radians()
+  pointing = vec3(pan.sin() * tilt.cos(), pan.cos() * tilt.cos(), -tilt.sin())
+  (pointing - (face - lamp).normalize_or_zero()).length().to_degrees()
+}
+
 test "a lamp that's hung and aimed by a card alone points at the person it names" (seed: u32) {
-  plot = samples.any_plot(seed)
-  for index, bar in plot.venue.bars {
-    svg = draw_card(plot, index)
+  for plot in [samples.any_plot(seed), plan(samples.cramped(seed))] {
+    for bar in 0..plot.venue.bars.size { check_aiming(plot, bar) }
+  }
+}
 
-    // The volunteer finds the end to measure from by its name.
-    toward = match texts(svg)[2].cut_text("from its ").1 else "" {
-      "left end." => vec3(-1.0, 0.0, 0.0)
-      "right end." => vec3(1.0, 0.0, 0.0)
-      "front end." => vec3(0.0, -1.0, 0.0)
-      "back end." => vec3(0.0, 1.0, 0.0)
-      else => panic("no end is named")
-    }
+fn check_aiming(plot: Plot, bar_index: Size) {
+  svg = draw_card(plot, bar_index)
+  bar = plot.venue.bars[bar_index]
 
-    ends = [place(bar.from), place(bar.to)].sorted_by(end => -end.dot(toward))
-    along = (ends[1] - ends[0]).normalize_or_zero()
-    expect along.dot(toward) < -0.7  // Nobody could take the other end for that one.
+  // The volunteer finds the end to measure from by its name.
+  toward = match texts(svg)[2].cut_text("from its ").1 else "" {
+    "left end." => vec3(-1.0, 0.0, 0.0)
+    "right end." => vec3(1.0, 0.0, 0.0)
+    "front end." => vec3(0.0, -1.0, 0.0)
+    "back end." => vec3(0.0, 1.0, 0.0)
+    else => panic("no end is named")
+  }
 
-    for row in rows_of(svg) {
-      lamp = ends[0] + along.scale(number_in(row["Position"][1].trim_prefix("at ")))
-      pan = radians_in(row["Pan"][0]) * if row["Pan"][0].ends_with("left") { -1.0 } else { 1.0 }
-      tilt = radians_in(row["Tilt"][0])
-      pointing = vec3(pan.sin() * tilt.cos(), pan.cos() * tilt.cos(), -tilt.sin())
+  ends = [place(bar.from), place(bar.to)].sorted_by(end => -end.dot(toward))
+  along = (ends[1] - ends[0]).normalize_or_zero()
+  expect along.dot(toward) < -0.7  // Nobody could take the other end for that one.
 
-      spot = plot.venue.spots.first_where(each => each.name == row["Aim at"][0])
-        else panic("nobody has that name")
-      to_face = (place(spot.face) - lamp).normalize_or_zero()
-      expect (pointing - to_face).length().to_degrees() < 0.75  // The three numbers are rounded.
-    }
+  (rows, lights) = (rows_of(svg), lights_on(plot, bar_index))
+  expect rows.size == lights.size
+  for at, row in rows {
+    cone = cone_of(plot.venue, lights[at])
+    expect degrees_off(row, cone.lamp, cone.face) < 0.71  // Both angles are rounded.
+
+    lamp = ends[0] + along.scale(number_in(row["Position"][1].trim_prefix("at ")))
+    spot = plot.venue.spots.first_where(each => each.name == row["Aim at"][0])
+      else panic("nobody has that name")
+    expect degrees_off(row, lamp, place(spot.face)) < 0.75  // So is the length along the bar.
   }
 }
 

@@ -103,6 +103,13 @@ pub fn measured(svg: Str, unit: Unit, stage_corner: Vec2<F64>) -> List<Shape> {
   })
 }
 
+// The faces' dots, in the spots' order, and then the key's.
+pub fn face_centers(drawn: [Shape]) -> List<Vec2<F64>> {
+  with_class(drawn, "person")
+    .filter(shape => shape.tag == "circle" and not shape.class.ends_with("reach"))
+    .map(shape => shape.points[0])
+}
+
 // The shapes whose first class is this one.
 pub fn with_class(drawn: [Shape], class: Str) -> List<Shape> {
   drawn.filter(shape => shape.class.cut(' ').0 == class)
@@ -193,15 +200,14 @@ pub fn check_grid(drawn: [Shape]) {
   expect number_in(drawn[index].text).is_near(bar[1].x - bar[0].x, tolerance)
 }
 
-// Checks that each spot's name is written near its face. The faces are in the spots' order.
+// Checks that each spot's name is written near its face.
 pub fn check_spot_labels(svg: Str, spots: [Spot]) {
   drawn = shapes(svg)
-  faces = with_class(drawn, "person")
-    .filter(shape => shape.radius == 4.0 and not shape.class.ends_with("reach"))
+  faces = face_centers(drawn)
   labels = with_class(drawn, "label")
   for index, spot in spots {
     [label] = labels.filter(each => each.text == spot.name) else panic("it needs one label")
-    offset = label.points[0] - faces[index].points[0]
+    offset = label.points[0] - faces[index]
     expect offset.x.abs() < 70.0 and offset.y.abs() < 60.0
   }
 }

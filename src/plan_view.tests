@@ -25,7 +25,8 @@ test "every light has its pool, and everything is labeled" {
 }
 
 test "the plan measures true at its stated scale" {
-  expect samples.measure_faces(draw_plan(plan(samples.two_faces()))) == (2.0, 3.0)
+  faces = drawing.face_centers(measure(plan(samples.two_faces())))
+  expect are_near([faces[1] - faces[0]], [vec2(2.0, 3.0)])
 }
 
 // The stage's front left and back right corners.

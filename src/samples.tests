@@ -221,18 +221,3 @@ pub fn two_faces() -> Venue {
     spot Far: at 2 4, face 2
     """)
 }
-
-// How far right and up the second face is from the first, in real meters, as someone would find
-// with a ruler and the scale that's printed on the drawing.
-pub fn measure_faces(svg: Str) -> (F64, F64) {
-  faces = svg.lines().filter(line => line.starts_with(`<circle class="person short" `))
-  millimeters_per_dot = number_after(svg, `width="`, 'm') / number_after(svg, `viewBox="0 0 `, ' ')
-  meters_per_dot = millimeters_per_dot * number_after(svg, "Scale 1:", ' ') / 1000.0
-  right = number_after(faces[1], `cx="`, '"') - number_after(faces[0], `cx="`, '"')
-  up = number_after(faces[0], `cy="`, '"') - number_after(faces[1], `cy="`, '"')
-  ((right * meters_per_dot).round_to(2), (up * meters_per_dot).round_to(2))
-}
-
-fn number_after(text: Str, start: Str, end: Ascii) -> F64 {
-  (text.cut_text(start).1 else "").cut(end).0.to_float() else panic("no number after {start}")
-}

@@ -16,7 +16,8 @@ test "any venue can be drawn" (seed: u32) {
 }
 
 test "the side view measures true at its stated scale" {
-  expect samples.measure_faces(draw_side_view(plan(samples.two_faces()))) == (3.0, 1.0)
+  faces = drawing.face_centers(measure(plan(samples.two_faces())))
+  expect are_near([faces[1] - faces[0]], [vec2(3.0, 1.0)])
 }
 
 fn measure(plot: Plot) -> List<Shape> {
