@@ -366,7 +366,7 @@ test "doing just what the cards say turns any rig into the one that's saved" (se
   check_cards(venue, samples.any_rig(venue, edit rng))
 }
 
-test "that goes for kept lamps too, whose rows say so and always say to leave them" (seed: u32) {
+test "following the cards gives the saved rig, and a kept lamp's row says to leave it" (seed: u32) {
   var rng = random.new(seed)
   venue = if seed % 2 == 0 { samples.cramped(seed) } else { samples.irregular(edit rng) }
   check_cards(venue, samples.any_rig_with_kept(venue, edit rng))

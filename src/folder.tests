@@ -62,8 +62,7 @@ test "the church's own Christmas card isn't deleted" with scenarios {
   })
 }
 
-test "of the files that it doesn't save, a run removes just the cards of earlier runs"
-    with scenarios {
+test "a run removes no file that it doesn't save, except the cards of earlier runs" with scenarios {
   name = each("card-2.svg", "card-2026.svg", "card-0.svg", "card-02.svg", "card-2.svg/a", "a.svg")
   is_named_as_card = name is "card-2.svg" | "card-2026.svg"
   (contents, is_drawn_card) = match each(0..6) {

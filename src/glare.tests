@@ -71,7 +71,7 @@ fn sampled_angle(aim: Aim, screen: Screen) -> F64 {
 }
 
 // The screen is at least 10 from the lamp, so the grid's points are less than 1.5° apart.
-test "agrees with a grid of points on the screen" (seed: u64) {
+test "the test for glare agrees with a grid of points on the screen" (seed: u64) {
   var rng = random.new(seed)
   aim = Aim {
     from: point(rng.below(41) - 20, -rng.below(10), 10 + rng.below(15)),

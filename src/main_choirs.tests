@@ -37,7 +37,7 @@ test "a rehang takes down a stray lamp to light all of a choir of 24" with scena
   })
 }
 
-test "with lamps for just 23 of that choir, the last singer is the dark one" with scenarios {
+test "with lamps for just 23 of a choir of 24, the last singer is the dark one" with scenarios {
   equipment = "lamp LED: beam 36, watts 150, count 46\ncircuit A: watts 20000"
   with_venue(choir(24, "from -25 -6, to 25 -6, height 10, positions 50") + equipment, () => {
     expect run_command("venue.txt out").stdout.starts_with(
@@ -56,7 +56,7 @@ test "a choir of 60 under 120 positions is all lit" with scenarios {
   })
 }
 
-test "the last spot of the pageant is the dark one" with scenarios {
+test "with positions for 7 of a pageant's 8 spots, the last is the dark one" with scenarios {
   pageant = """
     units: feet
     stage: width 22, depth 24

@@ -221,7 +221,7 @@ test "a kept lamp doesn't light a spot, even if it points at one" with scenarios
     """)
 }
 
-test "a kept lamp is in use" with scenarios {
+test "a short spot's reason counts a kept lamp as in use" with scenarios {
   rig = """
     hung Profile: bar Front, position 4, circuit A, pan 0.00, tilt 20.00, bolted, kept
     hung Profile: bar Front, position 6, circuit A, pan -45.00, tilt 41.47
@@ -234,7 +234,7 @@ test "a kept lamp is in use" with scenarios {
     """)
 }
 
-test "a kept lamp's position is taken" with scenarios {
+test "a short spot's reason counts a kept lamp's position as taken" with scenarios {
   rig = "hung Profile: bar Front, position 1, kept, circuit A, pan -20.00, tilt 5.00"
   expect_rehang(profiles(3) + "spot Piano: at -10 0", rig, """
     0 of 1 spot lit from both sides, with 1 lamp.

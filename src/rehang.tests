@@ -75,7 +75,7 @@ test "small venues get the most light and then the least work that there is" {
   }
 }
 
-test "so do small venues with kept lamps" {
+test "small venues with kept lamps get the most light and then the least work that there is" {
   set_time_limit(120s)
   for seed in 0..300 {
     var rng = random.new(seed + 2_000_000)
@@ -180,7 +180,7 @@ fn crowded(edit rng: random.Rng) -> Venue {
 }
 
 // For these seeds, the rounds alone don't find their way back to the rig.
-test "a crowded venue's own rig needs no work either" {
+test "a crowded venue's own rig needs no work" {
   set_time_limit(120s)
   seed = each(37, 87, 206)
   var rng = random.new(seed)

@@ -145,7 +145,7 @@ test "a lamp can't be kept if even the edge of its beam is on a screen" {
   expect mistake_in("{lamp}, {each("tilt -2.51, kept", "tilt 8, bolted")}", more: screen) == "none"
 }
 
-test "a name with `kept` in it is read and saved as it was before that was a field" {
+test "a name with `kept` after a comma is read whole, and saved with its comma" {
   name = each("A, kept", "A, kept for the band")
   venue = read_venue(chapel + "circuit {name}: watts 99")
   line = "hung Pin: bar Front pipe, position 1, circuit {name}, pan 0.00, tilt 8.00"
@@ -182,7 +182,7 @@ test "a comma is saved as a colon only if what follows it would pass for a field
     """
 }
 
-test "a missing name is given whole" {
+test "a name that the venue lacks is given whole in the mistake, commas and all" {
   expect mistake_in("hung Pin: bar Back, position 1, circuit A, stage left, bolted")
     == "line 1: the venue has no circuit named `A, stage left`"
 }

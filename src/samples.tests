@@ -161,7 +161,7 @@ pub fn any_rig_with_kept(venue: Venue, edit rng: random.Rng) -> Rig {
   rig
 }
 
-test "most of those rigs have a kept lamp, and some have one that's bolted too" {
+test "most rigs from any_rig_with_kept have a kept lamp, and some have one that's bolted too" {
   var rng = random.new(1)
   rigs = List.filled_by(100, seed => any_rig_with_kept(cramped(seed), edit rng))
   expect rigs.count(rig => rig.any(place => place?.is_kept == true)) >= 50

@@ -109,7 +109,7 @@ test "no spot lacks a side that it could have for nothing, or for one later spot
   expect wronged_spots(plan(venue), reach_of(venue, bare_rig(venue))) == []
 }
 
-test "nor in a rehang, with bolted and kept lamps" {
+test "in a rehang with bolted and kept lamps, no spot lacks a pair that moving lamps would give it" {
   set_time_limit(120s)
   var rng = random.new(each(100..115))
   venue = tight(edit rng, rng.between(12, 24))
@@ -117,7 +117,7 @@ test "nor in a rehang, with bolted and kept lamps" {
   expect wronged_spots(rehang(venue, rig), reach_of(venue, rig)) == []
 }
 
-test "nor when there's also a kind of lamp, or a circuit, that does run out" {
+test "where another kind or circuit runs out, no spot lacks a pair that moving LEDs would give it" {
   set_time_limit(120s)
   var rng = random.new(each(200..215))
   more = each(
@@ -134,7 +134,7 @@ test "nor when there's also a kind of lamp, or a circuit, that does run out" {
 }
 
 // The LEDs draw the least, so they're all hung at first, even where a Pin would do and look better.
-test "nor when the plot has LEDs to spare only because other lamps look better" {
+test "LEDs that are spare only because other lamps look better still go to spots that lack a pair" {
   set_time_limit(120s)
   var rng = random.new(each(320..340))
   spots = rng.between(12, 24)

@@ -21,7 +21,7 @@ fn explain(text: Str) -> Text {
 
 test "a spot with both sides isn't named" { expect explain(bar + lamps + power) == "" }
 
-test "what could never work is explained" {
+test "a side that no position, lamp or circuit could light is told which" {
   expect explain(lamps + power)
     == "Pulpit. No light from either side: no hanging position is at a good angle."
   expect explain(bar + power + "lamp Pin: beam 2, watts 9, count 2")
@@ -32,7 +32,7 @@ test "what could never work is explained" {
     == "Pulpit. No light from the left: every beam that covers it would hit Words."
 }
 
-test "what has run out is explained" {
+test "a side that's dark because positions, lamps or watts ran out is told which" {
   expect explain(bar + lamps + power + "spot Altar: at 0 2")
     == "Altar. No light from either side: the positions that would do are taken."
   expect explain(bar + power + "lamp Par: beam 20, watts 500")

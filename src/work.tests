@@ -35,7 +35,7 @@ test "a lamp of the right kind stays, and gets only what it needs" {
   expect work_from("{par}, circuit B, pan -45, tilt 45.72").jobs(0) == [:re_aim, :replug]
 }
 
-test "any other is taken down, and a move is one of each" {
+test "a lamp of the wrong kind is taken down, and a move is a take-down and a hang" {
   expect work_from("hung Pin: bar Front, position 1, circuit A, pan 45, tilt 45.72").jobs(0)
     == [:take_down, :hang]
   moved = work_from("hung Par: bar Front, position 2")
