@@ -4,7 +4,7 @@ import ./footprint { Flat, floor_of, pool }
 import ./plot { Plot, beam_of }
 import ./sheet { Font, Sheet, inner_width, margin }
 import ./shortfall { shortfalls }
-import ./space { Point, in_units }
+import ./space { in_units }
 import ./summary { headline }
 import ./symbols {
   draw_empty_position, draw_idle_lamp, draw_kept_lamp, draw_key, draw_lamp, lamp_radius,
@@ -12,6 +12,7 @@ import ./symbols {
 }
 import ./venue { Venue }
 import ./view { View }
+import ./viewpoint { draw_labels, from_above }
 
 pub fn draw_plan(plot: Plot) -> Text {
   claim any name_short_spots(_, named) returned _ { identical(named, plot) }
@@ -25,7 +26,7 @@ pub fn draw_plan(plot: Plot) -> Text {
   draw_pools(edit sheet, view, plot)
   draw_room(edit sheet, edit view, plot)
   draw_spots(edit sheet, edit view, plot)
-  draw_labels(edit sheet, edit view, plot)
+  draw_labels(edit sheet, edit view, plot, seen_from: :above)
 
   draw_key(
     edit sheet,
@@ -39,8 +40,6 @@ pub fn draw_plan(plot: Plot) -> Text {
   list_equipment(edit sheet, plot)
   sheet.svg()
 }
-
-fn from_above(point: Point) -> Flat { point.in_units().xy() }
 
 // Everything that has to fit on the page.
 fn landmarks(venue: Venue) -> List<Flat> {
@@ -154,23 +153,6 @@ fn draw_spots(edit sheet: Sheet, edit view: View, plot: Plot) {
     sheet.circle(center, in_units(spot.width) / 2.0 * view.dots_per_unit, "{class} reach")
     sheet.circle(center, 4.0, class)
     view.reserve(center, 5.0)
-  }
-}
-
-fn draw_labels(edit sheet: Sheet, edit view: View, plot: Plot) {
-  short_spots = plot.short_spots()
-  for index, spot in plot.venue.spots {
-    class = if short_spots.has(index) { "bold warning" } else { "bold" }
-    view.label(edit sheet, view.on_page(from_above(spot.face)), spot.name, class)
-  }
-
-  for screen in plot.venue.screens {
-    middle = from_above(screen.low).mix(from_above(screen.high), 0.5)
-    view.label(edit sheet, view.on_page(middle), screen.name, "screen-name")
-  }
-
-  for bar in plot.venue.bars {
-    view.label(edit sheet, view.on_page(from_above(bar.from)), bar.name, "quiet")
   }
 }
 

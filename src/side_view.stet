@@ -7,6 +7,7 @@ import ./space { Point, in_units }
 import ./symbols { draw_idle_lamp, draw_kept_lamp, draw_key, draw_lamp, lamp_radius, square_radius }
 import ./venue { Venue }
 import ./view { View }
+import ./viewpoint { draw_labels, from_side }
 
 pub fn draw_side_view(plot: Plot) -> Text {
   var sheet = Sheet(plot.venue.title, "Side view. Heights are above the stage's floor.")
@@ -15,7 +16,7 @@ pub fn draw_side_view(plot: Plot) -> Text {
   draw_beams(edit sheet, view, plot)
   draw_room(edit sheet, edit view, plot)
   draw_people(edit sheet, edit view, plot)
-  draw_labels(edit sheet, edit view, plot)
+  draw_labels(edit sheet, edit view, plot, seen_from: :side)
 
   draw_key(
     edit sheet,
@@ -28,8 +29,6 @@ pub fn draw_side_view(plot: Plot) -> Text {
   )
   sheet.svg()
 }
-
-fn from_side(point: Point) -> Flat { vec2(in_units(point.y), in_units(point.z)) }
 
 // Everything that has to fit on the page.
 fn landmarks(venue: Venue) -> List<Flat> {
@@ -100,22 +99,5 @@ fn draw_people(edit sheet: Sheet, edit view: View, plot: Plot) {
     sheet.line(face, view.on_page(from_side(Point { ..spot.face, z: 0 })), class)
     sheet.circle(face, 4.0, class)
     view.reserve(face, 5.0)
-  }
-}
-
-fn draw_labels(edit sheet: Sheet, edit view: View, plot: Plot) {
-  short_spots = plot.short_spots()
-  for index, spot in plot.venue.spots {
-    class = if short_spots.has(index) { "bold warning" } else { "bold" }
-    view.label(edit sheet, view.on_page(from_side(spot.face)), spot.name, class)
-  }
-
-  for screen in plot.venue.screens {
-    top = from_side(Point { ..screen.low, z: screen.high.z }).mix(from_side(screen.high), 0.5)
-    view.label(edit sheet, view.on_page(top), screen.name, "screen-name")
-  }
-
-  for bar in plot.venue.bars {
-    view.label(edit sheet, view.on_page(from_side(bar.from)), bar.name, "quiet")
   }
 }
