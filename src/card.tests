@@ -1,6 +1,7 @@
 import random
 import vectors { Vec3, vec3 }
 import ./drawing { Shape, number_in, shapes, texts }
+import ./lights { lights_of }
 import ./optics { cone_of, place }
 import ./rig { Rig, angles_of }
 import ./rig_file { read_rig }
@@ -56,7 +57,7 @@ fn lights_on(plot: Plot, bar: Int) -> List<Light> {
   var lights = List<Light>()
   for index, position in plot.venue.positions {
     if position.bar == bar {
-      lights.append(plot.lights.filter(light => light.position == index))
+      lights.append(lights_of(plot).filter(light => light.position == index))
     }
   }
 
@@ -67,7 +68,7 @@ test "each lamp is on just its bar's card, with its position and its circuit" (s
   plot = plan(samples.cramped(seed))
   venue = plot.venue
   cards = List.filled_by(venue.bars.size, bar => draw_card(plot, bar))
-  for light in plot.lights {
+  for light in lights_of(plot) {
     position = venue.positions[light.position]
     name = "{venue.lamps[light.lamp].name} #{light.lamp_number}"
     expect cards.sum(card => Int(texts(card).count(text => text == name))) == 1

@@ -1,4 +1,5 @@
 import random
+import ./lights { lights_of }
 import ./rig { bare_rig }
 import ./venue_file { read_venue }
 
@@ -25,7 +26,7 @@ test "the packing picks the circuit, and clearing gives everything back" {
   draft.clear(venue, 1)
   expect draft == Draft(venue, bare_rig(venue))
   expect draft.try_hang(venue, 1, par(3), :roomiest) and draft.watts_left == [400, 500]
-  expect draft.to_plot(venue, bare_rig(venue)).lights
+  expect lights_of(draft.to_plot(venue, bare_rig(venue)))
     == [Light { spot: 0, side: :right, position: 3, lamp: 0, lamp_number: 1, circuit: 0 }]
 }
 
@@ -47,5 +48,5 @@ test "plugging in afresh gathers spare watts, and keeps the same lights" {
   expect draft.try_hang(venue, 0, led(0), :tightest) and draft.try_hang(venue, 1, par(3), :tightest)
   expect draft.watts_left == [400, 400]
   expect draft.replug_for(venue, par(2)) and draft.try_hang(venue, 3, par(2), :tightest)
-  expect draft.to_plot(venue, bare_rig(venue)).lights.map(light => light.position) == [0, 2, 3]
+  expect lights_of(draft.to_plot(venue, bare_rig(venue))).map(light => light.position) == [0, 2, 3]
 }

@@ -1,5 +1,6 @@
 import vectors { vec3 }
 import ./drawing { Shape, are_near, check_grid, check_outline, with_class }
+import ./lights { lights_of }
 import ./optics { cone_of, place }
 import ./samples
 import ./search { plan }
@@ -9,7 +10,7 @@ test "just the spots that lack a side are named, above the drawing and in it" (s
   svg = draw_plan(plot)
   (above, drawing) = svg.cut_text(`class="stage"`)
   for index, spot in plot.venue.spots {
-    is_short = plot.lights.count(light => light.spot == index) < 2
+    is_short = lights_of(plot).count(light => light.spot == index) < 2
     expect above.contains(">{spot.name}</text>") == is_short
     expect (drawing else "").contains("warning\">{spot.name}</text>") == is_short
   }
@@ -43,8 +44,8 @@ test "each drawn pool is the part of the stage that its own lamp lights" (seed: 
   plot = samples.any_plot(seed)
   (low, high) = stage_of(plot.venue)
   beams = drawing.beams(measure(plot), "pool")
-  expect beams.size == plot.lights.size
-  for index, light in plot.lights {
+  expect beams.size == lights_of(plot).size
+  for index, light in lights_of(plot) {
     (beam, cone) = (beams[index], cone_of(plot.venue, light))
     expect beam.side == light.side.name and are_near(beam.line, [cone.lamp.xy(), cone.face.xy()])
     check_outline(beam.outline, low, high, at => cone.degrees_outside(vec3(at.x, at.y, 0.0)))
@@ -80,8 +81,8 @@ test "the room, the lamps and the people are drawn where they are" (seed: u32) {
   )
 
   lamps = drawing.lamps(drawn)
-  expect lamps.size == plot.lights.size
-  for index, light in plot.lights {
+  expect lamps.size == lights_of(plot).size
+  for index, light in lights_of(plot) {
     (lamp, cone) = (lamps[index], cone_of(venue, light))
     expect lamp.side == light.side.name and are_near([lamp.center], [cone.lamp.xy()])
     expect lamp.number == "{venue.positions[light.position].number}"
@@ -95,7 +96,7 @@ test "the room, the lamps and the people are drawn where they are" (seed: u32) {
     expect are_near(rings[index].points, [place(spot.face).xy()])
     expect rings[index].radius.is_near(F64(spot.width) / 2000.0, 0.005)
     expect rings[index].class.contains("short")
-      == (plot.lights.count(light => light.spot == index) < 2)
+      == (lights_of(plot).count(light => light.spot == index) < 2)
   }
 }
 
@@ -104,12 +105,12 @@ test "the plan lists the lamps that are hung, and each circuit's load" (seed: u3
   venue = plot.venue
   listed = drawing.texts(draw_plan(plot)).join("|")
   for index, lamp in venue.lamps {
-    hung = plot.lights.count(light => light.lamp == index)
+    hung = lights_of(plot).count(light => light.lamp == index)
     expect listed.contains("|{lamp.name}|{lamp.beam}°, {lamp.watts} W|{hung} of {lamp.count} hung")
   }
 
   for index, circuit in venue.circuits {
-    load = plot.lights
+    load = lights_of(plot)
       .filter(light => light.circuit == index)
       .sum(light => Int(venue.lamps[light.lamp].watts))
     expect listed.contains("|{circuit.name}|{load} of {circuit.watts} W")
@@ -126,7 +127,7 @@ test "each short spot has its own lines in the warning, and nothing covers them"
 
   drawn = drawing.shapes(draw_plan(plot))
   index = drawn.find_where(shape => shape.class == "alert") else {
-    expect plot.lights.size == 2 * plot.venue.spots.size
+    expect lights_of(plot).size == 2 * plot.venue.spots.size
     return
   }
 

@@ -1,5 +1,6 @@
 import random
 import ./best_plot { best_merit, coverage, merit }
+import ./lights { lights_of }
 import ./optics { cone_along }
 import ./plot { Plot }
 import ./rig { Rig, bare_rig }
@@ -26,7 +27,7 @@ fn rehung(venue_text: Str, rig_text: Str) -> Plot {
 
 test "from bare bars, a rehang gives the plain run's plot" (seed: u32) {
   venue = samples.cramped(seed)
-  expect rehang(venue, read_rig("", venue)).lights == plan(venue).lights
+  expect lights_of(rehang(venue, read_rig("", venue))) == lights_of(plan(venue))
 }
 
 test "a bolted lamp is used where it is, or else is idle there" {
@@ -42,7 +43,7 @@ test "a bolted lamp is used where it is, or else is idle there" {
       """,
   )
   expect plot.idle.map(idle => (idle.position, idle.lamp_number)) == [(3, 1)]
-  expect plot.lights.map(light => (light.position, light.lamp_number)) == [(4, 2)]
+  expect lights_of(plot).map(light => (light.position, light.lamp_number)) == [(4, 2)]
   expect shortfalls(plot)[0].reasons
     == ["No light from the left: the lamps that would do are in use."]
 }
@@ -55,7 +56,7 @@ test "every bolted lamp stays, and only those can be idle" (seed: u32) {
   for position, place in rig {
     idle = plot.idle.filter(each => each.position == position)
     if place is some(hung) and hung.is_bolted {
-      lights = plot.lights.filter(light => light.position == position)
+      lights = lights_of(plot).filter(light => light.position == position)
       expect lights.map(light => light.lamp) + idle.map(each => each.lamp) == [hung.lamp]
       expect idle.all(each => each.angles == hung.angles)
     } else {
@@ -71,7 +72,8 @@ test "small venues get the most light and then the least work that there is" {
     var rng = random.new(seed + 1_000_000)
     venue = samples.cramped(seed)
     rig = samples.any_rig(venue, edit rng, bolt_chance: 0.3 * F64(seed % 2))
-    expect (seed, merit(venue, rig, rehang(venue, rig).lights)) == (seed, best_merit(venue, rig))
+    expect (seed, merit(venue, rig, lights_of(rehang(venue, rig))))
+      == (seed, best_merit(venue, rig))
   }
 }
 
@@ -81,7 +83,8 @@ test "small venues with kept lamps get the most light and then the least work th
     var rng = random.new(seed + 2_000_000)
     venue = samples.cramped(seed)
     rig = samples.any_rig_with_kept(venue, edit rng)
-    expect (seed, merit(venue, rig, rehang(venue, rig).lights)) == (seed, best_merit(venue, rig))
+    expect (seed, merit(venue, rig, lights_of(rehang(venue, rig))))
+      == (seed, best_merit(venue, rig))
   }
 }
 
@@ -100,7 +103,7 @@ test "with nothing bolted, a rehang lights as much as a plain run" (seed: u32) {
   var rng = random.new(seed)
   venue = any_venue(seed, edit rng)
   rig = samples.any_rig(venue, edit rng, bolt_chance: 0.0)
-  expect coverage(venue, rehang(venue, rig).lights) >= coverage(venue, plan(venue).lights)
+  expect coverage(venue, lights_of(rehang(venue, rig))) >= coverage(venue, lights_of(plan(venue)))
 }
 
 test "an unchanged venue's own rig needs no work" (seed: u32) {
@@ -119,7 +122,7 @@ test "a kept lamp is left as it was, lights no spot, and is kept again next time
   for position, place in rig {
     if place?.is_kept != true { continue }
     expect work.jobs(position) == [:leave] and work.after[position] == place
-    expect plot.lights.all(light => light.position != position)
+    expect lights_of(plot).all(light => light.position != position)
   }
 
   expect plot.kept.size == rig.count(place => place?.is_kept == true)
@@ -199,7 +202,8 @@ test "between plots that take the same work, the one that looks best wins" {
     hung Wide: bar Front, position 2, circuit A
     hung Wide: bar Front, position 3, circuit A
     """
-  expect rehung(venue, rig).lights.map(light => (light.position, light.lamp)) == [(1, 0), (5, 1)]
+  expect lights_of(rehung(venue, rig)).map(light => (light.position, light.lamp))
+    == [(1, 0), (5, 1)]
 }
 
 test "moving one person a foot re-aims two lamps, and touches no others" {

@@ -1,5 +1,6 @@
 // Venues for the tests of several modules.
 import random
+import ./lights { lights_of }
 import ./optics { cone_along }
 import ./plot { Kept, Light, Plot }
 import ./beam { Aim }
@@ -108,7 +109,7 @@ pub fn any_plot(seed: i128) -> Plot {
 
 test "most random plots have several lights, and both lit and short spots" {
   plots = List.filled_by(40, seed => any_plot(seed))
-  expect plots.count(plot => plot.lights.size >= 4) >= 25
+  expect plots.count(plot => lights_of(plot).size >= 4) >= 25
   expect plots.count(plot => 0 < plot.short_spots().size < plot.venue.spots.size) >= 20
 }
 

@@ -1,5 +1,6 @@
 import random
 import ./best_plot { best_merit, coverage, coverage_of }
+import ./lights { lights_of }
 import ./optics { cone_of }
 import ./samples
 import ./venue_file { read_venue }
@@ -11,7 +12,7 @@ test "small venues get the best coverage that there is" {
   for seed in List.filled_by(200, seed => seed) + [211, 1175, 1317, 1358] {
     venue = samples.cramped(seed)
     (best_coverage, _, _) = best_merit(venue, bare_rig(venue))
-    expect (seed, coverage(venue, plan(venue).lights)) == (seed, best_coverage)
+    expect (seed, coverage(venue, lights_of(plan(venue)))) == (seed, best_coverage)
   }
 }
 
@@ -39,17 +40,17 @@ test "whatever each spot needs, those listed first win between plots that light 
 
     venue = read_venue(text)
     expect (sizes, affordable.map(coverage_of).max())
-      == (sizes, some(coverage(venue, plan(venue).lights)))
+      == (sizes, some(coverage(venue, lights_of(plan(venue)))))
   }
 }
 
 test "the same venue gives the same plot" {
-  expect plan(samples.christmas()).lights == plan(samples.christmas()).lights
+  expect lights_of(plan(samples.christmas())) == lights_of(plan(samples.christmas()))
 }
 
 test "a venue with nothing to hang, or nobody to light, gives an empty plot" {
   venue = read_venue("units: feet\nstage: width 9, depth 9\n" + each("", "spot A: at 0 0"))
-  expect plan(venue).lights == []
+  expect lights_of(plan(venue)) == []
 }
 
 test "with plenty of everything, each side gets its best-looking choice" {
@@ -62,7 +63,7 @@ test "with plenty of everything, each side gets its best-looking choice" {
     circuit A: watts 1000
     spot Pulpit: at 0 0
     """))
-  expect plot.lights.map(light => (light.position, light.lamp)) == [(2, 1), (6, 1)]
+  expect lights_of(plot).map(light => (light.position, light.lamp)) == [(2, 1), (6, 1)]
 }
 
 // There are 60 sides, 60 positions and 60 lamps, and a circuit fits 700 + 200 + 100 or 600 + 400,
@@ -86,7 +87,7 @@ test "a large venue is fully lit when there's nothing to spare" {
 test "in any room, the search's beams cover their faces and miss the screens" (seed: u32) {
   var rng = random.new(seed)
   venue = samples.irregular(edit rng)
-  lights = plan(venue).lights
+  lights = lights_of(plan(venue))
   for index, light in lights {
     cone = cone_of(venue, light)
     expect cone.width_at_face() >= F64(venue.spots[light.spot].width) / 1000.0
@@ -128,5 +129,5 @@ test "the only lamp goes to the first spot, though it would look better on the s
     spot Pulpit: at 0 12
     spot Altar: at 0 0
     """))
-  expect plot.lights.map(light => light.spot) == [0]
+  expect lights_of(plot).map(light => light.spot) == [0]
 }

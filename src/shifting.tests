@@ -1,6 +1,7 @@
 // With lamps and watts to spare, only the positions decide who can be lit. These tests compare the
 // search with a plain model of that, in venues that are too large for trying every plot.
 import random
+import ./lights { lights_of }
 import ./plot { Plot }
 import ./rig { Angles, Hung, Rig, bare_rig }
 import ./samples
@@ -90,7 +91,7 @@ fn paired_in(plot: Plot) -> List<Int> {
 fn wronged_spots(plot: Plot, led_reaches: [Reach]) -> List<Int> {
   // Any other lamp can stay where it is.
   var reaches = copy led_reaches
-  for light in plot.lights {
+  for light in lights_of(plot) {
     reaches[light.spot].sides[Int(light.side)].push_unique(light.position)
   }
 
@@ -162,6 +163,6 @@ test "the positions that the pairs leave give one side to the most spots, and th
   var rng = random.new(each(400..420))
   venue = tight(edit rng, rng.between(12, 24))
   plot = plan(venue)
-  singles = plot.short_spots().filter(spot => plot.lights.any(light => light.spot == spot))
+  singles = plot.short_spots().filter(spot => lights_of(plot).any(light => light.spot == spot))
   expect singles == best_singles(reach_of(venue, bare_rig(venue)), paired_in(plot))
 }

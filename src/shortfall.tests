@@ -1,5 +1,6 @@
 import random
 import ./beam { Aim }
+import ./lights { lights_of }
 import ./optics { Cone, place }
 import ./plot { Idle, Kept, Light }
 import ./rig { Angles }
@@ -80,7 +81,7 @@ test "no side is left dark that a spare lamp could light" (seed: u32) {
   for spot in plot.short_spots() {
     for side in Side.all.filter(side => not plot.is_lit(spot, side)) {
       for choice in survey(venue, venue.spots[spot], side).choices {
-        lamp_number = plot.lights.count(light => light.lamp == choice.lamp) + 1
+        lamp_number = lights_of(plot).count(light => light.lamp == choice.lamp) + 1
         for circuit in 0..venue.circuits.size {
           light = Light {
             spot,
@@ -109,7 +110,7 @@ test "a short spot's reasons name just the sides that are dark" (seed: u32) {
           or reason.starts_with("No light from either side:")
       })
 
-      is_lit = plot.lights.any(light => light.spot == index and light.side == side)
+      is_lit = lights_of(plot).any(light => light.spot == index and light.side == side)
       expect mentions == if is_lit { 0 } else { 1 }
     }
   }

@@ -1,5 +1,6 @@
 import vectors { vec3 }
 import ./drawing { Shape, are_near, check_grid, check_outline, with_class }
+import ./lights { lights_of }
 import ./optics { cone_of, place }
 import ./samples
 import ./search { plan }
@@ -43,8 +44,8 @@ test "each drawn beam is what its own lamp's cone covers from the side" (seed: u
   plot = samples.any_plot(seed)
   (low, high) = box_around(plot.venue)
   beams = drawing.beams(measure(plot), "beam")
-  expect beams.size == plot.lights.size
-  for index, light in plot.lights {
+  expect beams.size == lights_of(plot).size
+  for index, light in lights_of(plot) {
     (beam, cone) = (beams[index], cone_of(plot.venue, light))
     expect beam.side == light.side.name
     expect are_near(beam.line, [vec2(cone.lamp.y, cone.lamp.z), vec2(cone.face.y, cone.face.z)])
@@ -75,8 +76,8 @@ test "the room, the lamps and the people are drawn at their depths and heights" 
   }
 
   lamps = drawing.lamps(drawn)
-  expect lamps.size == plot.lights.size
-  for index, light in plot.lights {
+  expect lamps.size == lights_of(plot).size
+  for index, light in lights_of(plot) {
     at = depth_and_height(venue.positions[light.position].at)
     toward = (depth_and_height(venue.spots[light.spot].face) - at).normalize_or_zero()
     expect lamps[index].side == light.side.name and are_near([lamps[index].center], [at])
@@ -87,7 +88,7 @@ test "the room, the lamps and the people are drawn at their depths and heights" 
   expect people.size == venue.spots.size
   for index, spot in venue.spots {
     face = depth_and_height(spot.face)
-    is_short = plot.lights.count(light => light.spot == index) < 2
+    is_short = lights_of(plot).count(light => light.spot == index) < 2
     expect are_near(people[index].points, [face, vec2(face.x, 0.0)])
     expect people[index].class.contains("short") == is_short
   }
