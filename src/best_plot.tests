@@ -1,7 +1,7 @@
 // A slow, plain model of which plot is best. It asks a Plot which lights are allowed alone, tries
 // every set of them, and shares nothing with the search or the cards.
+import ./lights { Light }
 import ./optics { Cone, cone_of }
-import ./plot { Light }
 import ./rig { Hung, Rig }
 import ./samples
 import ./venue { Side, Venue }

@@ -1,14 +1,14 @@
 // The card that a volunteer takes up to one bar.
 import vectors { vec2 }
-import ./beam { Aim }
+import ./beam { Aim, Beam }
 import ./choices { least_clearance, safe_clearance }
 import ./footprint { Flat }
-import ./plot { Light, Plot, beam_of }
+import ./plot { Fixture, Plot, beam_of }
 import ./rig { Hung }
 import ./sheet { Font, Sheet, inner_width, margin }
 import ./space { Point, Unit, in_units }
-import ./symbols { draw_empty_position, draw_idle_lamp, draw_kept_lamp, draw_lamp }
-import ./venue { Lamp, Venue }
+import ./symbols { draw_empty_position, draw_lamp }
+import ./venue { Lamp, Spot, Venue }
 import ./work { Job, Work }
 
 const row_height = 34.0
@@ -30,8 +30,8 @@ table Column | heading: Str   | x: F64 | width: F64 {
 
 data Cell { text: Text, detail: Text = "", is_warning: Bool = false }
 
-// In a rehang, `job` is written above the cells. There's a cell for each column.
-data Row { cells: List<Cell>, job: Text? = none }
+// In a rehang, `job` is written above the cells. A column with no cell is left blank.
+data Row { cells: List<(Column, Cell)>, job: Text? = none }
 
 // There's `work` only in a rehang.
 pub fn draw_card(plot: Plot, bar_index: Size, work: Work? = none) -> Text {
@@ -117,14 +117,9 @@ fn draw_bar(edit sheet: Sheet, plot: Plot, bar_index: Size, positions: [Size]) {
     }
 
     center = start.mix(end, fraction)
-    if plot.lights.first_where(light => light.position == index) is some(light) {
-      heading = turned(beam_of(venue, light).aim.offset().xy(), along)
-      draw_lamp(edit sheet, center, heading, light.side, position.number)
-    } else if plot.idle.first_where(idle => idle.position == index) is some(idle) {
-      draw_idle_lamp(edit sheet, center, turned(idle.direction().xy(), along), position.number)
-    } else if plot.kept.first_where(kept => kept.position == index) is some(kept) {
-      heading = turned(kept.angles.direction().xy(), along)
-      draw_kept_lamp(edit sheet, center, heading, position.number)
+    if plot.fixture_at(index) is some(fixture) {
+      heading = turned(fixture.direction(venue).xy(), along)
+      draw_lamp(edit sheet, center, heading, fixture.role, position.number)
     } else {
       draw_empty_position(edit sheet, center)
       if positions.size > 40 { continue }  // The numbers would run together.
@@ -160,10 +155,7 @@ fn draw_table(edit sheet: Sheet, rows: [Row]) {
     }
 
     top = sheet.bottom + above_cells
-    for column in Column.all {
-      cell = row.cells[Int(column)]
-      if cell.text.is_empty() { continue }
-
+    for (column, cell) in row.cells {
       class = if cell.is_warning { "bold warning" } else { "" }
       sheet.text(vec2(column.x, top + 15.0), cell.text, Font {
         size: 12.0,
@@ -188,7 +180,7 @@ fn table_rows(plot: Plot, position: Size, work: Work?) -> List<Row> {
     (before, after, jobs) = (rehang.before[position], rehang.after[position], rehang.jobs(position))
     if jobs.has(:take_down) {
       hung = before else panic("what comes down was up")
-      cells = Column.all.map(column => unaimed_cell(venue, position, hung, none, column))
+      cells = lamp_cells(venue, position, hung.lamp, lamp_number: none, circuit: hung.circuit)
       rows.push(Row { cells, job: instruction(venue, :take_down, before, after) })
     }
 
@@ -198,20 +190,9 @@ fn table_rows(plot: Plot, position: Size, work: Work?) -> List<Row> {
       .join(" ")
   }
 
-  if plot.lights.first_where(light => light.position == position) is some(light) {
-    rows.push(Row { cells: Column.all.map(column => cell_of(venue, light, column)), job })
-  }
-
-  if plot.idle.first_where(idle => idle.position == position) is some(idle) {
-    hung = Hung { lamp: idle.lamp, is_bolted: true }
-    cells = Column.all.map(column => unaimed_cell(venue, position, hung, idle.lamp_number, column))
-    rows.push(Row { cells, job })
-  }
-
-  if plot.kept.first_where(kept => kept.position == position) is some(kept) {
-    hung = Hung { lamp: kept.lamp, circuit: kept.circuit, is_kept: true }
-    cells = Column.all.map(column => unaimed_cell(venue, position, hung, kept.lamp_number, column))
-    rows.push(Row { cells, job })
+  if plot.fixture_at(position) is some(fixture) {
+    cells = lamp_cells(venue, position, fixture.lamp, fixture.lamp_number, fixture.circuit())
+    rows.push(Row { cells: cells + role_cells(venue, fixture), job })
   }
 
   rows
@@ -237,27 +218,19 @@ fn circuit_name(venue: Venue, place: Hung?) -> Text? {
   venue.circuits[try hung.circuit].name
 }
 
-// A cell for a lamp that lights no spot. One that comes down has no number.
-fn unaimed_cell(
+// What every row starts with. A lamp that comes down has no number.
+fn lamp_cells(
   venue: Venue,
   position: Size,
-  hung: Hung,
+  lamp: Size,
   lamp_number: Size?,
-  column: Column,
-) -> Cell {
-  match column {
-    :position => position_cell(venue, position)
-    :lamp => lamp_cell(venue.lamps[hung.lamp], lamp_number)
-    :circuit => Cell { text: circuit_name(venue, hung) else "unplugged" }
-    :spot => if hung.is_kept {
-      Cell { text: "leave its aim", detail: "kept, and stays on" }
-    } else if hung.is_bolted {
-      Cell { text: "nobody", detail: "bolted, and idle" }
-    } else {
-      Cell { text: "" }
-    }
-    :pan | :tilt | :beam | :screen => Cell { text: "" }
-  }
+  circuit: Size?,
+) -> List<(Column, Cell)> {
+  [
+    (:position, position_cell(venue, position)),
+    (:lamp, lamp_cell(venue.lamps[lamp], lamp_number)),
+    (:circuit, Cell { text: circuit.map(index => venue.circuits[index].name) else "unplugged" }),
+  ]
 }
 
 fn position_cell(venue: Venue, index: Size) -> Cell {
@@ -273,28 +246,26 @@ fn lamp_cell(lamp: Lamp, lamp_number: Size?) -> Cell {
   }
 }
 
-fn cell_of(venue: Venue, light: Light, column: Column) -> Cell {
-  spot = venue.spots[light.spot]
-  beam = beam_of(venue, light)
-  match column {
-    :position => position_cell(venue, light.position)
-    :lamp => lamp_cell(venue.lamps[light.lamp], light.lamp_number)
-    :circuit => Cell { text: venue.circuits[light.circuit].name }
-    :spot => Cell {
-      text: spot.name,
-      detail: "face {measure(in_units(spot.face.z), venue.unit)} up",
-    }
-    :pan => {
-      pan = beam.aim.pan()
-      Cell { text: "{pan.abs().to_fixed(0)}° {if pan < 0.0 { "left" } else { "right" }}" }
-    }
-    :tilt => Cell { text: "{beam.aim.tilt().to_fixed(0)}° down" }
-    :beam => Cell {
-      text: "{measure(beam.width_at_face().round_to(1), venue.unit)} wide",
-      detail: "{measure(beam.aim.throw().round_to(1), venue.unit)} away",
-    }
-    :screen => clearance_cell(least_clearance(venue, beam))
+fn role_cells(venue: Venue, fixture: Fixture) -> List<(Column, Cell)> {
+  match fixture.role {
+    :light(spot, _, _) => aiming_cells(venue, venue.spots[spot], beam_of(venue, fixture, spot))
+    :idle(_) => [(:spot, Cell { text: "nobody", detail: "bolted, and idle" })]
+    :kept(_, _) => [(:spot, Cell { text: "leave its aim", detail: "kept, and stays on" })]
   }
+}
+
+fn aiming_cells(venue: Venue, spot: Spot, beam: Beam) -> List<(Column, Cell)> {
+  face_height = measure(in_units(spot.face.z), venue.unit)
+  pan = beam.aim.pan()
+  width = measure(beam.width_at_face().round_to(1), venue.unit)
+  throw = measure(beam.aim.throw().round_to(1), venue.unit)
+  [
+    (:spot, Cell { text: spot.name, detail: "face {face_height} up" }),
+    (:pan, Cell { text: "{pan.abs().to_fixed(0)}° {if pan < 0.0 { "left" } else { "right" }}" }),
+    (:tilt, Cell { text: "{beam.aim.tilt().to_fixed(0)}° down" }),
+    (:beam, Cell { text: "{width} wide", detail: "{throw} away" }),
+    (:screen, clearance_cell(least_clearance(venue, beam))),
+  ]
 }
 
 // The angle is rounded down, so that it never promises more room than there is.

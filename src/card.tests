@@ -1,7 +1,7 @@
 import random
 import vectors { Vec3, vec3 }
 import ./drawing { Shape, number_in, shapes, texts }
-import ./lights { lights_of }
+import ./lights { Light, lights_of }
 import ./optics { cone_of, place }
 import ./rig { Rig, angles_of }
 import ./rig_file { read_rig }

@@ -1,7 +1,7 @@
 // The search's working copy of a plot, which is quick to copy and to change.
 import random { Rng }
 import ./choices { Choice, circuits_for }
-import ./plot { Idle, Kept, Light, Plot }
+import ./plot { Fixture, Plot, Role }
 import ./rig { Hung, Rig, movable_counts }
 import ./venue { Side, Venue }
 
@@ -208,43 +208,30 @@ fn Draft.slots_where(self, matches: fn(Pick) -> Bool) -> List<Slot> {
 // Numbers the lamps of each kind along the bars, and has the Plot check every one.
 pub fn Draft.to_plot(self, venue: Venue, rig: Rig) -> Plot {
   var plot = Plot(venue), numbers = List.filled(venue.lamps.size, 0)
-  for position, holder in @holders {
-    slot = holder else {
-      if rig[position] is some(hung) and hung.is_fixed() {
-        numbers[hung.lamp] += 1
-        add_fixed_lamp(edit plot, hung, position, numbers[hung.lamp])
-      }
-
-      continue
-    }
-
-    pick = @picks[slot] else panic("a position's holder is lit")
-    lamp = pick.choice.lamp
+  for position, place in rig {
+    (lamp, role) = @lamp_at(position, place) else continue
     numbers[lamp] += 1
-    light = Light {
-      spot: spot_of(slot),
-      side: Side.all[slot % 2],
-      position,
-      lamp,
-      lamp_number: numbers[lamp],
-      circuit: pick.circuit,
+    if not plot.hang(Fixture { position, lamp, lamp_number: numbers[lamp], role }) {
+      panic("the search proposed a lamp that breaks a rule")
     }
-
-    if not plot.hang(light) { panic("the search proposed a light that breaks a rule") }
   }
 
   plot
 }
 
-// Adds a bolted or kept lamp that lights no spot.
-fn add_fixed_lamp(edit plot: Plot, hung: Hung, position: Size, lamp_number: Size) {
+// The kind of lamp that ends up at a position, and its role. `place` is what hangs there now.
+fn Draft.lamp_at(self, position: Size, place: Hung?) -> (Size, Role)? {
+  if @holders[position] is some(slot) {
+    pick = @picks[slot] else panic("a position's holder is lit")
+    return (pick.choice.lamp, :light(spot_of(slot), Side.all[slot % 2], pick.circuit))
+  }
+
+  hung = try place
   if hung.is_kept {
     (some(circuit), some(angles)) =
       (hung.circuit, hung.angles) else panic("a kept lamp has a circuit and an aim")
-    kept = Kept { position, lamp: hung.lamp, lamp_number, circuit, angles }
-    if not plot.keep(kept) { panic("the search didn't allow for a kept lamp") }
-  } else {
-    idle = Idle { position, lamp: hung.lamp, lamp_number, angles: hung.angles }
-    if not plot.leave_idle(idle) { panic("the search didn't allow for a bolted lamp") }
+    return (hung.lamp, :kept(circuit, angles))
   }
+
+  if hung.is_bolted { (hung.lamp, :idle(hung.angles)) } else { none }
 }

@@ -1,5 +1,5 @@
 import random
-import ./lights { lights_of }
+import ./lights { Light, lights_of }
 import ./rig { bare_rig }
 import ./venue_file { read_venue }
 

@@ -1,7 +1,7 @@
 // A slow, plain model of a lamp's light. It shares no geometry with the program, so that a slip
 // there can't change both.
 import vectors { Vec3, vec3 }
-import ./plot { Light }
+import ./lights { Light }
 import ./rig { Angles }
 import ./space { Point }
 import ./venue { Screen, Venue }

@@ -6,13 +6,10 @@ import ./sheet { Font, Sheet, inner_width, margin }
 import ./shortfall { shortfalls }
 import ./space { in_units }
 import ./summary { headline }
-import ./symbols {
-  draw_empty_position, draw_idle_lamp, draw_kept_lamp, draw_key, draw_lamp, lamp_radius,
-  square_radius,
-}
+import ./symbols { draw_empty_position, draw_key }
 import ./venue { Venue }
 import ./view { View }
-import ./viewpoint { draw_labels, from_above }
+import ./viewpoint { draw_labels, draw_lamps, from_above }
 
 pub fn draw_plan(plot: Plot) -> Text {
   claim any name_short_spots(_, named) returned _ { identical(named, plot) }
@@ -24,15 +21,12 @@ pub fn draw_plan(plot: Plot) -> Text {
   sheet.polygon(view.all_on_page(floor_of(plot.venue.stage).corners()), "stage")
   view.draw_frame(edit sheet)
   draw_pools(edit sheet, view, plot)
-  draw_room(edit sheet, edit view, plot)
+  draw_room(edit sheet, edit view, plot.venue)
+  draw_lamps(edit sheet, edit view, plot, seen_from: :above)
   draw_spots(edit sheet, edit view, plot)
   draw_labels(edit sheet, edit view, plot, seen_from: :above)
 
-  draw_key(
-    edit sheet,
-    has_idle_lamps: not plot.idle.is_empty(),
-    has_kept_lamps: not plot.kept.is_empty(),
-  )
+  draw_key(edit sheet, plot)
   sheet.write_line(
     "The congregation is at the bottom. Pools are on the floor, so they land behind people and can pass under screens.",
     Font { class: "quiet" },
@@ -92,16 +86,16 @@ fn name_short_spots(edit sheet: Sheet, plot: Plot) {
 }
 
 fn draw_pools(edit sheet: Sheet, view: View, plot: Plot) {
-  for light in plot.lights {
-    beam = beam_of(plot.venue, light)
-    sheet.polygon(view.all_on_page(pool(beam, plot.venue.stage)), "pool {light.side.name}")
+  for fixture in plot.fixtures {
+    :light(spot, side, _) = fixture.role else continue
+    beam = beam_of(plot.venue, fixture, spot)
+    sheet.polygon(view.all_on_page(pool(beam, plot.venue.stage)), "pool {side.name}")
     (lamp, face) = (from_above(beam.aim.from), from_above(beam.aim.to))
-    sheet.line(view.on_page(lamp), view.on_page(face), "aim {light.side.name}")
+    sheet.line(view.on_page(lamp), view.on_page(face), "aim {side.name}")
   }
 }
 
-fn draw_room(edit sheet: Sheet, edit view: View, plot: Plot) {
-  venue = plot.venue
+fn draw_room(edit sheet: Sheet, edit view: View, venue: Venue) {
   for screen in venue.screens {
     (from, to) = (view.on_page(from_above(screen.low)), view.on_page(from_above(screen.high)))
     view.solid_line(edit sheet, from, to, "screen")
@@ -114,34 +108,6 @@ fn draw_room(edit sheet: Sheet, edit view: View, plot: Plot) {
 
   for position in venue.positions {
     draw_empty_position(edit sheet, view.on_page(from_above(position.at)))
-  }
-
-  for kept in plot.kept {
-    position = venue.positions[kept.position]
-    center = view.on_page(from_above(position.at))
-    toward = kept.angles.direction()
-    draw_kept_lamp(edit sheet, center, vec2(toward.x, -toward.y), position.number)
-    view.reserve(center, square_radius + 1.0)
-  }
-
-  for light in plot.lights {
-    position = venue.positions[light.position]
-    center = view.on_page(from_above(position.at))
-    heading = view.on_page(from_above(venue.spots[light.spot].face)) - center
-    draw_lamp(edit sheet, center, heading, light.side, position.number)
-    view.reserve(center, lamp_radius + 1.0)
-  }
-
-  for idle in plot.idle {
-    position = venue.positions[idle.position]
-    center = view.on_page(from_above(position.at))
-    draw_idle_lamp(
-      edit sheet,
-      center,
-      vec2(idle.direction().x, -idle.direction().y),
-      position.number,
-    )
-    view.reserve(center, lamp_radius + 1.0)
   }
 }
 

@@ -17,8 +17,8 @@ const chapel = """
   spot Altar: at 0 5
   """
 
-const first = Light { spot: 0, side: :left, position: 0, lamp: 0, lamp_number: 1, circuit: 0 }
-const second = Light { spot: 0, side: :right, position: 3, lamp: 0, lamp_number: 2, circuit: 0 }
+const first = Fixture { position: 0, lamp: 0, lamp_number: 1, role: :light(0, :left, 0) }
+const second = Fixture { position: 3, lamp: 0, lamp_number: 2, role: :light(0, :right, 0) }
 
 fn plot_with_first() -> Plot {
   var plot = Plot(read_venue(chapel))
@@ -36,78 +36,76 @@ test "a light that breaks any one rule is refused" {
   var plot = plot_with_first()
   expect not plot.hang(
     each(
-      Light { ..second, lamp_number: 1 },  // That lamp is hung already.
-      Light { ..second, lamp_number: 4 },  // There are only three.
-      Light { ..second, spot: 1, side: :left, position: 0 },
-      Light { ..second, position: 1 },  // It's on the left.
-      Light { ..second, position: 6 },
-      Light { ..second, circuit: 1 },  // It's one watt short.
-      Light { ..second, circuit: 2 },  // It doesn't reach the bar.
-      Light { ..second, lamp: 1, lamp_number: 1 },
-      Light { ..second, lamp: 2, lamp_number: 1 },  // It's too narrow.
+      Fixture { ..second, lamp_number: 1 },  // That lamp is hung already.
+      Fixture { ..second, lamp_number: 4 },  // There are only three.
+      Fixture { ..second, position: 0, role: :light(1, :left, 0) },
+      Fixture { ..second, position: 1 },  // It's on the left.
+      Fixture { ..second, position: 6 },
+      Fixture { ..second, role: :light(0, :right, 1) },  // It's one watt short.
+      Fixture { ..second, role: :light(0, :right, 2) },  // It doesn't reach the bar.
+      Fixture { ..second, lamp: 1, lamp_number: 1 },
+      Fixture { ..second, lamp: 2, lamp_number: 1 },  // It's too narrow.
     )
   )
 }
 
 test "a circuit can be filled exactly, and no further" {
   var plot = plot_with_first()
-  third = Light { spot: 1, side: :left, position: 4, lamp: 0, lamp_number: 3, circuit: 0 }
+  third = Fixture { position: 4, lamp: 0, lamp_number: 3, role: :light(1, :left, 0) }
   expect plot.hang(second) and plot.load(0) == 1000
-  expect not plot.hang(third) and plot.hang(Light { ..third, circuit: 2 })
+  expect not plot.hang(third) and plot.hang(Fixture { ..third, role: :light(1, :left, 2) })
 }
 
 test "an idle lamp takes up a lamp and a place, but no power" {
   var plot = plot_with_first()
-  idle = Idle { position: 2, lamp: 0, lamp_number: 3, angles: none }
-  expect plot.leave_idle(idle) and plot.load(0) == 500 and plot.hung_count(0) == 2
-  expect not plot.hang(each(Light { ..second, position: 2 }, Light { ..second, lamp_number: 3 }))
+  idle = Fixture { position: 2, lamp: 0, lamp_number: 3, role: :idle(none) }
+  expect plot.hang(idle) and plot.load(0) == 500 and plot.hung_count(0) == 2
+  expect not plot.hang(
+    each(Fixture { ..second, position: 2 }, Fixture { ..second, lamp_number: 3 })
+  )
 
-  spare = Idle { ..idle, position: 1, lamp: 1, lamp_number: 1 }
-  expect not plot.leave_idle(
+  spare = Fixture { ..idle, position: 1, lamp: 1, lamp_number: 1 }
+  expect not plot.hang(
     each(
-      Idle { ..spare, position: 0 },
-      Idle { ..spare, position: 2 },
-      Idle { ..spare, lamp: 0 },
-      Idle { ..spare, lamp: 0, lamp_number: 3 },
-      Idle { ..spare, lamp_number: 2 },
+      Fixture { ..spare, position: 0 },
+      Fixture { ..spare, position: 2 },
+      Fixture { ..spare, lamp: 0 },
+      Fixture { ..spare, lamp: 0, lamp_number: 3 },
+      Fixture { ..spare, lamp_number: 2 },
     )
   )
 
-  expect plot.leave_idle(spare) and plot.hang(second)
+  expect plot.hang(spare) and plot.hang(second)
 }
 
 // It points at the back wall, left of the screen.
-const on_cross = Kept {
-  position: 1,
-  lamp: 0,
-  lamp_number: 3,
-  circuit: 0,
-  angles: Angles { pan: -2000, tilt: 800 },
-}
+const at_cross = Angles { pan: -2000, tilt: 800 }
+const on_cross = Fixture { position: 1, lamp: 0, lamp_number: 3, role: :kept(0, at_cross) }
 
 test "a kept lamp takes up a lamp, a place and its watts, and lights no spot" {
   var plot = plot_with_first()
-  expect plot.keep(on_cross) and plot.load(0) == 1000 and plot.hung_count(0) == 2
+  expect plot.hang(on_cross) and plot.load(0) == 1000 and plot.hung_count(0) == 2
   expect plot.short_spots() == [0, 1] and not plot.hang(second)
 
-  third = Light { spot: 1, side: :left, position: 4, lamp: 0, lamp_number: 2, circuit: 2 }
-  expect not plot.hang(Light { ..third, lamp_number: 3 })
-  expect not plot.leave_idle(Idle { position: 1, lamp: 2, lamp_number: 1, angles: none })
-  expect not plot.keep(Kept { ..on_cross, lamp: 2, lamp_number: 1, circuit: 1 })
+  third = Fixture { position: 4, lamp: 0, lamp_number: 2, role: :light(1, :left, 2) }
+  expect not plot.hang(Fixture { ..third, lamp_number: 3 })
+  expect not plot.hang(Fixture { position: 1, lamp: 2, lamp_number: 1, role: :idle(none) })
+  expect not plot.hang(Fixture { ..on_cross, lamp: 2, lamp_number: 1, role: :kept(1, at_cross) })
   expect plot.hang(third)
 }
 
 test "a kept lamp that breaks any one rule is refused" {
   var plot = plot_with_first()
-  expect not plot.keep(
+  expect not plot.hang(
     each(
-      Kept { ..on_cross, lamp_number: 1 },
-      Kept { ..on_cross, lamp_number: 4 },
-      Kept { ..on_cross, position: 0 },
-      Kept { ..on_cross, circuit: 1 },  // It's one watt short.
-      Kept { ..on_cross, circuit: 2 },  // It doesn't reach the bar.
-      Kept { ..on_cross, circuit: 3 },
-      Kept { ..on_cross, angles: Angles { pan: 0, tilt: 800 } },  // Its edge is on the screen.
+      Fixture { ..on_cross, lamp_number: 1 },
+      Fixture { ..on_cross, lamp_number: 4 },
+      Fixture { ..on_cross, position: 0 },
+      Fixture { ..on_cross, role: :kept(1, at_cross) },  // It's one watt short.
+      Fixture { ..on_cross, role: :kept(2, at_cross) },  // It doesn't reach the bar.
+      Fixture { ..on_cross, role: :kept(3, at_cross) },
+      // It grazes the screen.
+      Fixture { ..on_cross, role: :kept(0, Angles { pan: 0, tilt: 800 }) },
     )
   )
 }

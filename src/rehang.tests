@@ -2,7 +2,7 @@ import random
 import ./best_plot { best_merit, coverage, merit }
 import ./lights { lights_of }
 import ./optics { cone_along }
-import ./plot { Plot }
+import ./plot { Fixture, Plot }
 import ./rig { Rig, bare_rig }
 import ./rig_file { read_rig, write_rig }
 import ./samples
@@ -25,6 +25,8 @@ fn rehung(venue_text: Str, rig_text: Str) -> Plot {
   rehang(venue, read_rig(rig_text, venue))
 }
 
+fn idle_in(plot: Plot) -> List<Fixture> { plot.fixtures.filter(each => each.role is :idle(_)) }
+
 test "from bare bars, a rehang gives the plain run's plot" (seed: u32) {
   venue = samples.cramped(seed)
   expect lights_of(rehang(venue, read_rig("", venue))) == lights_of(plan(venue))
@@ -42,7 +44,7 @@ test "a bolted lamp is used where it is, or else is idle there" {
       hung Profile: bar Front, position 5, bolted
       """,
   )
-  expect plot.idle.map(idle => (idle.position, idle.lamp_number)) == [(3, 1)]
+  expect idle_in(plot).map(idle => (idle.position, idle.lamp_number)) == [(3, 1)]
   expect lights_of(plot).map(light => (light.position, light.lamp_number)) == [(4, 2)]
   expect shortfalls(plot)[0].reasons
     == ["No light from the left: the lamps that would do are in use."]
@@ -54,11 +56,11 @@ test "every bolted lamp stays, and only those can be idle" (seed: u32) {
   rig = samples.any_rig(venue, edit rng, bolt_chance: 0.5)
   plot = rehang(venue, rig)
   for position, place in rig {
-    idle = plot.idle.filter(each => each.position == position)
+    idle = idle_in(plot).filter(each => each.position == position)
     if place is some(hung) and hung.is_bolted {
       lights = lights_of(plot).filter(light => light.position == position)
       expect lights.map(light => light.lamp) + idle.map(each => each.lamp) == [hung.lamp]
-      expect idle.all(each => each.angles == hung.angles)
+      expect idle.all(each => each.role == :idle(hung.angles))
     } else {
       expect idle == []
     }
@@ -125,7 +127,8 @@ test "a kept lamp is left as it was, lights no spot, and is kept again next time
     expect lights_of(plot).all(light => light.position != position)
   }
 
-  expect plot.kept.size == rig.count(place => place?.is_kept == true)
+  expect plot.fixtures.count(fixture => fixture.role is :kept(_, _))
+    == rig.count(place => place?.is_kept == true)
   check_own_rig(venue, rig)
 }
 

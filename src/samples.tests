@@ -1,8 +1,8 @@
 // Venues for the tests of several modules.
 import random
-import ./lights { lights_of }
+import ./lights { Light, lights_of }
 import ./optics { cone_along }
-import ./plot { Kept, Light, Plot }
+import ./plot { Fixture, Plot }
 import ./beam { Aim }
 import ./rig_file { read_rig }
 import ./search { rehang }
@@ -101,7 +101,7 @@ pub fn any_plot(seed: i128) -> Plot {
       circuit: rng.below(venue.circuits.size),
     }
 
-    if not plot.is_lit(light.spot, light.side) { _ = plot.hang(light) }
+    if not plot.is_lit(light.spot, light.side) { _ = plot.hang(light.fixture()) }
   }
 
   plot
@@ -193,7 +193,7 @@ pub fn with_idle_lamps(spare_watts: Int = 0) -> Plot {
 pub fn with_kept_lamp() -> Plot {
   var plot = with_idle_lamps(spare_watts: 50)
   angles = Angles { pan: -3000, tilt: -6000 }
-  expect plot.keep(Kept { position: 6, lamp: 1, lamp_number: 3, circuit: 0, angles })
+  expect plot.hang(Fixture { position: 6, lamp: 1, lamp_number: 3, role: :kept(0, angles) })
   plot
 }
 
@@ -205,7 +205,7 @@ pub fn allowed_alone(venue: Venue, spot: Size, side: Side) -> List<Light> {
       for circuit in 0..venue.circuits.size {
         light = Light { spot, side, position, lamp, lamp_number: 1, circuit }
         var plot = Plot(venue)
-        if plot.hang(light) { lights.push(light) }
+        if plot.hang(light.fixture()) { lights.push(light) }
       }
     }
   }

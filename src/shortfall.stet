@@ -52,18 +52,17 @@ fn cause(plot: Plot, spot: Spot, side: Side) -> Text {
     return "every beam that covers it would hit {screens.join(" or ")}"
   }
 
+  // An idle lamp leaves its position free for its own kind, and is spare only there.
   free = found.choices.filter(choice => {
-    plot.lights.all(light => light.position != choice.position)
-      and plot.idle.all(idle => idle.position != choice.position or idle.lamp == choice.lamp)
-      and plot.kept.all(kept => kept.position != choice.position)
+    fixture = plot.fixture_at(choice.position) else return true
+    fixture.role is :idle(_) and fixture.lamp == choice.lamp
   })
 
   if free.is_empty() { return "the positions that would do are taken" }
 
-  // An idle lamp is spare only where it's bolted.
   has_spare_lamp = free.any(choice => {
     plot.hung_count(choice.lamp) < venue.lamps[choice.lamp].count
-      or plot.idle.any(idle => idle.position == choice.position)
+      or plot.fixture_at(choice.position)?.role is some(:idle(_))
   })
 
   if has_spare_lamp { "the circuits are too full" } else { "the lamps that would do are in use" }

@@ -1,8 +1,8 @@
 import random
 import ./beam { Aim }
-import ./lights { lights_of }
+import ./lights { Light, lights_of }
 import ./optics { Cone, place }
-import ./plot { Idle, Kept, Light }
+import ./plot { Fixture }
 import ./rig { Angles }
 import ./samples
 import ./search { plan }
@@ -56,7 +56,7 @@ test "an idle lamp takes its position from other kinds, and is in use everywhere
     (1, "the positions that would do are taken", "the circuits are too full"),
   )
 
-  expect plot.leave_idle(Idle { position: 0, lamp, lamp_number: 1, angles: none })
+  expect plot.hang(Fixture { position: 0, lamp, lamp_number: 1, role: :idle(none) })
   expect shortfalls(plot)[0].reasons
     == ["No light from the left: {left}.", "No light from the right: {right}."]
 }
@@ -68,7 +68,7 @@ test "a kept lamp takes its position from its own kind too, and uses its lamp an
   )
 
   at_pulpit = Angles { pan: 4500, tilt: 4572 }
-  expect plot.keep(Kept { position: 0, lamp: 0, lamp_number: 1, circuit: 0, angles: at_pulpit })
+  expect plot.hang(Fixture { position: 0, lamp: 0, lamp_number: 1, role: :kept(0, at_pulpit) })
   expect shortfalls(plot)[0].reasons == [
     "No light from the left: the positions that would do are taken.",
     "No light from the right: {right}.",
@@ -92,7 +92,7 @@ test "no side is left dark that a spare lamp could light" (seed: u32) {
             circuit,
           }
 
-          expect not plot.hang(light)
+          expect not plot.hang(light.fixture())
         }
       }
     }

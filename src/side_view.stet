@@ -4,25 +4,22 @@ import ./footprint { Area, Flat, silhouette }
 import ./plot { Plot, beam_of }
 import ./sheet { Font, Sheet }
 import ./space { Point, in_units }
-import ./symbols { draw_idle_lamp, draw_kept_lamp, draw_key, draw_lamp, lamp_radius, square_radius }
+import ./symbols { draw_key }
 import ./venue { Venue }
 import ./view { View }
-import ./viewpoint { draw_labels, from_side }
+import ./viewpoint { draw_labels, draw_lamps, from_side }
 
 pub fn draw_side_view(plot: Plot) -> Text {
   var sheet = Sheet(plot.venue.title, "Side view. Heights are above the stage's floor.")
   var view = View(landmarks(plot.venue), plot.venue.unit, sheet.bottom + 10.0)
   view.draw_frame(edit sheet)
   draw_beams(edit sheet, view, plot)
-  draw_room(edit sheet, edit view, plot)
+  draw_room(edit sheet, edit view, plot.venue)
+  draw_lamps(edit sheet, edit view, plot, seen_from: :side)
   draw_people(edit sheet, edit view, plot)
   draw_labels(edit sheet, edit view, plot, seen_from: :side)
 
-  draw_key(
-    edit sheet,
-    has_idle_lamps: not plot.idle.is_empty(),
-    has_kept_lamps: not plot.kept.is_empty(),
-  )
+  draw_key(edit sheet, plot)
   sheet.write_line(
     "The congregation is at the left. A beam that seems to cross a screen here passes to one side of it.",
     Font { class: "quiet" },
@@ -43,16 +40,16 @@ fn landmarks(venue: Venue) -> List<Flat> {
 }
 
 fn draw_beams(edit sheet: Sheet, view: View, plot: Plot) {
-  for light in plot.lights {
-    beam = beam_of(plot.venue, light)
-    sheet.polygon(view.all_on_page(silhouette(beam, view.shown)), "beam {light.side.name}")
+  for fixture in plot.fixtures {
+    :light(spot, side, _) = fixture.role else continue
+    beam = beam_of(plot.venue, fixture, spot)
+    sheet.polygon(view.all_on_page(silhouette(beam, view.shown)), "beam {side.name}")
     (lamp, face) = (from_side(beam.aim.from), from_side(beam.aim.to))
-    sheet.line(view.on_page(lamp), view.on_page(face), "aim {light.side.name}")
+    sheet.line(view.on_page(lamp), view.on_page(face), "aim {side.name}")
   }
 }
 
-fn draw_room(edit sheet: Sheet, edit view: View, plot: Plot) {
-  venue = plot.venue
+fn draw_room(edit sheet: Sheet, edit view: View, venue: Venue) {
   depth = in_units(venue.stage.depth) * view.dots_per_unit
   sheet.box(view.on_page(vec2(0.0, 0.0)), depth, 9.0, "stage")
 
@@ -66,28 +63,6 @@ fn draw_room(edit sheet: Sheet, edit view: View, plot: Plot) {
   for bar in venue.bars {
     (from, to) = (view.on_page(from_side(bar.from)), view.on_page(from_side(bar.to)))
     view.solid_line(edit sheet, from, to, "bar")
-  }
-
-  // The lamps on a bar hide each other from here, so they aren't numbered. The kept ones go first,
-  // since their squares would cover the others.
-  for kept in plot.kept {
-    center = view.on_page(from_side(venue.positions[kept.position].at))
-    toward = kept.angles.direction()
-    draw_kept_lamp(edit sheet, center, vec2(toward.y, -toward.z), none)
-    view.reserve(center, square_radius + 1.0)
-  }
-
-  for idle in plot.idle {
-    center = view.on_page(from_side(venue.positions[idle.position].at))
-    draw_idle_lamp(edit sheet, center, vec2(idle.direction().y, -idle.direction().z), none)
-    view.reserve(center, lamp_radius + 1.0)
-  }
-
-  for light in plot.lights {
-    aim = beam_of(venue, light).aim
-    center = view.on_page(from_side(aim.from))
-    draw_lamp(edit sheet, center, view.on_page(from_side(aim.to)) - center, light.side, none)
-    view.reserve(center, lamp_radius + 1.0)
   }
 }
 

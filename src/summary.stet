@@ -6,7 +6,7 @@ import ./work { Job, Work }
 pub fn headline(plot: Plot) -> Text {
   spots = plot.venue.spots.size
   lit = spots - plot.short_spots().size
-  lamps = plot.lights.size.with_noun("lamp", "lamps")
+  lamps = plot.fixtures.count(fixture => fixture.role is :light(_, _, _)).with_noun("lamp", "lamps")
   "{lit} of {spots.with_noun("spot", "spots")} lit from both sides, with {lamps}."
 }
 

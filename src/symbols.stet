@@ -1,13 +1,13 @@
 // The marks that the plan, the side view and the cards share.
 import vectors { vec2 }
 import ./footprint { Flat }
+import ./plot { Plot, Role }
 import ./sheet { Font, Sheet, margin }
-import ./venue { Side }
 
-pub const lamp_radius = 7.0
+const lamp_radius = 7.0
 
 // A kept lamp's square shows around any lamp that's drawn in front of it.
-pub const square_radius = lamp_radius + 2.0
+const square_radius = lamp_radius + 2.0
 
 // Gray, with a lighter edge that sets it off from its bar.
 const idle_class = "idle quiet rule"
@@ -15,20 +15,21 @@ const idle_class = "idle quiet rule"
 // White, on a black square.
 const kept_class = "kept empty"
 
-pub fn draw_lamp(edit sheet: Sheet, center: Flat, heading: Flat, side: Side, number: Int?) {
-  draw_body(edit sheet, center, heading, side.name)
-  draw_number(edit sheet, center, number, "bold")
+pub fn draw_lamp(edit sheet: Sheet, center: Flat, heading: Flat, role: Role, number: Int?) {
+  (body_class, number_class) = match role {
+    :light(_, side, _) => (side.name, "bold")
+    :idle(_) => (idle_class, "bold paper")
+    :kept(_, _) => (kept_class, "bold")
+  }
+
+  if role is :kept(_, _) { draw_square(edit sheet, center, square_radius) }
+  draw_body(edit sheet, center, heading, body_class)
+  draw_number(edit sheet, center, number, number_class)
 }
 
-pub fn draw_idle_lamp(edit sheet: Sheet, center: Flat, heading: Flat, number: Int?) {
-  draw_body(edit sheet, center, heading, idle_class)
-  draw_number(edit sheet, center, number, "bold paper")
-}
-
-pub fn draw_kept_lamp(edit sheet: Sheet, center: Flat, heading: Flat, number: Int?) {
-  draw_square(edit sheet, center, square_radius)
-  draw_body(edit sheet, center, heading, kept_class)
-  draw_number(edit sheet, center, number, "bold")
+// How far a lamp's symbol reaches from its center, apart from its nose.
+pub fn symbol_radius(role: Role) -> F64 {
+  if role is :kept(_, _) { square_radius } else { lamp_radius }
 }
 
 fn draw_square(edit sheet: Sheet, center: Flat, radius: F64) {
@@ -62,7 +63,7 @@ fn draw_number(edit sheet: Sheet, center: Flat, number: Int?, class: Str) {
 pub fn draw_empty_position(edit sheet: Sheet, center: Flat) { sheet.circle(center, 2.6, "empty") }
 
 // Adds a row that explains the colors.
-pub fn draw_key(edit sheet: Sheet, has_idle_lamps: Bool, has_kept_lamps: Bool) {
+pub fn draw_key(edit sheet: Sheet, plot: Plot) {
   sheet.bottom += 22.0
   for index, (class, meaning) in [
     ("left", "Light from the left"),
@@ -74,12 +75,12 @@ pub fn draw_key(edit sheet: Sheet, has_idle_lamps: Bool, has_kept_lamps: Bool) {
     draw_key_item(edit sheet, [0.0, 135.0, 280.0, 370.0, 545.0][index], class, meaning)
   }
 
-  if has_idle_lamps {
+  if plot.fixtures.any(fixture => fixture.role is :idle(_)) {
     sheet.bottom += 16.0
     draw_key_item(edit sheet, 0.0, idle_class, "Idle lamp: bolted in place, and unplugged")
   }
 
-  if has_kept_lamps {
+  if plot.fixtures.any(fixture => fixture.role is :kept(_, _)) {
     sheet.bottom += 16.0
     draw_key_item(edit sheet, 0.0, kept_class, "Kept lamp: stays on, as it's aimed")
   }

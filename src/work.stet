@@ -1,7 +1,7 @@
 // What the crew has to do to get from the rig that's up to a plot.
 import ./beam { Beam }
 import ./glare
-import ./plot { Light, Plot, beam_of }
+import ./plot { Fixture, Plot, beam_of }
 import ./rig { Angles, Hung, Rig, angles_of, bolted_kind, in_degrees, kept_lamp }
 import ./venue { Screen }
 
@@ -47,59 +47,41 @@ pub fn Work.new(take before: Rig, plot: Plot) -> Work {
 }
 
 spec fn is_as_plotted(place: Hung?, plot: Plot, position: Int) -> Bool {
-  (every light in plot.lights {
-    if light.position == position {
-      place is some(hung) and hung.lamp == light.lamp and hung.circuit == light.circuit
-    }
-  })
-    and (every idle in plot.idle {
-      if idle.position == position {
-        place is some(hung) and hung.lamp == idle.lamp and hung.circuit is none
-      }
-    })
-    and (every kept in plot.kept {
-      if kept.position == position {
-        place is some(hung)
-          and hung.lamp == kept.lamp
-          and hung.circuit == kept.circuit
-          and hung.angles == kept.angles
-          and hung.is_kept
-      }
-    })
-    and (place is none
-      or (any kept in plot.kept { kept.position == position })
-      or (any light in plot.lights { light.position == position })
-      or (any idle in plot.idle { idle.position == position }))
+  (every fixture in plot.fixtures {
+    if fixture.position == position { place is some(hung) and is_hung_as(hung, fixture) }
+  }) and (place is none or (any fixture in plot.fixtures { fixture.position == position }))
+}
+
+spec fn is_hung_as(hung: Hung, fixture: Fixture) -> Bool {
+  hung.lamp == fixture.lamp and match fixture.role {
+    :light(_, _, circuit) => hung.circuit == circuit
+    :idle(_) => hung.circuit is none
+    :kept(circuit, angles) => hung.circuit == circuit and hung.angles == angles and hung.is_kept
+  }
 }
 
 // What ends up at a position.
 fn outcome(before: Hung?, plot: Plot, position: Int) -> Hung? {
-  if plot.idle.first_where(idle => idle.position == position) is some(idle) {
-    return Hung { lamp: idle.lamp, angles: idle.angles, is_bolted: true }
-  }
+  fixture = try plot.fixture_at(position)
+  lamp = fixture.lamp
+  match fixture.role {
+    :light(spot, _, circuit) => {
+      beam = beam_of(plot.venue, fixture, spot)
+      var hung = Hung { lamp, circuit, angles: angles_of(beam.aim) }
+      if before is some(staying) and staying.lamp == lamp {
+        hung.is_bolted = staying.is_bolted
 
-  if plot.kept.first_where(kept => kept.position == position) is some(kept) {
-    is_bolted = bolted_kind(before) is not none
-    return Hung {
-      lamp: kept.lamp,
-      circuit: kept.circuit,
-      angles: kept.angles,
-      is_bolted,
-      is_kept: true,
+        // Nobody turns this lamp, so it keeps its own angles and not the ideal ones.
+        if is_aimed(staying, beam, plot.venue.screens) { hung.angles = staying.angles }
+      }
+
+      hung
+    }
+    :idle(angles) => Hung { lamp, angles, is_bolted: true }
+    :kept(circuit, angles) => {
+      Hung { lamp, circuit, angles, is_bolted: bolted_kind(before) is not none, is_kept: true }
     }
   }
-
-  light = try plot.lights.first_where(each => each.position == position)
-  beam = beam_of(plot.venue, light)
-  var hung = Hung { lamp: light.lamp, circuit: light.circuit, angles: angles_of(beam.aim) }
-  if before is some(staying) and staying.lamp == light.lamp {
-    hung.is_bolted = staying.is_bolted
-
-    // Nobody turns this lamp, so it keeps its own angles and not the ideal ones.
-    if is_aimed(staying, beam, plot.venue.screens) { hung.angles = staying.angles }
-  }
-
-  hung
 }
 
 // Whether a lamp casts this beam without being re-aimed.

@@ -1,4 +1,3 @@
-import ./plot { Idle }
 import ./rig_file { read_rig, write_rig }
 import ./summary { work_line }
 import ./venue_file { read_venue }
@@ -18,7 +17,7 @@ const chapel = """
 // A Par on the left, which wants a pan of 45° and a tilt of 45.716°.
 fn one_light() -> Plot {
   var plot = Plot(read_venue(chapel))
-  expect plot.hang(Light { spot: 0, side: :left, position: 0, lamp: 0, lamp_number: 1, circuit: 0 })
+  expect plot.hang(Fixture { position: 0, lamp: 0, lamp_number: 1, role: :light(0, :left, 0) })
   plot
 }
 
@@ -59,7 +58,7 @@ test "a lamp that's within 0.01° both ways is left, and keeps its own angles" {
 test "bolts are saved again, and an idle lamp keeps its aim but is unplugged" {
   var plot = one_light()
   angles = Angles { pan: 100, tilt: 200 }
-  expect plot.leave_idle(Idle { position: 1, lamp: 1, lamp_number: 1, angles })
+  expect plot.hang(Fixture { position: 1, lamp: 1, lamp_number: 1, role: :idle(angles) })
 
   pin = "hung Pin: bar Front, position 2"
   work = work_to(plot, "{par}, bolted\n{pin}, circuit A, pan 1, tilt 2, bolted")
@@ -81,7 +80,7 @@ test "a lamp that's within 0.01° is still re-aimed if its beam would touch a sc
     screen Near: from 8 0, to 8 10, bottom 2.4, top 9
     spot Pulpit: at 0 5, face 5
     """))
-  expect plot.hang(Light { spot: 0, side: :left, position: 0, lamp: 0, lamp_number: 1, circuit: 0 })
+  expect plot.hang(Fixture { position: 0, lamp: 0, lamp_number: 1, role: :light(0, :left, 0) })
   expect work_to(plot, "{par}, circuit A, pan 90, tilt {each("45", "45.01")}").jobs(0) == [:leave]
   expect work_to(plot, "{par}, circuit A, pan 90, tilt 44.99").jobs(0) == [:re_aim]
 }
