@@ -2,9 +2,9 @@
 import ./beam { Aim, Beam }
 import ./coverage { covers }
 import ./glare
-import ./rig { Rig, bolted_kind, kept_lamp, movable_counts }
+import ./rig { Rig, bolted_kind, kept_lamp, movable_counts, spare_watts }
 import ./space { in_units }
-import ./venue { Position, Side, Spot, Venue, Watts }
+import ./venue { Side, Spot, Venue }
 import ./work { is_aimed }
 
 // The usual advice for faces is a lamp on each side, 45° round and a little less than 45° up.
@@ -34,6 +34,10 @@ pub data Survey {
 }
 
 pub fn survey(venue: Venue, spot: Spot, side: Side) -> Survey {
+  survey_within(venue, spot, side, room: venue.circuits.map(circuit => circuit.watts))
+}
+
+fn survey_within(venue: Venue, spot: Spot, side: Side, room: [Int]) -> Survey {
   var found = Survey {}
   for position_index, position in venue.positions {
     aim = Aim { from: position.at, to: spot.face }
@@ -44,15 +48,15 @@ pub fn survey(venue: Venue, spot: Spot, side: Side) -> Survey {
       beam = Beam { aim, degrees: lamp.beam }
       if not covers(beam, spot.width) { continue }
 
+      choice = Choice { position: position_index, lamp: lamp_index, cost: 0 }
       if lamp.count == 0 {
         found.lacks_stock = true
       } else if venue.screens.find_where(screen => not glare.misses(beam, screen)) is some(screen) {
         found.screens_hit.add(screen)
-      } else if circuits_for(venue, position, lamp.watts).is_empty() {
+      } else if choice.circuits(venue, room).is_empty() {
         found.lacks_power = true
       } else {
-        cost = cost_of(venue, spot, beam)
-        found.choices.push(Choice { position: position_index, lamp: lamp_index, cost })
+        found.choices.push(Choice { ..choice, cost: cost_of(venue, spot, beam) })
       }
     }
   }
@@ -63,12 +67,12 @@ pub fn survey(venue: Venue, spot: Spot, side: Side) -> Survey {
 // The choices for each side of each spot, without those that the rig's bolted and kept lamps rule
 // out.
 pub fn choices_from(venue: Venue, rig: Rig) -> List<List<Choice>> {
-  movable = movable_counts(venue, rig)
+  (movable, room) = (movable_counts(venue, rig), spare_watts(venue, rig))
   var lists = List<List<Choice>>()
   for spot in venue.spots {
     for side in Side.all {
       var list = List<Choice>()
-      for choice in survey(venue, spot, side).choices {
+      for choice in survey_within(venue, spot, side, room).choices {
         place = rig[choice.position]
         if kept_lamp(place) is not none { continue }
 
@@ -96,11 +100,18 @@ pub fn choices_from(venue: Venue, rig: Rig) -> List<List<Choice>> {
   lists
 }
 
-// The circuits that could feed this many watts at a position, if they fed nothing else.
-pub fn circuits_for(venue: Venue, position: Position, watts: Watts) -> List<Size> {
+// Whether a circuit reaches this choice's position, and has its watts. `room` is the watts that
+// each circuit has to give.
+pub fn Choice.fits_on(self, venue: Venue, circuit: Size, room: [Int]) -> Bool {
+  room[circuit] >= venue.lamps[@lamp].watts
+    and venue.circuits[circuit].bars.has(venue.positions[@position].bar)
+}
+
+// The circuits that it fits on.
+pub fn Choice.circuits(self, venue: Venue, room: [Int]) -> List<Size> {
   var circuits = List<Size>()
-  for index, circuit in venue.circuits {
-    if circuit.watts >= watts and circuit.bars.has(position.bar) { circuits.push(index) }
+  for circuit in 0..room.size {
+    if @fits_on(venue, circuit, room) { circuits.push(circuit) }
   }
 
   circuits

@@ -1,8 +1,8 @@
 // The search's working copy of a plot, which is quick to copy and to change.
 import random { Rng }
-import ./choices { Choice, circuits_for }
+import ./choices { Choice }
 import ./plot { Fixture, Plot, Role }
-import ./rig { Hung, Rig, movable_counts }
+import ./rig { Hung, Rig, movable_counts, spare_watts }
 import ./venue { Side, Venue }
 
 // One side of one spot, as an index. The left sides are even.
@@ -21,7 +21,7 @@ pub type Draft {
   picks: List<Pick?>,     // For each slot.
   holders: List<Slot?>,   // For each position.
   lamps_left: List<Int>,  // Bolted and kept lamps are never among these.
-  watts_left: List<Int>,
+  watts_left: List<Int>,  // Nor are the kept lamps' watts.
   has_bolts: Bool,
 }
 
@@ -30,7 +30,7 @@ pub fn Draft.new(venue: Venue, rig: Rig) -> Draft {
     picks: List.filled(2 * venue.spots.size, none),
     holders: List.filled(venue.positions.size, none),
     lamps_left: movable_counts(venue, rig),
-    watts_left: venue.circuits.map(circuit => circuit.watts),
+    watts_left: spare_watts(venue, rig),
     has_bolts: rig.any(place => place?.is_bolted == true),
   }
 }
@@ -103,8 +103,7 @@ fn Draft.lacks_lamp(self, choice: Choice) -> Bool {
 }
 
 pub fn Draft.can_feed(self, venue: Venue, circuit: Size, choice: Choice) -> Bool {
-  @watts_left[circuit] >= venue.lamps[choice.lamp].watts
-    and venue.circuits[circuit].bars.has(venue.positions[choice.position].bar)
+  choice.fits_on(venue, circuit, @watts_left)
 }
 
 fn Draft.circuit_with_room(self, venue: Venue, choice: Choice, packing: Packing) -> Size? {
@@ -127,10 +126,12 @@ fn Draft.circuit_with_room(self, venue: Venue, choice: Choice, packing: Packing)
 }
 
 // Takes down whatever stands in the way of this choice, and returns the slots that went dark. If
-// it's to go `on` a certain circuit, that has to be one that could feed it.
+// it's to go `on` a certain circuit, that has to be one that could feed it. `capacity` is what
+// each circuit would have with no spot lit.
 pub fn Draft.make_room(
   edit self,
   venue: Venue,
+  capacity: [Int],
   choice: Choice,
   edit rng: Rng,
   on: Size? = none,
@@ -151,11 +152,9 @@ pub fn Draft.make_room(
   }
 
   // Only one circuit is emptied, since room that's spread over several is of no use.
-  watts = venue.lamps[choice.lamp].watts
-  circuit = on
-    else rng.choice(circuits_for(venue, venue.positions[choice.position], watts))
-    else panic("every choice has a circuit")
-  while @watts_left[circuit] < watts {
+  circuit =
+    on else rng.choice(choice.circuits(venue, capacity)) else panic("every choice has a circuit")
+  while @watts_left[circuit] < venue.lamps[choice.lamp].watts {
     cleared.push(@clear_one_of(venue, @slots_where(pick => pick.circuit == circuit), edit rng))
   }
 

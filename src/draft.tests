@@ -38,7 +38,7 @@ test "making room frees a position, a lamp or a circuit" {
 
   choice = each(par(3), led(2), par(2))
   expect not draft.try_hang(venue, 3, choice, :tightest)
-  expect not draft.make_room(venue, choice, edit rng).is_empty()
+  expect not draft.make_room(venue, [900, 500], choice, edit rng).is_empty()
   expect draft.try_hang(venue, 3, choice, :tightest)
 }
 

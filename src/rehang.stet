@@ -8,31 +8,19 @@ part of search
 pub fn rehang(venue: Venue, rig: Rig) -> Plot {
   claim identical(result.venue, venue)
 
-  spare = without_kept_watts(venue, rig)
-  var search = Search { venue: spare, rig, choices: choices_from(spare, rig) }
+  var search = Search(venue, rig)
   fresh = search.start_afresh()
-  draft = if rig.all(place => place is none) { fresh } else { search.save_work(fresh, venue) }
+  draft = if rig.all(place => place is none) { fresh } else { search.save_work(fresh) }
   draft.to_plot(venue, rig)
 }
 
-fn without_kept_watts(venue: Venue, rig: Rig) -> Venue {
-  var spare = copy venue
-  for index in 0..venue.circuits.size {
-    spare.circuits[index].watts -= kept_watts(venue, rig, index)
-  }
-
-  spare
-}
-
-// Returns a draft that lights at least as much as `fresh`. `whole_venue` has all of its watts.
-fn Search.save_work(edit self, fresh: Draft, whole_venue: Venue) -> Draft {
+// Returns a draft that lights at least as much as `fresh`.
+fn Search.save_work(edit self, fresh: Draft) -> Draft {
   @saves_work = true
   @pursue(:fewest_moves)
   present = @as_it_hangs()
   lights_enough = @score(present, :most_sides) >= @score(fresh, :most_sides)
-  if lights_enough and Work(@rig, present.to_plot(whole_venue, @rig)).after == @rig {
-    return present
-  }
+  if lights_enough and Work(@rig, present.to_plot(@venue, @rig)).after == @rig { return present }
 
   var draft = @better(@reuse_lamps(_ => true), @reuse_lamps(slot => fresh.is_lit(slot)))
   var rng = random.new(1)
@@ -78,22 +66,20 @@ fn effort_of(rig: Rig, choice: Choice, circuit: Size?) -> Effort {
   Effort { moves: 0, adjustments: if plugged is none { adjustments } else { adjustments - 1 } }
 }
 
-fn least_effort(venue: Venue, rig: Rig, choice: Choice) -> Effort {
-  effort_of(rig, choice, usable_circuit(venue, rig, choice))
+fn least_effort(venue: Venue, rig: Rig, capacity: [Int], choice: Choice) -> Effort {
+  effort_of(rig, choice, usable_circuit(venue, rig, capacity, choice))
 }
 
 // The circuit that this choice's lamp is plugged into already, if that could feed it.
-fn usable_circuit(venue: Venue, rig: Rig, choice: Choice) -> Size? {
+fn usable_circuit(venue: Venue, rig: Rig, capacity: [Int], choice: Choice) -> Size? {
   if not choice.is_up { return none }
 
-  index = try rig[choice.position]?.circuit
-  circuit = venue.circuits[index]
-  reaches = circuit.bars.has(venue.positions[choice.position].bar)
-  if reaches and circuit.watts >= venue.lamps[choice.lamp].watts { index } else { none }
+  circuit = try rig[choice.position]?.circuit
+  if choice.fits_on(venue, circuit, capacity) { circuit } else { none }
 }
 
 fn Search.home_circuit(self, choice: Choice) -> Size? {
-  if @saves_work { usable_circuit(@venue, @rig, choice) } else { none }
+  if @saves_work { usable_circuit(@venue, @rig, @capacity, choice) } else { none }
 }
 
 // A spot with one side might be lit from the other for less.
@@ -101,7 +87,7 @@ fn Search.could_take_less_work(self, draft: Draft, slots: [Slot]) -> Bool {
   slots.any(slot => draft.is_lit(slot)) and slots.any(slot => {
     easiest = @choices[slot].first() else return false
     pick = draft.pick(slot) else return true
-    effort_of(@rig, pick.choice, pick.circuit) > least_effort(@venue, @rig, easiest)
+    effort_of(@rig, pick.choice, pick.circuit) > least_effort(@venue, @rig, @capacity, easiest)
   })
 }
 
@@ -160,7 +146,7 @@ fn Search.reuse_lamps(self, is_wanted: fn(Slot) -> Bool) -> Draft {
     for choice in @choices[slot] {
       if not choice.is_up { continue }
       weights[row * positions + choice.position] =
-        weight(least_effort(@venue, @rig, choice), choice.cost)
+        weight(least_effort(@venue, @rig, @capacity, choice), choice.cost)
     }
   }
 

@@ -73,6 +73,13 @@ pub fn kept_watts(venue: Venue, rig: Rig, circuit: Size) -> Int {
     .sum(hung => Int(venue.lamps[hung.lamp].watts))
 }
 
+// The watts that the kept lamps leave on each circuit.
+pub fn spare_watts(venue: Venue, rig: Rig) -> List<Int> {
+  List.filled_by(venue.circuits.size, index => {
+    venue.circuits[index].watts - kept_watts(venue, rig, index)
+  })
+}
+
 // How many lamps of each kind can be hung anywhere.
 pub fn movable_counts(venue: Venue, rig: Rig) -> List<Int> {
   List.filled_by(venue.lamps.size, lamp => venue.lamps[lamp].count - fixed_count(rig, lamp))

@@ -10,7 +10,7 @@ import ./choices { Choice, choices_from }
 import ./draft { Draft, Packing, Slot, slot_of, spot_of }
 import ./pairs { Needs, best_pairs }
 import ./plot { Plot }
-import ./rig { Rig, bare_rig, kept_watts }
+import ./rig { Rig, bare_rig, spare_watts }
 import ./venue { Side, Venue }
 import ./work { Work }
 
@@ -53,8 +53,9 @@ data Score {
 Score is Ordered
 
 type Search {
-  venue: read Venue,  // Its circuits have just the watts that the kept lamps leave.
+  venue: read Venue,
   rig: read Rig,
+  capacity: List<Int>,          // The watts that each circuit has for lighting spots.
   choices: List<List<Choice>>,  // For each slot, in the order that the goal prefers.
   goal: Goal = :most_pairs,
   saves_work: Bool = false,  // Until this is set, only the rig's bolted and kept lamps count.
@@ -65,8 +66,12 @@ pub fn plan(venue: Venue) -> Plot {
   claim identical(result.venue, venue)
 
   rig = bare_rig(venue)
-  var search = Search { venue, rig, choices: choices_from(venue, rig) }
+  var search = Search(venue, rig)
   search.start_afresh().to_plot(venue, rig)
+}
+
+fn Search.new(venue: Venue, rig: Rig) -> Search {
+  Search { venue, rig, capacity: spare_watts(venue, rig), choices: choices_from(venue, rig) }
 }
 
 // Finds a plot that allows for the rig's bolted and kept lamps, and takes no notice of its others.
@@ -101,7 +106,10 @@ fn Search.pursue(edit self, goal: Goal) {
   @goal = goal
   for edit list in @choices {
     list.sort_by_int(choice => choice.cost)
-    if @saves_work { list.sort_by(choice => least_effort(@venue, @rig, choice)) }
+    if @saves_work {
+      list.sort_by(choice => least_effort(@venue, @rig, @capacity, choice))
+    }
+
     if goal.is_about_light() { list.sort_by_int(choice => @venue.lamps[choice.lamp].watts) }
   }
 }
@@ -221,7 +229,7 @@ fn Search.force(self, edit draft: Draft, slot: Slot, edit rng: Rng) -> List<Slot
   // If a lamp's own circuit is full, it's an even chance whether that lamp or another gives way.
   home = @home_circuit(choice)
   on = if home is not none and rng.chance(0.5) { home } else { none }
-  cleared = draft.make_room(@venue, choice, edit rng, on)
+  cleared = draft.make_room(@venue, @capacity, choice, edit rng, on)
   if not draft.try_hang(@venue, slot, choice, @goal.packing, home) { panic("room was just made") }
   cleared
 }
