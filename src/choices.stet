@@ -19,9 +19,8 @@ pub data Choice {
   position: Size,
   lamp: Size,
   cost: Int,
-  is_up: Bool = false,      // A lamp of this kind hangs there already.
-  is_aimed: Bool = false,   // That lamp points at the face.
-  is_bolted: Bool = false,  // That lamp is bolted, so this takes none from the stock.
+  is_aimed: Bool = false,   // The rig has a lamp of this kind there, which points at the face.
+  is_bolted: Bool = false,  // The rig has one bolted there, so this takes none from the stock.
 }
 
 // This also records how far the rejected ones got, to explain why there are no choices.
@@ -84,7 +83,6 @@ pub fn choices_from(venue: Venue, rig: Rig) -> List<List<Choice>> {
           beam = Beam { aim, degrees: venue.lamps[choice.lamp].beam }
           list.push(Choice {
             ..choice,
-            is_up: true,
             is_aimed: is_aimed(hung, beam, venue.screens),
             is_bolted: hung.is_bolted,
           })

@@ -8,15 +8,16 @@ part of search
 pub fn rehang(venue: Venue, rig: Rig) -> Plot {
   claim identical(result.venue, venue)
 
-  var search = Search(venue, rig)
-  fresh = search.start_afresh()
-  draft = if rig.all(place => place is none) { fresh } else { search.save_work(fresh) }
-  draft.to_plot(venue, rig)
+  var from_bare_bars = Search(venue, rig)
+  fresh = from_bare_bars.start_afresh()
+  if rig.all(place => place is none) { return fresh.to_plot(venue, rig) }
+
+  var from_rig = Search { ..from_bare_bars, baseline: Baseline(venue, rig) }
+  from_rig.save_work(fresh).to_plot(venue, rig)
 }
 
 // Returns a draft that lights at least as much as `fresh`.
 fn Search.save_work(edit self, fresh: Draft) -> Draft {
-  @saves_work = true
   @pursue(:fewest_moves)
   present = @as_it_hangs()
   lights_enough = @score(present, :most_sides) >= @score(fresh, :most_sides)
@@ -48,46 +49,12 @@ fn Search.better(self, take first: Draft, take second: Draft) -> Draft {
   if @score(second, :best_looks) > @score(first, :best_looks) { second } else { first }
 }
 
-// What one light adds to the work, compared with a plot that has none. There every unbolted lamp
-// comes down and every bolted one is unplugged, so a light can also save work.
-data Effort { moves: Int, adjustments: Int }
-
-Effort is Ordered
-
-const new_lamp = Effort { moves: 1, adjustments: 0 }
-
-fn effort_of(rig: Rig, choice: Choice, circuit: Size?) -> Effort {
-  if not choice.is_up { return new_lamp }
-
-  plugged = rig[choice.position]?.circuit
-  var adjustments = if choice.is_aimed { 0 } else { 1 }
-  if circuit is none or circuit != plugged { adjustments += 1 }
-  if not choice.is_bolted { return Effort { moves: -1, adjustments } }
-  Effort { moves: 0, adjustments: if plugged is none { adjustments } else { adjustments - 1 } }
-}
-
-fn least_effort(venue: Venue, rig: Rig, capacity: [Int], choice: Choice) -> Effort {
-  effort_of(rig, choice, usable_circuit(venue, rig, capacity, choice))
-}
-
-// The circuit that this choice's lamp is plugged into already, if that could feed it.
-fn usable_circuit(venue: Venue, rig: Rig, capacity: [Int], choice: Choice) -> Size? {
-  if not choice.is_up { return none }
-
-  circuit = try rig[choice.position]?.circuit
-  if choice.fits_on(venue, circuit, capacity) { circuit } else { none }
-}
-
-fn Search.home_circuit(self, choice: Choice) -> Size? {
-  if @saves_work { usable_circuit(@venue, @rig, @capacity, choice) } else { none }
-}
-
 // A spot with one side might be lit from the other for less.
 fn Search.could_take_less_work(self, draft: Draft, slots: [Slot]) -> Bool {
   slots.any(slot => draft.is_lit(slot)) and slots.any(slot => {
     easiest = @choices[slot].first() else return false
     pick = draft.pick(slot) else return true
-    effort_of(@rig, pick.choice, pick.circuit) > least_effort(@venue, @rig, @capacity, easiest)
+    @baseline.effort_of(pick.choice, pick.circuit) > @baseline.least_effort(easiest)
   })
 }
 
@@ -121,7 +88,7 @@ fn Search.find_aimed_lamp(
   edit tried: Set<Size>,
 ) -> Bool {
   for choice in @choices[slot] {
-    if not choice.is_aimed or @home_circuit(choice) is none or tried.has(choice.position) {
+    if not choice.is_aimed or @baseline.home_circuit(choice) is none or tried.has(choice.position) {
       continue
     }
 
@@ -144,9 +111,9 @@ fn Search.reuse_lamps(self, is_wanted: fn(Slot) -> Bool) -> Draft {
   var weights = List.filled(slots.size * positions, weight(new_lamp, 0))
   for row, slot in slots {
     for choice in @choices[slot] {
-      if not choice.is_up { continue }
+      if not @baseline.is_up(choice) { continue }
       weights[row * positions + choice.position] =
-        weight(least_effort(@venue, @rig, @capacity, choice), choice.cost)
+        weight(@baseline.least_effort(choice), choice.cost)
     }
   }
 
@@ -172,15 +139,15 @@ fn Search.keep_lamps(self, holders: [Slot?]) -> Draft {
   var staying = List<(Slot, Choice)>()
   for position, holder in holders {
     slot = holder else continue
-    choice =
-      @choices[slot].first_where(each => each.is_up and each.position == position) else continue
+    choice = @choices[slot].first_where(each => each.position == position and @baseline.is_up(each))
+      else continue
     staying.push((slot, choice))
   }
 
   // A lamp that has to be replugged mustn't take the room of one that doesn't.
   var draft = Draft(@venue, @rig)
   for (slot, choice) in staying {
-    if @home_circuit(choice) is some(home) and draft.can_feed(@venue, home, choice) {
+    if @baseline.home_circuit(choice) is some(home) and draft.can_feed(@venue, home, choice) {
       _ = draft.try_hang(@venue, slot, choice, @goal.packing, home)
     }
   }

@@ -8,6 +8,7 @@ import graph
 import random { Rng }
 import ./choices { Choice, choices_from }
 import ./draft { Draft, Packing, Slot, slot_of, spot_of }
+import ./effort { Baseline, Effort, new_lamp }
 import ./pairs { Needs, best_pairs }
 import ./plot { Plot }
 import ./rig { Rig, bare_rig, spare_watts }
@@ -52,29 +53,36 @@ data Score {
 
 Score is Ordered
 
+// Only the goal changes as a search goes on, and with it the order of the choices.
 type Search {
   venue: read Venue,
-  rig: read Rig,
-  capacity: List<Int>,          // The watts that each circuit has for lighting spots.
+  rig: read Rig,        // Every plot has to allow for its bolted and kept lamps.
+  capacity: List<Int>,  // The watts that each circuit has for lighting spots.
+  baseline: Baseline,
   choices: List<List<Choice>>,  // For each slot, in the order that the goal prefers.
   goal: Goal = :most_pairs,
-  saves_work: Bool = false,  // Until this is set, only the rig's bolted and kept lamps count.
 }
 
+// It counts work from bare bars, so it takes no notice of the lamps that could come down.
+fn Search.new(venue: Venue, rig: Rig) -> Search {
+  Search {
+    venue,
+    rig,
+    capacity: spare_watts(venue, rig),
+    baseline: Baseline(venue, bare_rig(venue)),
+    choices: choices_from(venue, rig),
+  }
+}
+
+// A plain run is a rehang from bare bars.
 pub fn plan(venue: Venue) -> Plot {
   // So the Plot's claims are about the leader's own screens, circuits and spots.
   claim identical(result.venue, venue)
 
-  rig = bare_rig(venue)
-  var search = Search(venue, rig)
-  search.start_afresh().to_plot(venue, rig)
+  rehang(venue, bare_rig(venue))
 }
 
-fn Search.new(venue: Venue, rig: Rig) -> Search {
-  Search { venue, rig, capacity: spare_watts(venue, rig), choices: choices_from(venue, rig) }
-}
-
-// Finds a plot that allows for the rig's bolted and kept lamps, and takes no notice of its others.
+// Finds the most light that it can, and then the best looks.
 fn Search.start_afresh(edit self) -> Draft {
   var draft = Draft(@venue, @rig), rng = random.new(1)
   for goal in [Goal.most_pairs, :most_sides] {
@@ -101,15 +109,12 @@ fn Search.start_afresh(edit self) -> Draft {
 fn Search.every_spot(self) -> List<Size> { List.filled_by(@venue.spots.size, spot => spot) }
 
 // While the goal is light, the lamps that draw the least come first. Then come the choices that
-// take the least work, if that counts, and then those that look best.
+// take the least work, and then those that look best.
 fn Search.pursue(edit self, goal: Goal) {
   @goal = goal
   for edit list in @choices {
     list.sort_by_int(choice => choice.cost)
-    if @saves_work {
-      list.sort_by(choice => least_effort(@venue, @rig, @capacity, choice))
-    }
-
+    list.sort_by(choice => @baseline.least_effort(choice))
     if goal.is_about_light() { list.sort_by_int(choice => @venue.lamps[choice.lamp].watts) }
   }
 }
@@ -149,9 +154,9 @@ fn Search.score(self, draft: Draft, goal: Goal) -> Score {
       pick = draft.pick(slot_of(spot, side)) else continue
       sides += 1
       if goal is :best_looks { score.looks -= pick.choice.cost }
-      if goal is :most_sides or not @saves_work { continue }
+      if goal is :most_sides { continue }
 
-      effort = effort_of(@rig, pick.choice, pick.circuit)
+      effort = @baseline.effort_of(pick.choice, pick.circuit)
       score.moves -= effort.moves
       if goal is not :fewest_moves { score.adjustments -= effort.adjustments }
     }
@@ -227,7 +232,7 @@ fn Search.force(self, edit draft: Draft, slot: Slot, edit rng: Rng) -> List<Slot
   draft.clear(@venue, slot)
 
   // If a lamp's own circuit is full, it's an even chance whether that lamp or another gives way.
-  home = @home_circuit(choice)
+  home = @baseline.home_circuit(choice)
   on = if home is not none and rng.chance(0.5) { home } else { none }
   cleared = draft.make_room(@venue, @capacity, choice, edit rng, on)
   if not draft.try_hang(@venue, slot, choice, @goal.packing, home) { panic("room was just made") }
@@ -260,6 +265,8 @@ fn Search.hang_first_free(self, edit draft: Draft, slot: Slot) {
   most_room = draft.most_room()
   for choice in @choices[slot] {
     if @venue.lamps[choice.lamp].watts > most_room { continue }
-    if draft.try_hang(@venue, slot, choice, @goal.packing, @home_circuit(choice)) { return }
+    if draft.try_hang(@venue, slot, choice, @goal.packing, @baseline.home_circuit(choice)) {
+      return
+    }
   }
 }
