@@ -1,6 +1,7 @@
 // The search's working copy of a plot, which is quick to copy and to change.
 import random { Rng }
 import ./choices { Choice }
+import ./effort { Baseline, Effort }
 import ./plot { Fixture, Plot, Role }
 import ./rig { Hung, Rig, movable_counts, spare_watts }
 import ./venue { Side, Venue }
@@ -35,6 +36,8 @@ pub fn Draft.new(venue: Venue, rig: Rig) -> Draft {
   }
 }
 
+pub fn Draft.spot_count(self) -> Size { @picks.size / 2 }
+
 pub fn Draft.pick(self, slot: Slot) -> Pick? { @picks[slot] }
 
 pub fn Draft.is_lit(self, slot: Slot) -> Bool { @picks[slot] is not none }
@@ -48,6 +51,26 @@ pub fn Draft.dark_slots(self, spot: Size) -> List<Slot> {
 pub fn Draft.has_both_sides(self, spot: Size) -> Bool {
   @is_lit(slot_of(spot, :left)) and @is_lit(slot_of(spot, :right))
 }
+
+pub fn Draft.has_light(self, spot: Size) -> Bool {
+  @is_lit(slot_of(spot, :left)) or @is_lit(slot_of(spot, :right))
+}
+
+// What all of its lights add to the work.
+pub fn Draft.effort(self, baseline: Baseline) -> Effort {
+  var total = Effort {}
+  for place in @picks {
+    pick = place else continue
+    effort = baseline.effort_of(pick.choice, pick.circuit)
+    total.moves += effort.moves
+    total.adjustments += effort.adjustments
+  }
+
+  total
+}
+
+// The lights' costs together. A lower one looks better.
+pub fn Draft.cost(self) -> Int { @picks.sum(pick => pick?.choice.cost else 0) }
 
 // This is higher when there are more spare watts, and when they're on fewer circuits.
 pub fn Draft.spare_power(self) -> i128 { @watts_left.sum(watts => i128(watts * watts)) }

@@ -20,13 +20,13 @@ pub fn rehang(venue: Venue, rig: Rig) -> Plot {
 fn Search.save_work(edit self, fresh: Draft) -> Draft {
   @pursue(:fewest_moves)
   present = @as_it_hangs()
-  lights_enough = @score(present, :most_sides) >= @score(fresh, :most_sides)
+  lights_enough = @score(present, :light) >= @score(fresh, :light)
   if lights_enough and Work(@rig, present.to_plot(@venue, @rig)).after == @rig { return present }
 
   var draft = @better(@reuse_lamps(_ => true), @reuse_lamps(slot => fresh.is_lit(slot)))
   var rng = random.new(1)
   for goal in [Goal.most_pairs, :most_sides] {
-    if @score(draft, goal) >= @score(fresh, goal) { continue }
+    if @score(draft, goal.measure) >= @score(fresh, goal.measure) { continue }
 
     @pursue(goal)
     @fill(edit draft, @every_spot())
@@ -46,7 +46,7 @@ fn Search.save_work(edit self, fresh: Draft) -> Draft {
 }
 
 fn Search.better(self, take first: Draft, take second: Draft) -> Draft {
-  if @score(second, :best_looks) > @score(first, :best_looks) { second } else { first }
+  if @score(second, :everything) > @score(first, :everything) { second } else { first }
 }
 
 // A spot with one side might be lit from the other for less.
@@ -162,9 +162,11 @@ fn Search.keep_lamps(self, holders: [Slot?]) -> Draft {
 // Like `improve`, but it seldom takes a tie that adds work, and it returns the best that it saw. It
 // seeks no more light than `fresh` has.
 fn Search.refine(self, take start: Draft, fresh: Draft, edit rng: Rng) -> Draft {
-  enough_light = @score(fresh, @goal)
-  var best = copy start, best_score = @score(start, :best_looks)
-  var draft = start, score = @score(draft, @goal), work = (best_score.moves, best_score.adjustments)
+  enough_light = @score(fresh, @goal.measure)
+  var best = copy start, best_score = @score(start, :everything)
+  var draft = start
+  var score = @score(draft, @goal.measure)
+  var work = (best_score.moves, best_score.adjustments)
 
   // This keeps a whole rehang within about three plain runs. A plain run that's short of a pair
   // uses all three of its goals' rounds, and one that isn't may use only the last's.
@@ -176,10 +178,10 @@ fn Search.refine(self, take start: Draft, fresh: Draft, edit rng: Rng) -> Draft 
     var trial = copy draft
     @disturb(edit trial, target, edit rng)
 
-    trial_score = @score(trial, @goal)
+    trial_score = @score(trial, @goal.measure)
     if trial_score < score { continue }
 
-    full_score = @score(trial, :best_looks)
+    full_score = @score(trial, :everything)
     trial_work = (full_score.moves, full_score.adjustments)
     if trial_score == score {
       if trial_work < work and not rng.chance(@goal.detour_chance) { continue }

@@ -12,6 +12,7 @@ import ./effort { Baseline, Effort, new_lamp }
 import ./pairs { Needs, best_pairs }
 import ./plot { Plot }
 import ./rig { Rig, bare_rig, spare_watts }
+import ./score { Measure, Score }
 import ./venue { Side, Venue }
 import ./work { Work }
 
@@ -26,32 +27,18 @@ const rounds_per_spot = 400
 // Spare watts are only of use together, so a change that scatters them and gains nothing is kept
 // only by `scatter_chance`. In a rehang, one that adds work and gains nothing is kept only by
 // `detour_chance`.
-table Goal           | packing: Packing | scatter_chance: F64 | detour_chance: F64 {
+table Goal           | measure: Measure | packing: Packing | scatter_chance: F64 | detour_chance: F64 {
   // The most spots with both sides.
-  most_pairs         | :tightest        | 0.03                | 0.01
+  most_pairs         | :pairs           | :tightest        | 0.03                | 0.01
   // Both sides for those that are listed first, and then one side for the others, in that order.
-  most_sides         | :tightest        | 0.3                 | 0.01
+  most_sides         | :light           | :tightest        | 0.3                 | 0.01
   // Take-downs plus hangs, and then re-aims plus replugs. Only a rehang has these two.
-  fewest_moves       | :tightest        | 1.0                 | 0.2
-  fewest_adjustments | :tightest        | 1.0                 | 0.0
-  best_looks         | :roomiest        | 1.0                 | 0.0
+  fewest_moves       | :moves           | :tightest        | 1.0                 | 0.2
+  fewest_adjustments | :work            | :tightest        | 1.0                 | 0.0
+  best_looks         | :everything      | :roomiest        | 1.0                 | 0.0
 }
 
 fn Goal.is_about_light(self) -> Bool { self is :most_pairs | :most_sides }
-
-// These compare from top to bottom, and higher is better. The lists go by spot, so one that's
-// listed earlier outweighs all the later ones together.
-data Score {
-  pairs: Int = 0,
-  has_pair: List<Bool> = [],
-  sides: Int = 0,
-  has_light: List<Bool> = [],
-  moves: Int = 0,
-  adjustments: Int = 0,
-  looks: Int = 0,
-}
-
-Score is Ordered
 
 // Only the goal changes as a search goes on, and with it the order of the choices.
 type Search {
@@ -122,13 +109,13 @@ fn Search.pursue(edit self, goal: Goal) {
 fn Search.rounds(self) -> Int { base_rounds + rounds_per_spot * @venue.spots.size }
 
 fn Search.improve(self, take start: Draft, edit rng: Rng) -> Draft {
-  var best = start, best_score = @score(best, @goal)
+  var best = start, best_score = @score(best, @goal.measure)
   for _ in 0..@rounds() {
     target = rng.choice(@targets(best)) else break
     var trial = copy best
     @disturb(edit trial, target, edit rng)
 
-    score = @score(trial, @goal)
+    score = @score(trial, @goal.measure)
     if score > best_score or (score == best_score and @takes_tie(trial, best, edit rng)) {
       best = trial
       best_score = score
@@ -142,32 +129,7 @@ fn Search.takes_tie(self, trial: Draft, best: Draft, edit rng: Rng) -> Bool {
   trial.spare_power() >= best.spare_power() or rng.chance(@goal.scatter_chance)
 }
 
-// It leaves out what only matters to later goals.
-fn Search.score(self, draft: Draft, goal: Goal) -> Score {
-  var score = Score {}
-  for spot in 0..@venue.spots.size {
-    if draft.has_both_sides(spot) { score.pairs += 1 }
-    if goal is :most_pairs { continue }
-
-    var sides = 0
-    for side in Side.all {
-      pick = draft.pick(slot_of(spot, side)) else continue
-      sides += 1
-      if goal is :best_looks { score.looks -= pick.choice.cost }
-      if goal is :most_sides { continue }
-
-      effort = @baseline.effort_of(pick.choice, pick.circuit)
-      score.moves -= effort.moves
-      if goal is not :fewest_moves { score.adjustments -= effort.adjustments }
-    }
-
-    score.sides += sides
-    score.has_pair.push(sides == 2)
-    score.has_light.push(sides > 0)
-  }
-
-  score
-}
+fn Search.score(self, draft: Draft, measure: Measure) -> Score { Score(draft, @baseline, measure) }
 
 // The spots that could do better by the current goal.
 fn Search.targets(self, draft: Draft) -> List<Size> {

@@ -26,7 +26,7 @@ fn Search.shift_lamps(self, edit draft: Draft, ideal: [Size]) -> Bool {
     if not trial.has_both_sides(spot) { _ = @add_side(edit trial, spot) }
   }
 
-  is_better = @score(trial, :most_sides) > @score(draft, :most_sides)
+  is_better = @score(trial, :light) > @score(draft, :light)
   if is_better { draft = trial }
   is_better
 }
