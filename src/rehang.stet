@@ -159,50 +159,37 @@ fn Search.keep_lamps(self, holders: [Slot?]) -> Draft {
   draft
 }
 
-// Like `improve`, but it seldom takes a tie that adds work, and it returns the best that it saw. It
-// seeks no more light than `fresh` has.
+// A rehang's rounds for the current goal. They seek no more light than `fresh` has. A tie by the
+// goal can still add work, so this returns the best draft that they pass through, and not the last.
 fn Search.refine(self, take start: Draft, fresh: Draft, edit rng: Rng) -> Draft {
   enough_light = @score(fresh, @goal.measure)
   var best = copy start, best_score = @score(start, :everything)
-  var draft = start
-  var score = @score(draft, @goal.measure)
-  var work = (best_score.moves, best_score.adjustments)
+  var progress = @start_from(start)
+  for _ in 0..@rehang_rounds(fresh) {
+    if @goal.is_about_light() and progress.score >= enough_light { break }
 
-  // This keeps a whole rehang within about three plain runs. A plain run that's short of a pair
-  // uses all three of its goals' rounds, and one that isn't may use only the last's.
-  is_tight = @every_spot().any(spot => @could_gain_pair(fresh, spot))
-  for _ in 0..@rounds() * (if is_tight { 4 } else { 2 }) / 3 {
-    if @goal.is_about_light() and score >= enough_light { break }
+    target = @pick_target(progress.targets, fresh, edit rng) else break
+    if not @run_round(edit progress, target, edit rng) { continue }
 
-    target = @pick_target(draft, fresh, edit rng) else break
-    var trial = copy draft
-    @disturb(edit trial, target, edit rng)
-
-    trial_score = @score(trial, @goal.measure)
-    if trial_score < score { continue }
-
-    full_score = @score(trial, :everything)
-    trial_work = (full_score.moves, full_score.adjustments)
-    if trial_score == score {
-      if trial_work < work and not rng.chance(@goal.detour_chance) { continue }
-      if not @takes_tie(trial, draft, edit rng) { continue }
-    }
-
-    draft = trial
-    score = trial_score
-    work = trial_work
-    if full_score > best_score {
-      best = copy draft
-      best_score = full_score
+    score = @score(progress.draft, :everything)
+    if score > best_score {
+      best = copy progress.draft
+      best_score = score
     }
   }
 
   best
 }
 
+// This keeps most rehangs within about three plain runs. A plain run that's short of a pair uses
+// all three of its goals' rounds, and one that isn't may use only the last's.
+fn Search.rehang_rounds(self, fresh: Draft) -> Int {
+  is_tight = @every_spot().any(spot => @could_gain_pair(fresh, spot))
+  @rounds() * (if is_tight { 4 } else { 2 }) / 3
+}
+
 // While light is short, the spots that `fresh` manages to light are the likeliest to pay off.
-fn Search.pick_target(self, draft: Draft, fresh: Draft, edit rng: Rng) -> Size? {
-  targets = @targets(draft)
+fn Search.pick_target(self, targets: [Size], fresh: Draft, edit rng: Rng) -> Size? {
   if not (@goal.is_about_light() and rng.chance(0.75)) { return rng.choice(targets) }
   rng.choice(targets.filter(spot => fresh.has_both_sides(spot))) else rng.choice(targets)
 }

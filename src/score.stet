@@ -7,7 +7,7 @@ pub type Measure = pairs | light | moves | work | everything
 
 // These compare from top to bottom, and higher is better. The lists go by spot, so one that's
 // listed earlier outweighs all the later ones together.
-pub data Score {
+pub type Score {
   pairs: Int = 0,
   has_pair: List<Bool> = [],
   sides: Int = 0,

@@ -108,25 +108,43 @@ fn Search.pursue(edit self, goal: Goal) {
 
 fn Search.rounds(self) -> Int { base_rounds + rounds_per_spot * @venue.spots.size }
 
-fn Search.improve(self, take start: Draft, edit rng: Rng) -> Draft {
-  var best = start, best_score = @score(best, @goal.measure)
-  for _ in 0..@rounds() {
-    target = rng.choice(@targets(best)) else break
-    var trial = copy best
-    @disturb(edit trial, target, edit rng)
+// The draft that the rounds have reached, and what each round needs to know about it.
+data Progress { draft: Draft, score: Score, effort: Effort, targets: List<Size> }
 
-    score = @score(trial, @goal.measure)
-    if score > best_score or (score == best_score and @takes_tie(trial, best, edit rng)) {
-      best = trial
-      best_score = score
-    }
-  }
-
-  best
+fn Search.start_from(self, take draft: Draft) -> Progress {
+  score = @score(draft, @goal.measure)
+  Progress { score, effort: draft.effort(@baseline), targets: @targets(draft), draft }
 }
 
-fn Search.takes_tie(self, trial: Draft, best: Draft, edit rng: Rng) -> Bool {
-  trial.spare_power() >= best.spare_power() or rng.chance(@goal.scatter_chance)
+// Runs the rounds for the current goal, and returns the draft that they end with.
+fn Search.improve(self, take start: Draft, edit rng: Rng) -> Draft {
+  var progress = @start_from(start)
+  for _ in 0..@rounds() {
+    target = rng.choice(progress.targets) else break
+    _ = @run_round(edit progress, target, edit rng)
+  }
+
+  progress.draft
+}
+
+// Tries one change around the target, and returns whether it was taken.
+fn Search.run_round(self, edit progress: Progress, target: Size, edit rng: Rng) -> Bool {
+  var trial = copy progress.draft
+  @disturb(edit trial, target, edit rng)
+
+  score = @score(trial, @goal.measure)
+  if score < progress.score { return false }
+
+  effort = trial.effort(@baseline)
+  if score == progress.score {
+    if effort > progress.effort and not rng.chance(@goal.detour_chance) { return false }
+
+    scatters = trial.spare_power() < progress.draft.spare_power()
+    if scatters and not rng.chance(@goal.scatter_chance) { return false }
+  }
+
+  progress = Progress { score, effort, targets: @targets(trial), draft: trial }
+  true
 }
 
 fn Search.score(self, draft: Draft, measure: Measure) -> Score { Score(draft, @baseline, measure) }
