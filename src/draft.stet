@@ -6,6 +6,9 @@ import ./plot { Fixture, Plot, Role }
 import ./rig { Hung, Rig, movable_counts, spare_watts }
 import ./venue { Side, Venue }
 
+// When no circuit has room for a lamp, how often replugging is tried before any comes down.
+const replug_chance = 0.25
+
 // One side of one spot, as an index. The left sides are even.
 pub type Slot = Size
 
@@ -111,7 +114,7 @@ pub fn Draft.try_hang(
   circuit = if preferred is some(wanted) and @can_feed(venue, wanted, choice) {
     wanted
   } else {
-    @circuit_with_room(venue, choice, packing) else return false
+    circuit_with_room(venue, @watts_left, choice, packing) else return false
   }
 
   @picks[slot] = Pick { choice, circuit }
@@ -129,17 +132,17 @@ pub fn Draft.can_feed(self, venue: Venue, circuit: Size, choice: Choice) -> Bool
   choice.fits_on(venue, circuit, @watts_left)
 }
 
-fn Draft.circuit_with_room(self, venue: Venue, choice: Choice, packing: Packing) -> Size? {
+fn circuit_with_room(venue: Venue, watts_left: [Int], choice: Choice, packing: Packing) -> Size? {
   watts = venue.lamps[choice.lamp].watts
   bar = venue.positions[choice.position].bar
   var best: Size? = none
-  for circuit, room in @watts_left {
+  for circuit, room in watts_left {
     if room < watts or not venue.circuits[circuit].bars.has(bar) { continue }
 
     is_better = match (best, packing) {
       (none, _) => true
-      (some(other), :tightest) => room < @watts_left[other]
-      (some(other), :roomiest) => room > @watts_left[other]
+      (some(other), :tightest) => room < watts_left[other]
+      (some(other), :roomiest) => room > watts_left[other]
     }
 
     if is_better { best = circuit }
@@ -170,8 +173,8 @@ pub fn Draft.make_room(
   }
 
   if on is none {
-    if @circuit_with_room(venue, choice, :tightest) is not none { return cleared }
-    if rng.chance(0.25) and @replug_for(venue, choice) { return cleared }
+    if circuit_with_room(venue, @watts_left, choice, :tightest) is not none { return cleared }
+    if rng.chance(replug_chance) and @replug_for(venue, capacity, choice) { return cleared }
   }
 
   // Only one circuit is emptied, since room that's spread over several is of no use.
@@ -186,30 +189,33 @@ pub fn Draft.make_room(
 
 // Tries to make room for one more lamp by plugging them all in afresh, the largest first. It
 // changes nothing if they don't fit that way.
-fn Draft.replug_for(edit self, venue: Venue, newcomer: Choice) -> Bool {
+fn Draft.replug_for(edit self, venue: Venue, capacity: [Int], newcomer: Choice) -> Bool {
   if @watts_left.sum() < venue.lamps[newcomer.lamp].watts { return false }
 
+  // The newcomer has no slot yet. It still takes its turn, or smaller lamps would fill its room.
   var lamps: List<(Slot?, Choice)> = [(none, newcomer)]
   for slot, pick in @picks {
     if pick is some(hung) { lamps.push((slot, hung.choice)) }
   }
 
   lamps.sort_by_int(lamp => -venue.lamps[lamp.1.lamp].watts)
-  var fresh = copy self, held_back = (0, 0)
-  for slot in 0..@picks.size { fresh.clear(venue, slot) }
+  var room = copy capacity, replugs = List<(Slot, Size)>()
   for (slot, choice) in lamps {
-    if slot is some(hung) {
-      if not fresh.try_hang(venue, hung, choice, :tightest) { return false }
-    } else {
-      circuit = fresh.circuit_with_room(venue, choice, :tightest) else return false
-      held_back = (circuit, venue.lamps[choice.lamp].watts)
-      fresh.watts_left[circuit] -= held_back.1
-    }
+    circuit = circuit_with_room(venue, room, choice, :tightest) else return false
+    room[circuit] -= venue.lamps[choice.lamp].watts
+    if slot is some(lit) { replugs.push((lit, circuit)) }
   }
 
-  fresh.watts_left[held_back.0] += held_back.1
-  self = fresh
+  for (slot, circuit) in replugs { @replug(venue, slot, circuit) }
   true
+}
+
+fn Draft.replug(edit self, venue: Venue, slot: Slot, circuit: Size) {
+  edit pick = @picks[slot] else panic("only a lit slot is replugged")
+  watts = venue.lamps[pick.choice.lamp].watts
+  @watts_left[pick.circuit] += watts
+  @watts_left[circuit] -= watts
+  pick.circuit = circuit
 }
 
 fn Draft.clear_one_of(edit self, venue: Venue, slots: [Slot], edit rng: Rng) -> Slot {

@@ -15,6 +15,8 @@ const chapel = """
   spot Altar: at 0 5
   """
 
+const capacity = [900, 500]
+
 fn par(position: Size) -> Choice { Choice { position, lamp: 0, cost: 0 } }
 
 fn led(position: Size) -> Choice { Choice { position, lamp: 1, cost: 0 } }
@@ -38,7 +40,7 @@ test "making room frees a position, a lamp or a circuit" {
 
   choice = each(par(3), led(2), par(2))
   expect not draft.try_hang(venue, 3, choice, :tightest)
-  expect not draft.make_room(venue, [900, 500], choice, edit rng).is_empty()
+  expect not draft.make_room(venue, capacity, choice, edit rng).is_empty()
   expect draft.try_hang(venue, 3, choice, :tightest)
 }
 
@@ -47,6 +49,6 @@ test "plugging in afresh gathers spare watts, and keeps the same lights" {
   var draft = Draft(venue, bare_rig(venue))
   expect draft.try_hang(venue, 0, led(0), :tightest) and draft.try_hang(venue, 1, par(3), :tightest)
   expect draft.watts_left == [400, 400]
-  expect draft.replug_for(venue, par(2)) and draft.try_hang(venue, 3, par(2), :tightest)
+  expect draft.replug_for(venue, capacity, par(2)) and draft.try_hang(venue, 3, par(2), :tightest)
   expect lights_of(draft.to_plot(venue, bare_rig(venue))).map(light => light.position) == [0, 2, 3]
 }

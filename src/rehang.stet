@@ -5,6 +5,10 @@
 // it lights as much, and go on to cut down its work.
 part of search
 
+// While light is short, the spots that the fresh search lit are the likeliest to pay off. This is
+// how often a round's target is one of those.
+const follow_fresh_chance = 0.75
+
 pub fn rehang(venue: Venue, rig: Rig) -> Plot {
   claim identical(result.venue, venue)
 
@@ -75,7 +79,7 @@ fn Search.as_it_hangs(self) -> Draft {
     if not holders.has(slot) { _ = @find_aimed_lamp(slot, edit holders, edit tried) }
   }
 
-  var draft = @keep_lamps(holders)
+  var draft = @draft_from_holders(holders)
   @fill(edit draft, @every_spot())
   draft
 }
@@ -122,7 +126,7 @@ fn Search.reuse_lamps(self, is_wanted: fn(Slot) -> Bool) -> Draft {
     if column is some(position) { holders[position] = slots[row] }
   }
 
-  var draft = @keep_lamps(holders)
+  var draft = @draft_from_holders(holders)
   @fill(edit draft, slots.map(spot_of))
   @fill(edit draft, @every_spot())
   draft
@@ -134,8 +138,9 @@ fn weight(effort: Effort, looks: Int) -> u32 {
   u32(((effort.moves + 1) << 29) + ((effort.adjustments + 1) << 16) + min(looks, 0xffff))
 }
 
-// Gives each position's holder the lamp that hangs there, where that would do and it fits.
-fn Search.keep_lamps(self, holders: [Slot?]) -> Draft {
+// Starts a draft in which each position's holder has the lamp that hangs there, where that would do
+// and it fits.
+fn Search.draft_from_holders(self, holders: [Slot?]) -> Draft {
   var staying = List<(Slot, Choice)>()
   for position, holder in holders {
     slot = holder else continue
@@ -188,8 +193,7 @@ fn Search.rehang_rounds(self, fresh: Draft) -> Int {
   @rounds() * (if is_tight { 4 } else { 2 }) / 3
 }
 
-// While light is short, the spots that `fresh` manages to light are the likeliest to pay off.
 fn Search.pick_target(self, targets: [Size], fresh: Draft, edit rng: Rng) -> Size? {
-  if not (@goal.is_about_light() and rng.chance(0.75)) { return rng.choice(targets) }
+  if not (@goal.is_about_light() and rng.chance(follow_fresh_chance)) { return rng.choice(targets) }
   rng.choice(targets.filter(spot => fresh.has_both_sides(spot))) else rng.choice(targets)
 }

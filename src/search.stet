@@ -21,6 +21,16 @@ part rehang, shifting
 const base_rounds = 2000
 const rounds_per_spot = 400
 
+// A round rehangs a few other spots along with its target, which lets lamps move between circuits.
+const max_other_spots = 3
+
+// How often a side is forced to take a random choice, and not just filled with what's free.
+const force_target_chance = 0.75
+const force_other_chance = 0.15
+
+// How often a forced lamp that's up keeps its own circuit, even if other lamps have to give way.
+const keep_circuit_chance = 0.5
+
 // The search has these goals in turn. While it works on one, it ignores the later ones, which would
 // otherwise block changes that only pay off a few rounds later.
 //
@@ -175,18 +185,19 @@ fn Search.could_gain_pair(self, draft: Draft, spot: Size) -> Bool {
 
 fn Search.is_possible(self, slot: Slot) -> Bool { not @choices[slot].is_empty() }
 
+// Makes one round's change: it forces some lights in, and fills the gaps that this leaves.
 fn Search.disturb(self, edit draft: Draft, target: Size, edit rng: Rng) {
-  // A few other spots are rehung too, which lets lamps move between circuits.
   var others = List<Size>()
-  for _ in 0..rng.below(4) { others.push(rng.below(@venue.spots.size)) }
+  for _ in 0..rng.below(max_other_spots + 1) { others.push(rng.below(@venue.spots.size)) }
   for spot in others {
     for side in Side.all { draft.clear(@venue, slot_of(spot, side)) }
   }
 
   var disturbed = others + [target]
   for spot in copy disturbed {
+    force_chance = if spot == target { force_target_chance } else { force_other_chance }
     for side in Side.all {
-      if not rng.chance(if spot == target { 0.75 } else { 0.15 }) { continue }
+      if not rng.chance(force_chance) { continue }
       disturbed.append(@force(edit draft, slot_of(spot, side), edit rng).map(spot_of))
     }
   }
@@ -211,9 +222,8 @@ fn Search.force(self, edit draft: Draft, slot: Slot, edit rng: Rng) -> List<Slot
   choice = choices[rng.below(reach)]
   draft.clear(@venue, slot)
 
-  // If a lamp's own circuit is full, it's an even chance whether that lamp or another gives way.
   home = @baseline.home_circuit(choice)
-  on = if home is not none and rng.chance(0.5) { home } else { none }
+  on = if home is not none and rng.chance(keep_circuit_chance) { home } else { none }
   cleared = draft.make_room(@venue, @capacity, choice, edit rng, on)
   if not draft.try_hang(@venue, slot, choice, @goal.packing, home) { panic("room was just made") }
   cleared
