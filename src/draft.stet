@@ -110,7 +110,7 @@ pub fn Draft.try_hang(
 ) -> Bool {
   require not @is_lit(slot)
 
-  if @holders[choice.position] is not none or @lacks_lamp(choice) { return false }
+  if not @is_free(choice) { return false }
   circuit = if preferred is some(wanted) and @can_feed(venue, wanted, choice) {
     wanted
   } else {
@@ -122,6 +122,11 @@ pub fn Draft.try_hang(
   if not choice.is_bolted { @lamps_left[choice.lamp] -= 1 }
   @watts_left[circuit] -= venue.lamps[choice.lamp].watts
   true
+}
+
+// Whether nothing else has this choice's position, and there's a lamp left for it.
+pub fn Draft.is_free(self, choice: Choice) -> Bool {
+  @holders[choice.position] is none and not @lacks_lamp(choice)
 }
 
 fn Draft.lacks_lamp(self, choice: Choice) -> Bool {

@@ -251,10 +251,10 @@ fn Search.fill(self, edit draft: Draft, spots: [Size]) {
 fn Search.hang_first_free(self, edit draft: Draft, slot: Slot) {
   if draft.is_lit(slot) or draft.is_exhausted(@venue) { return }
 
-  // When power is short, this saves looking for a circuit for each choice.
+  // Most of the time is spent here, so a choice is ruled out before any circuit is looked for.
   most_room = draft.most_room()
   for choice in @choices[slot] {
-    if @venue.lamps[choice.lamp].watts > most_room { continue }
+    if @venue.lamps[choice.lamp].watts > most_room or not draft.is_free(choice) { continue }
     if draft.try_hang(@venue, slot, choice, @goal.packing, @baseline.home_circuit(choice)) {
       return
     }
