@@ -7,9 +7,7 @@
 import unicode
 import ./entry { Entry, read_entries }
 import ./glare
-import ./rig {
-  Angles, Hung, Rig, bare_rig, fixed_count, in_degrees, keeps_all, kept_watts, to_hundredths,
-}
+import ./rig { Angles, Hung, Rig, bare_rig, fixed_count, in_degrees, kept_watts, to_hundredths }
 import ./venue { Venue }
 
 const keys: List<Str> = ["bar", "position", "circuit", "pan", "tilt", "bolted", "kept"]
@@ -79,18 +77,6 @@ pub fn read_rig(text: Str, venue: Venue) -> Rig {
   }
 
   rig
-}
-
-// Whether saving `rig` over a file with these contents could lose a kept lamp.
-pub fn could_lose_kept_lamp(contents: [u8], venue: Venue, rig: Rig) -> Bool {
-  text = contents.utf8() else return says_kept(contents)
-  earlier = read_rig(text, venue) catch _ { return says_kept(contents) }
-  not keeps_all(rig, earlier)
-}
-
-// An editor may have saved the file as UTF-16, which puts zeros between the letters.
-fn says_kept(contents: [u8]) -> Bool {
-  contents.filter(byte => byte != 0).lower_ascii().contains("kept")
 }
 
 fn check_count(entry: Entry, venue: Venue, rig: Rig, kind: Size) {
