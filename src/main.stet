@@ -6,11 +6,12 @@ import ./card { draw_card }
 import ./folder { Input, Page, Refusal, card_name, save_pages }
 import ./plan_view { draw_plan }
 import ./plot { Plot }
-import ./rig { bare_rig }
+import ./rig { Rig, bare_rig }
 import ./rig_file { read_rig }
 import ./search { plan, rehang }
 import ./side_view { draw_side_view }
 import ./summary { summary, work_line }
+import ./venue { Venue }
 import ./venue_file { read_venue }
 import ./work { Work }
 
@@ -22,6 +23,28 @@ data Options {
 }
 
 Options is cli.Cli { venue as "VENUE", folder as "FOLDER", from as "--from RIG" }
+
+// What a run saves and prints.
+data Output { drawings: List<Page>, rig: Rig, report: Text }
+
+fn plain_output(venue: Venue) -> Output {
+  plot = plan(venue)
+  Output {
+    drawings: draw_pages(plot),
+    rig: Work(bare_rig(venue), plot).after,
+    report: summary(plot),
+  }
+}
+
+fn rehang_output(venue: Venue, rig: Rig) -> Output {
+  plot = rehang(venue, rig)
+  work = Work(rig, plot)
+  Output {
+    drawings: draw_pages(plot, work),
+    rig: work.after,
+    report: summary(plot) + work_line(work),
+  }
+}
 
 fn draw_pages(plot: Plot, work: Work? = none) -> List<Page> {
   var pages: List<Page> = [
@@ -45,26 +68,23 @@ fn main() -> u8 {
   text = io.read_text(options.venue.path()) catch e { return report_error(2, "{e}") }
   venue = read_venue(text) catch e { return report_error(1, "{e}") }
 
-  var rig = bare_rig(venue)
   var inputs: List<Input> = [Input { path: options.venue.path(), role: "the venue" }]
-  if options.from is some(file) {
+  output = if options.from is some(file) {
     rig_text = io.read_text(file.path()) catch e { return report_error(2, "{e}") }
     rig = read_rig(rig_text, venue) catch e { return report_error(1, "rig {e}") }
     inputs.push(Input { path: file.path(), role: "the rig that we're starting from" })
+    rehang_output(venue, rig)
+  } else {
+    plain_output(venue)
   }
 
-  is_rehang = options.from is not none
-  plot = if is_rehang { rehang(venue, rig) } else { plan(venue) }
-  work = Work(rig, plot)
-  drawings = draw_pages(plot, if is_rehang { work } else { none })
-  save_pages(options.folder.path(), drawings, venue, work.after, inputs) catch e {
+  save_pages(options.folder.path(), output.drawings, venue, output.rig, inputs) catch e {
     return match e {
       Refusal(refusal) => report_error(3, "\"{refusal.path}\" {refusal.why}")
       io.Error(error) => report_error(3, "the drawings weren't all saved: {error}")
     }
   }
 
-  report = summary(plot) + if is_rehang { work_line(work) } else { "" }
-  io.write_stdout(report) catch e { return report_error(3, "{e}") }
+  io.write_stdout(output.report) catch e { return report_error(3, "{e}") }
   0
 }
