@@ -116,3 +116,9 @@ pub fn Entry.place(self, key: Str, z: Length) -> Point {
   if value.words().map(parse_length) is [some(x), some(y)] { return Point { x, y, z } }
   fail @mistake("`{key}` has to be two numbers from -{max_units} to {max_units}")
 }
+
+// Names are the same whatever their case.
+pub fn find_name(names: [Text], name: Str) -> Size? {
+  key = unicode.name_key(name)
+  names.find_where(each => unicode.name_key(each) == key)
+}

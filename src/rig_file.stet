@@ -4,8 +4,7 @@
 //
 // Commas separate the fields, but a name can have them too. No name can have a colon, so inside a
 // field a colon stands for a comma.
-import unicode
-import ./entry { Entry, read_entries }
+import ./entry { Entry, find_name, read_entries }
 import ./glare
 import ./rig { Angles, Hung, Rig, bare_rig, fixed_count, in_degrees, kept_watts, to_hundredths }
 import ./venue { Venue }
@@ -192,9 +191,4 @@ fn read_name(entry: Entry, key: Str, names: [Text]) -> Size {
 
 fn look_up(entry: Entry, kind: Str, name: Str, names: [Text]) -> Size {
   find_name(names, name) else fail entry.mistake("the venue has no {kind} named `{name}`")
-}
-
-fn find_name(names: [Text], name: Str) -> Size? {
-  key = unicode.name_key(name)
-  names.find_where(each => unicode.name_key(each) == key)
 }

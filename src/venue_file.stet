@@ -1,6 +1,6 @@
 // Reads a venue from the text that the leader writes. Its lines can be in any order.
 import unicode
-import ./entry { Entry, Mistake, read_entries }
+import ./entry { Entry, Mistake, find_name, read_entries }
 import ./space { Point, Unit, spread }
 import ./venue { Bar, Circuit, Lamp, Position, Screen, Spot, Stage, Venue, max_watts }
 
@@ -30,7 +30,8 @@ pub fn read_venue(text: Str) -> Venue {
 
   for entry in of_kind(entries, :bar) { add_bar(edit venue, entry) }
   venue.lamps = of_kind(entries, :lamp).map(read_lamp)
-  venue.circuits = of_kind(entries, :circuit).map(entry => read_circuit(entry, venue.bars))
+  bar_names = venue.bars.map(bar => bar.name)
+  venue.circuits = of_kind(entries, :circuit).map(entry => read_circuit(entry, bar_names))
   venue.screens = of_kind(entries, :screen).map(read_screen)
   venue.spots = of_kind(entries, :spot).map(entry => read_spot(entry, venue.unit))
   venue
@@ -106,18 +107,20 @@ fn read_lamp(entry: Entry) -> Lamp {
   }
 }
 
-fn read_circuit(entry: Entry, bars: [Bar]) -> Circuit {
+fn read_circuit(entry: Entry, bar_names: [Text]) -> Circuit {
   entry.allow_keys(["watts", "bar"])
   named_bars: List<Size> = entry.values("bar").map(name => {
-    key = unicode.name_key(name)
-    bars.find_where(bar => unicode.name_key(bar.name) == key)
-      else fail entry.mistake("no bar is named `{name}`")
+    find_name(bar_names, name) else fail entry.mistake("no bar is named `{name}`")
   })
 
   Circuit {
     name: entry.name,
     watts: entry.whole_number("watts", 0, max_watts),
-    bars: if named_bars.is_empty() { List.filled_by(bars.size, bar => bar) } else { named_bars },
+    bars: if named_bars.is_empty() {
+      List.filled_by(bar_names.size, bar => bar)
+    } else {
+      named_bars
+    },
   }
 }
 
