@@ -12,7 +12,16 @@ Mistake is Shown {
   }
 }
 
-pub data Entry { line: Int, kind: Text, name: Text, body: Text }
+// `body` is all that follows the colon, and `fields` are its parts.
+pub data Entry { line: Int, kind: Text, name: Text, body: Text, fields: List<Field> }
+
+pub data Field { key: Text, value: Text }
+
+// It's none for a blank, such as follows a comma at the end of a line.
+pub fn read_field(text: Str) -> Field? {
+  (key, value) = text.trim().cut(' ')
+  if key.is_empty() { none } else { Field { key, value: value else "" } }
+}
 
 // An editor may start a new line at any of these. If the reader didn't, a comment could hide the
 // line that seems to follow it.
@@ -37,7 +46,8 @@ pub fn read_entries(text: Str, example: Str = "spot Pulpit: at -9 4") -> List<En
       else fail Mistake { line, message: "expected a colon, as in `{example}`" }
 
     (kind, name) = head.cut(' ')
-    entries.push(Entry { line, kind, name: (name else "").trim(), body: body.trim() })
+    fields = body.split(',').filter_map(read_field)
+    entries.push(Entry { line, kind, name: (name else "").trim(), body: body.trim(), fields })
   }
 
   entries
@@ -45,21 +55,11 @@ pub fn read_entries(text: Str, example: Str = "spot Pulpit: at -9 4") -> List<En
 
 pub fn Entry.mistake(self, message: Str) -> Mistake { Mistake { line: @line, message } }
 
-fn Entry.fields(self) -> List<(Str, Str)> {
-  var fields = List<(Str, Str)>()
-  for field in @body.split(',') {
-    (key, value) = field.trim().cut(' ')
-    if not key.is_empty() { fields.push((key, value else "")) }
-  }
-
-  fields
-}
-
 // Refuses any other key, so that a misspelled one can't leave a default in its place.
 pub fn Entry.allow_keys(self, keys: [Str]) {
-  for (key, _) in @fields() {
-    if not keys.has(key) {
-      fail @mistake("a {@kind} has no `{key}`, only {keys.join(", ")}")
+  for field in @fields {
+    if not keys.has(field.key) {
+      fail @mistake("a {@kind} has no `{field.key}`, only {keys.join(", ")}")
     }
   }
 }
@@ -67,8 +67,8 @@ pub fn Entry.allow_keys(self, keys: [Str]) {
 // Returns the value of each field that has this key.
 pub fn Entry.values(self, key: Str) -> List<Text> {
   var values = List<Text>()
-  for field in @fields() {
-    if field.0 == key { values.push(field.1) }
+  for field in @fields {
+    if field.key == key { values.push(field.value) }
   }
 
   values

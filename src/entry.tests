@@ -1,8 +1,9 @@
 fn entry(line: Str) -> Entry { read_entries(line)[0] }
 
 test "blank lines, comments and spacing are ignored" {
+  fields: List<Field> = [Field { key: "at", value: "1 2" }]
   expect read_entries("\u{feff}# note\r\n\r\n  spot\tPastor's  chair #2 :at 1  2 \r\n")
-    == [Entry { line: 3, kind: "spot", name: "Pastor's chair #2", body: "at 1 2" }]
+    == [Entry { line: 3, kind: "spot", name: "Pastor's chair #2", body: "at 1 2", fields }]
 }
 
 test "a line needs a colon, and can't hold a control character" {

@@ -2,14 +2,12 @@
 //
 //     hung Profile 26: bar Front pipe, position 4, circuit A, pan -43.27, tilt 41.02
 //
-// Commas separate the fields, but a name can have them too. No name can have a colon, so inside a
-// field a colon stands for a comma.
+// rig_fields.stet deals with names that have commas of their own.
 import ./entry { Entry, find_name, read_entries }
 import ./glare
 import ./rig { Angles, Hung, Rig, bare_rig, fixed_count, in_degrees, kept_watts, to_hundredths }
+import ./rig_fields { keys, read_fields, write_name }
 import ./venue { Venue }
-
-const keys: List<Str> = ["bar", "position", "circuit", "pan", "tilt", "bolted", "kept"]
 
 pub fn write_rig(venue: Venue, rig: Rig) -> Text {
   var text = ""
@@ -34,34 +32,13 @@ pub fn write_rig(venue: Venue, rig: Rig) -> Text {
   text
 }
 
-// A comma is written as a colon only where it would seem to end the name.
-fn write_name(name: Str) -> Text {
-  var text = ""
-  for index, piece in name.split(',').list() {
-    if index > 0 {
-      text += if ends_name(piece) { ":" } else { "," }
-    }
-
-    text += piece
-  }
-
-  text
-}
-
-fn key_of(piece: Str) -> Str { piece.trim().cut(' ').0 }
-
-fn looks_like_field(piece: Str) -> Bool { piece.is_blank() or keys.has(key_of(piece)) }
-
-// Rigs that were saved before `kept` was a field can have it in a name, as in `circuit A, kept`.
-fn ends_name(piece: Str) -> Bool { looks_like_field(piece) and key_of(piece) != "kept" }
-
 pub fn read_rig(text: Str, venue: Venue) -> Rig {
   var rig = bare_rig(venue), lines = Map<Size, Int>()
   for line in read_entries(text, example: "hung Profile: bar Front, position 4") {
     if line.kind != "hung" { fail line.mistake("a line starts with `hung`") }
     if line.name.is_empty() { fail line.mistake("this lamp needs a name before its colon") }
 
-    entry = Entry { ..line, kind: "hung lamp", body: hide_commas_in_names(line.body, venue) }
+    entry = Entry { ..line, kind: "hung lamp", fields: read_fields(line.body, venue) }
     entry.allow_keys(keys)
     hung = read_hung(entry, venue)
     position = read_position(entry, venue)
@@ -114,41 +91,6 @@ fn check_kept(entry: Entry, venue: Venue, rig: Rig, index: Size, hung: Hung) {
   }
 }
 
-fn hide_commas_in_names(body: Str, venue: Venue) -> Text {
-  pieces = body.split(',').list()
-  var fields = List<Text>(), start = 0
-  while start < pieces.size {
-    end = start + pieces_in_field(pieces[start..], venue)
-    fields.push(pieces[start..end].join(":"))
-    start = end
-  }
-
-  fields.join(",")
-}
-
-// A name ends at the next thing that looks like a field, unless the venue has only a longer one.
-// It ends at `kept` only if no name goes on through that word.
-fn pieces_in_field(pieces: [Str], venue: Venue) -> Size {
-  key = key_of(pieces[0])
-  names = match key {
-    "bar" => venue.bars.map(bar => bar.name)
-    "circuit" => venue.circuits.map(circuit => circuit.name)
-    else => return 1
-  }
-
-  ends = List
-    .filled_by(pieces.size, index => index + 1)
-    .filter(end => end == pieces.size or looks_like_field(pieces[end]))
-  known = ends.filter(end => {
-    name = pieces[..end].join(",").trim().trim_prefix(key).replace(":", ",")
-    find_name(names, name) is not none
-  })
-
-  known.first_where(end => end == pieces.size or ends_name(pieces[end]))
-    else known.last()
-    else ends[0]
-}
-
 fn read_hung(entry: Entry, venue: Venue) -> Hung {
   var hung = Hung { lamp: look_up(entry, "lamp", entry.name, venue.lamps.map(lamp => lamp.name)) }
   if entry.has("circuit") {
@@ -186,7 +128,7 @@ fn read_angle(entry: Entry, key: Str) -> Int {
 }
 
 fn read_name(entry: Entry, key: Str, names: [Text]) -> Size {
-  look_up(entry, key, entry.value(key).replace(":", ","), names)
+  look_up(entry, key, entry.value(key), names)
 }
 
 fn look_up(entry: Entry, kind: Str, name: Str, names: [Text]) -> Size {
