@@ -26,11 +26,12 @@ is lost, would replace the venue or the rig, or would lose a kept lamp.
 ## Describing the venue
 
     # Lines can be in any order, and one that starts with # is a comment.
-    title: Easter morning
+    title: Harvest Sunday
     units: feet
     stage: width 40, depth 24
     bar Front pipe: from -18 -8, to 18 -8, height 20, positions 10
     lamp Profile 26: beam 26, watts 575, count 4
+    lamp Pin: beam 10, watts 150
     circuit A: watts 1800, bar Front pipe
     circuit B: watts 1800
     screen Lyrics: from -6 23, to 6 23, bottom 10, top 17
@@ -51,7 +52,7 @@ stage's center line, and how far back from its front edge. Heights are above the
 
 ## Rehanging from what's up
 
-    tmp/main easter.txt tmp/easter --from tmp/christmas/rig.txt
+    tmp/main examples/easter.txt tmp/easter --from tmp/christmas/rig.txt
 
 That lights as much as it can, and then looks for the fewest lamps to take down and hang, then the
 fewest to re-aim and replug, and only then for looks. It mends a rig that hits a screen, overloads a
@@ -59,7 +60,7 @@ circuit, uses one that doesn't reach or exceeds a `count`. Save in another folde
 since the rig that you start from is never replaced. Each card gives every lamp's job, and the
 summary ends with:
 
-    Work: 1 to take down, 2 to hang, 1 to re-aim, 0 to replug, 3 to leave.
+    Work: 1 to take down, 1 to hang, 5 to re-aim, 0 to replug, 8 to leave.
 
 You can also write a rig by hand, with a line for each lamp. An empty file means bare bars.
 
@@ -73,7 +74,7 @@ it's idle: it's unplugged, drawn in gray and not counted in the first line.
 
 Mark a lamp `kept` if it's on something other than a face, such as the wall cross or a banner:
 
-    hung Pin: bar Front pipe, position 5, circuit A, pan 0.00, tilt 8.00, kept
+    hung Pin: bar Front pipe, position 5, circuit A, pan 25.00, tilt 8.00, kept
 
 It stays on, at its position, on its circuit and with its aim, whether or not it's `bolted` too. It
 uses one of its kind's `count`, and its watts are in its circuit's total. It never counts as

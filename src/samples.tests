@@ -11,10 +11,13 @@ import ./venue { Side, Venue }
 import ./venue_file { read_venue }
 
 const christmas_file: [u8] = embed "../examples/christmas.txt"
+const easter_file: [u8] = embed "../examples/easter.txt"
 
 pub fn christmas_text() -> Text { christmas_file.utf8_lossy() }
 
 pub fn christmas() -> Venue { read_venue(christmas_text()) }
+
+pub fn easter() -> Venue { read_venue(easter_file.utf8_lossy()) }
 
 // A small venue that's usually short of positions, lamps or power.
 pub fn cramped(seed: i128) -> Venue {
