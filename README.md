@@ -1,8 +1,13 @@
 # Church Stage Lighting Plot
 
-Picks a lamp, a hanging position and a circuit for each side of every spot where someone stands,
-keeping the beams off the projection screens. It draws a plan with each lamp's pool, a side view,
-and a hanging and aiming card for each bar.
+This program is for the leader of the volunteers who rehang a church's stage lights. You describe
+the bars, lamps, circuits and screens, and the spots where people stand. It picks a lamp, a hanging
+position and a circuit for each side of every spot, and keeps the beams off the screens. It then
+draws a plan with each lamp's pool, a side view, and a hanging and aiming card for each bar.
+
+## Making a plot
+
+Build the program, and give it a venue file and a folder to save in:
 
     stet build
     tmp/main examples/christmas.txt tmp/christmas
@@ -24,6 +29,8 @@ for a mistake in the venue or the rig, 2 for a wrong command or an unreadable fi
 is lost, would replace the venue or the rig, or would lose a kept lamp.
 
 ## Describing the venue
+
+A venue is a text file with a line for each thing in the room:
 
     # Lines can be in any order, and one that starts with # is a comment.
     title: Harvest Sunday
@@ -52,6 +59,8 @@ stage's center line, and how far back from its front edge. Heights are above the
 
 ## Rehanging from what's up
 
+For the next holiday, give `--from` the rig that was saved last time:
+
     tmp/main examples/easter.txt tmp/easter --from tmp/christmas/rig.txt
 
 That lights as much as it can, and then looks for the fewest lamps to take down and hang, then the
@@ -62,7 +71,8 @@ summary ends with:
 
     Work: 1 to take down, 1 to hang, 5 to re-aim, 0 to replug, 8 to leave.
 
-You can also write a rig by hand, with a line for each lamp. An empty file means bare bars.
+You can also write a rig by hand, with a line for each lamp. An empty file means bare bars. These
+lines are for the venue that's shown above:
 
     # Comments and names are as in a venue.
     hung Profile 26: bar Front pipe, position 4, circuit A, pan -43.27, tilt 41.02
@@ -93,90 +103,73 @@ that position, with that circuit and those angles. Otherwise it changes nothing,
 A name can have commas, as in `circuit A, stage left`. Where one would seem to end the name, rig.txt
 has a colon in its place, so the circuit `A, bar 2` is saved as `circuit A: bar 2`.
 
-## What's proved and what's tested
+## Limits to know about
 
-A search proposes the lights, and each is checked as it's added to the plot, on every run. It's
-proved that every plot which passes that check follows these rules:
+**The search**
 
-- No lamp is hung twice, no more are hung than the church has, and no two hang in one place. That
-  includes idle and kept lamps.
-- No circuit carries more than its stated wattage, or feeds a bar that it doesn't reach. That
-  includes kept lamps.
-- No beam touches any screen. That takes a spot's beam to be centered on the face, and a kept lamp
-  to hang and point just as the rig says.
-- Each beam that's for a spot covers its face: it lights all of a disc that's as wide as the spot,
-  centered on the face and turned toward the lamp.
-- Each such lamp is above its face, not behind it, and on the side that it's counted for. Its pan
-  and tilt are within the limits in NOTES.md.
+- With lamps and watts to spare, it lights the most spots that the positions allow, and the earliest.
+  Where a kind of lamp or a circuit runs short too, it can leave spots short that could have been
+  lit, or light a later one in place of an earlier one. Nothing limits by how many.
+- When lamps, watts or positions are short, a rehang can ask for more work than is needed, and for
+  far more in a very large venue.
+- The order of the equipment's lines can change a rehang's work, and sometimes its light.
+- The examples take well under a second, and 150 spots with 600 positions can take 25 seconds. A
+  rehang takes up to about three times as long as a plain run, or five for a choir of hundreds.
 
-It's also proved that:
+**Rigs**
 
-- The plot is for the venue as it was read, with no screen, circuit or spot dropped or changed.
-- The check refuses no light that follows those rules, unless its beam is only just wide enough or
+- A rig knows a lamp only by its position's number, so editing a bar's `positions` moves its kept
+  lamp on paper. Its beam is then checked from the wrong place, and its real place counts as free.
+- A rehang drops the rig's comments, so note somewhere else what a kept lamp is for.
+- A rig's line that's cut short at a comma is accepted, and so can lose its `kept`. That lamp can
+  then be re-aimed or taken down.
+- A run that fails or is cut short while it saves can leave any of the drawings missing, and rig.txt
+  too.
+
+**Drawings**
+
+- A card gives whole degrees, so a lamp that's set by those alone can be 0.7° off, and hit a screen
+  that it clears by less. Center the beam on the person's face, and look at the screens.
+- On the side view, another lamp on the same bar can cover a kept one. Its black square still shows.
+
+## What's proved and what's only tested
+
+The search isn't proved. Each lamp that it proposes is checked on every run, and if one failed, the
+run would stop before it saved anything. It's proved that a plot which passes that check is for the
+venue as it was read, and follows these rules:
+
+- No lamp is hung twice, no more are hung than the church has, and no two hang in one place.
+- No circuit carries more than its stated wattage, or feeds a bar that it doesn't reach.
+- No beam touches a screen, so long as a spot's beam is centered on the face and a kept lamp hangs
+  and points just as the rig says.
+- A spot's lamp is on the side that it's counted for, within the angles in NOTES.md, and its beam is
+  as wide as the spot at the face.
+
+These things are proved too:
+
+- The check refuses no lamp that follows those rules, unless its beam is only just wide enough or
   is wrongly taken to hit a screen.
-- Spacing positions along a bar puts each within half a thousandth of a foot or meter of its true
-  place, in each direction. Two bars that have a position in one place agree on where it is.
-- The list of short spots has every spot that lacks a side, and no spot that has both. The plan's
-  warning writes the name of each.
-- The new rig has just the plot's lamps, at the plot's positions and on its circuits.
-- A rehang's jobs turn the old rig into the new one, position by position. A lamp stays up if the
-  new rig has the same kind there. It's re-aimed only for new angles, and replugged only for a
-  change of circuit.
-- Saving removes or replaces a file only after finding that it isn't on a list of files to spare.
-  That the list has the venue and the old rig is only tested.
-- Nor does saving remove or replace a file until the folder's rig.txt has passed the check for kept
-  lamps. Comparing two rigs finds just the kept lamps that are dropped or changed. That the check
-  reads the file, compares it with the new rig and refuses the run is only tested.
+- A bar's positions are evenly spaced, to the nearest thousandth of a foot or meter.
+- The short spots are just those that lack a side, and the plan's warning writes the name of each.
+- The new rig has just the plot's lamps, at its positions and on its circuits. A rehang's jobs turn
+  the old rig into the new one, and leave a lamp up if the new rig has its kind there. Such a lamp is
+  re-aimed or replugged only if its angles or its circuit change.
+- No job takes down a bolted lamp, and a kept lamp is only ever left, and lights no spot. This rests
+  on a check of those lamps in every rehang, which stops the run if it fails.
+- Saving touches no file until it has checked that file against a list of inputs, and checked the
+  folder's rig.txt for kept lamps. Comparing two rigs finds just the kept lamps that were dropped or
+  changed. That the list is right, and that the check reads rig.txt and refuses, is only tested.
 
-Every rehang also checks that each bolted lamp is still in its place, and that each kept lamp still
-has its place, circuit, aim and marks. If not, it stops before it saves anything. Once that check
-has passed, it's proved that:
+The proofs are about runs that finish, and don't rule out a crash. Everything else is only tested:
 
-- No job takes down a bolted lamp.
-- A kept lamp's only job is "leave", and it's never counted as lighting a spot.
-
-The proofs stop at these places, where tests take over:
-
-- **Trigonometry.** A cone comes from the floating-point sine of the lamp's half angle. It's proved
-  to be rounded outward for screens and inward for faces, with a margin. The sine itself is tested
-  against a series in whole numbers, at every thousandth of a degree. Working out pan and tilt is
-  only tested. So is turning a kept lamp's pan and tilt into an axis, and that its cone is widened
-  by enough to allow for rounding that.
-- **Beams that are wrongly rejected.** The test for glare is proved never to pass a beam that hits.
-  That it passes one that's 0.01° clear is only tested, and NOTES.md has the one exception.
-- **The search.** Nothing proves that it proposes only good lights. If the check refused one, the
-  run would stop before it saved anything.
-- **The drawings.** Tests read the SVG back for random rooms, and compare it with a separate, plain
-  model of the light. They measure the pools, the side view's beams and the room by the printed
-  scale. They check each card's names, lengths, angles and clearances, and that the warning's names
-  are on the page with nothing over them. With random names, they check that no text runs into the
-  next column in Helvetica or Arial.
-- **A rehang's cards.** Tests read them back for random rigs, do just what they say, and compare the
-  result with the new rig. They check that each kept lamp's row says that it's kept.
-- **Aiming.** The proofs are about a spot's beam being centered on the face. A card gives whole
-  degrees, so a lamp that's set by those alone can be 0.7° off, and hit a screen that it clears by
-  less. The angles in rig.txt are only tested, and so is whether a lamp is aimed well enough to be
-  left alone.
-- **How much a rehang lights.** Tests show that with nothing bolted or kept it lights as much as a
-  plain run, and that an unchanged venue's own rig needs no work.
-- **Saving.** Simulations cut a run short, and run two at once. No old drawing is left beside a new
-  one, but a run that's cut short can leave any of the drawings missing, and rig.txt too.
-
-Reading the venue is only tested too, and so is reading and writing a rig, with its `bolted` and
-`kept` marks. So are the printed summary and the reasons why a spot is short. The proofs are about
-runs that finish, and don't rule out a crash.
-
-With lamps and watts to spare, the search lights the most spots that the positions allow, and the
-earliest, in a plain run or a rehang. That's only tested. Choosing the spots is compared with trying
-every set of up to 7, and whole plots of 12 to 24 spots with a plain model of moving lamps.
-
-Where a kind of lamp or a circuit runs short too, the search can miss the best plot. It can then
-leave spots short that could have been lit, or light a later one in place of an earlier one, and
-nothing limits by how many. In the tests it lights as many spots as trying every plot does in about
-450 small venues, and as many as the power allows in two large ones. The example takes well under a
-second, and 150 spots with 600 positions take about 10 to 25 seconds.
-
-A rehang isn't guaranteed the least work. In the tests it needs as little as trying every plot does
-in 300 small venues, and again with rigs that often have kept lamps. When lamps, power or positions
-are short, it can ask for more, and far more in a very large venue. It takes up to about three times
-as long as a plain run, or five for a choir of hundreds, and slow/large_rehang.sh tries a large one.
+- The search is compared with trying every plot in hundreds of small venues, for light and for work,
+  and with a plain model of moving lamps in larger ones. The scripts in test/ and slow/ try very
+  large ones.
+- The trigonometry is compared with plain models. That covers the sine that each cone comes from,
+  pan and tilt, a kept lamp's direction, whether a lamp is aimed well enough to be left, and that a
+  beam which is 0.01° clear of a screen isn't rejected.
+- The drawings and cards are read back for random rooms, and measured by their printed scale. Tests
+  also do just what a rehang's cards say, and compare the result with the new rig.
+- Saving is simulated with runs that are cut short and with two runs at once.
+- Tests cover reading a venue, reading and writing a rig, the summary and the reasons for a short
+  spot.
