@@ -107,9 +107,9 @@ has a colon in its place, so the circuit `A, bar 2` is saved as `circuit A: bar 
 
 **The search**
 
-- With lamps and watts to spare, it lights the most spots that the positions allow, and the earliest.
-  Where a kind of lamp or a circuit runs short too, it can leave spots short that could have been
-  lit, or light a later one in place of an earlier one. Nothing limits by how many.
+- With lamps and watts to spare, it lights the most spots that the positions allow, and the
+  earliest. Where a kind of lamp or a circuit runs short too, it can leave spots short that could
+  have been lit, or light a later one in place of an earlier one. Nothing limits by how many.
 - When lamps, watts or positions are short, a rehang can ask for more work than is needed, and for
   far more in a very large venue.
 - The order of the equipment's lines can change a rehang's work, and sometimes its light.
@@ -152,13 +152,15 @@ These things are proved too:
 - A bar's positions are evenly spaced, to the nearest thousandth of a foot or meter.
 - The short spots are just those that lack a side, and the plan's warning writes the name of each.
 - The new rig has just the plot's lamps, at its positions and on its circuits. A rehang's jobs turn
-  the old rig into the new one, and leave a lamp up if the new rig has its kind there. Such a lamp is
-  re-aimed or replugged only if its angles or its circuit change.
-- No job takes down a bolted lamp, and a kept lamp is only ever left, and lights no spot. This rests
-  on a check of those lamps in every rehang, which stops the run if it fails.
-- Saving touches no file until it has checked that file against a list of inputs, and checked the
-  folder's rig.txt for kept lamps. Comparing two rigs finds just the kept lamps that were dropped or
-  changed. That the list is right, and that the check reads rig.txt and refuses, is only tested.
+  the old rig into the new one, and leave a lamp up if the new rig has its kind there. Such a lamp
+  is re-aimed or replugged only if its angles or its circuit change.
+- No job takes down a bolted lamp. A kept lamp's only job is "leave", and it's never counted as
+  lighting a spot. This rests on a check of those lamps in every rehang, which stops the run if it
+  fails.
+- Saving removes or replaces a file only after it has checked that file against a list of inputs,
+  and checked the folder's rig.txt for kept lamps. Comparing two rigs finds just the kept lamps that
+  were dropped or changed. That the list is right, and that the check reads rig.txt, compares it and
+  refuses the run, is only tested.
 
 The proofs are about runs that finish, and don't rule out a crash. Everything else is only tested:
 
