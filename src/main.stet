@@ -24,26 +24,18 @@ data Options {
 
 Options is cli.Cli { venue as "VENUE", folder as "FOLDER", from as "--from RIG" }
 
-// What a run saves and prints.
-data Output { drawings: List<Page>, rig: Rig, report: Text }
+// What a run saves, and what it prints after the plot's summary.
+data Output { plot: Plot, drawings: List<Page>, rig: Rig, last_line: Text = "" }
 
 fn plain_output(venue: Venue) -> Output {
   plot = plan(venue)
-  Output {
-    drawings: draw_pages(plot),
-    rig: Work(bare_rig(venue), plot).after,
-    report: summary(plot),
-  }
+  Output { drawings: draw_pages(plot), rig: Work(bare_rig(venue), plot).after, plot }
 }
 
 fn rehang_output(venue: Venue, rig: Rig) -> Output {
   plot = rehang(venue, rig)
   work = Work(rig, plot)
-  Output {
-    drawings: draw_pages(plot, work),
-    rig: work.after,
-    report: summary(plot) + work_line(work),
-  }
+  Output { drawings: draw_pages(plot, work), rig: work.after, last_line: work_line(work), plot }
 }
 
 fn draw_pages(plot: Plot, work: Work? = none) -> List<Page> {
@@ -85,6 +77,7 @@ fn main() -> u8 {
     }
   }
 
-  io.write_stdout(output.report) catch e { return report_error(3, "{e}") }
+  report = summary(output.plot) + output.last_line
+  io.write_stdout(report) catch e { return report_error(3, "{e}") }
   0
 }
